@@ -1,0 +1,16 @@
+# Notes
+
+## Open questions about the spec
+- **Who chooses the neighborhoods?** The student's seed does, at a rate that the student gives, since a hand-picked neighborhood has no sampling weight. So a sample can be empty, and then it has no estimate.
+- **Who works out an estimate?** The broker does, as the weighted average of the student's sample. Students don't hand in their own.
+- **How hidden is "hidden"?** The broker tells nobody the true average early, not even the teacher, and it refuses a subscription that is sure to take every household. It can't stop a student from getting close with a rate of 99%, from drawing every household by luck, or from pooling samples under several names. Should the teacher be able to set a highest rate?
+- **What are the income groups?** They are low, middle and high, and the teacher says which one each household is in.
+
+## Rules that must always hold
+1. My neighborhood sample has every household of a chosen neighborhood, and none from the others.
+2. With the same seed, method and population, I get the same sample, whoever else joins or leaves.
+3. Nobody is told the true average until the round ends.
+4. I get my whole sample, once and in order, even if I subscribe late or read slowly. If the broker can't do that, it ends my connection, and never leaves a gap.
+5. A household's weight is one over its chance of being picked, and my estimate is the weighted average of exactly what I was sent.
+6. When the round ends, everyone gets the same comparison, with each subscriber once, under their own method.
+7. Only a teacher can publish a household or end a round.
