@@ -1,0 +1,22 @@
+// The state that all connections share, and its rules. A change runs on a draft, so if it fails or
+// panics, the state stays as it was and the other connections carry on.
+import shared_state { SharedState, Table, Visitor }
+import ./name { Name }
+import ./refusal { Refusal }
+
+pub shared port Shared = SharedState<Classroom>
+
+pub type Classroom {
+  connected: Table<Name, Bool> = Table(),  // the students who have a connection, as a set
+}
+
+fn Classroom.visit_tables(edit self, edit visitor: Visitor) { @connected.visit(edit visitor) }
+
+pub fn new() -> SharedState<Classroom> { shared_state.new(Classroom {}, Classroom.visit_tables) }
+
+pub fn Classroom.join(edit self, student: Name) {
+  if @connected.has(student) { fail Refusal.name_taken }
+  @connected.put(student, true)
+}
+
+pub fn Classroom.leave(edit self, student: Name) { @connected.remove(student) }

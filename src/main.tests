@@ -1,0 +1,69 @@
+// These tests run the real main on a simulated network and clock, so a wait takes no time and a
+// race can be repeated.
+import tasks
+import server/scenarios { checkpoint, close, send_sigterm, wait, write_bytes }
+import ./refusal { Refusal }
+
+with scenarios
+
+fn with_server(scenario: fn()) {
+  scenarios.run(main, settings: ["--listen", "127.0.0.1:8090"], scenario)
+}
+
+// Sends text on the named connection, which stays open, and returns what arrives within a second.
+fn send(connection: Str, text: Str) -> Text {
+  write_bytes(connection, text, 1s).bytes().utf8_lossy()
+}
+
+fn receive(connection: Str) -> Text { send(connection, "") }
+
+test "a name belongs to one connection, until that ends" {
+  with_server(() => {
+    expect send("first", "join Ann\r\n").starts_with("ok joined name=ann")
+    expect send("second", "join ann\n").starts_with("error name_taken:")
+
+    close("first")
+    wait(1s)
+    expect send("third", "join ann\n").starts_with("ok joined name=ann")
+  })
+}
+
+test "of students who ask for one name at once, one gets it" {
+  with_server(() => {
+    replies = simulate(only: [], () => tasks.map_index(3, i => send("client-{i}", "join ann\n")))
+    expect replies.count(reply => reply.starts_with("ok joined")) == 1
+    expect replies.count(reply => reply.starts_with("error name_taken:")) == 2
+  })
+}
+
+test "a bad first line closes the connection, but a later typo doesn't" {
+  with_server(() => {
+    reply = write_bytes("stranger", "EHLO there\njoin ann\n", 1s)
+    expect reply.bytes() == Refusal.sign_in.line()
+    expect reply.is_closed()
+
+    _ = send("ann", "join ann\n")
+    for _ in 0..2 {
+      expect send("ann", "subscirbe\n").starts_with("error unknown_command:")
+    }
+  })
+}
+
+test "a line that is too long ends the connection" {
+  with_server(() => {
+    reply = write_bytes("ann", "join {"a".repeat(300)}\n", 1s)
+    expect reply.bytes() == "bye a line is at most 256 bytes\n"
+  })
+}
+
+test "a silent student keeps the connection, and doesn't hold up a shutdown" {
+  with_server(() => {
+    _ = send("ann", "join ann\n")
+    wait(1h, jumps: 10)
+    since = checkpoint()
+    send_sigterm()
+    expect since.exit_codes() == [0]
+    expect checkpoint().at - since.at < 1000
+    expect receive("ann") == "bye the broker is shutting down\n"
+  })
+}
