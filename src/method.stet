@@ -1,0 +1,63 @@
+// The sampling methods, and the weight that each gives to a household.
+import ./household { Group }
+
+pub const max_step = 10_000
+
+// A chance of being picked, in percent.
+pub type Percent = Decimal(2)
+pub type Rate = Percent where 0.01 <= it <= 100
+pub type Step = Int where 1 <= it <= max_step
+
+pub type Method =
+  | random(Rate)                                     // each household by chance
+  | systematic(Step)                                 // every nth household, from a random start
+  | cluster(Rate)                                    // each whole neighborhood by chance
+  | stratified(low: Rate, middle: Rate, high: Rate)  // each household by its group's chance
+
+// A household is picked in `wins` of `outcomes` draws, which are equally likely.
+pub data Chance { wins: Int, outcomes: Int } where 1 <= wins <= outcomes <= 10_000
+
+fn chance_of(rate: Rate) -> Chance { Chance { wins: rate.units, outcomes: 10_000 } }
+
+pub fn Method.chance(self, group: Group) -> Chance {
+  match self {
+    :random(rate) | :cluster(rate) => chance_of(rate)
+    :systematic(step) => Chance { wins: 1, outcomes: step }
+    :stratified(low, middle, high) => match group {
+      :low => chance_of(low)
+      :middle => chance_of(middle)
+      :high => chance_of(high)
+    }
+  }
+}
+
+// How many households of the population one sampled household stands for.
+pub type Households = Decimal(4)
+pub type Weight = Households where 1 <= it <= 10_000
+
+pub fn Method.weight(self, group: Group) -> Weight {
+  // It's one over the chance, to the nearest 0.0001.
+  spec odds = @chance(group)
+  claim 2 * (result.units * odds.wins - 10_000 * odds.outcomes).abs() <= odds.wins
+
+  chance = @chance(group)
+  Households.units((2 * 10_000 * chance.outcomes + chance.wins) / (2 * chance.wins))
+}
+
+// Whether the method is sure to take every household, which would give the true average away.
+pub fn Method.is_census(self) -> Bool {
+  claim result == every group: Group { @chance(group).wins == @chance(group).outcomes }
+
+  match self {
+    :random(rate) | :cluster(rate) => rate == 100
+    :systematic(step) => step == 1
+    :stratified(low, middle, high) => low == 100 and middle == 100 and high == 100
+  }
+}
+
+expect Method.random(10).weight(each(Group.all)) == 10
+expect Method.random(0.01).weight(:low) == 10_000
+expect Method.cluster(30).weight(:low) == 3.3333
+expect Method.cluster(15).weight(:low) == 6.6667
+expect Method.systematic(7).weight(:high) == 7
+expect Group.all.map(group => Method.stratified(5, 20, 100).weight(group)) == [20, 5, 1]
