@@ -1,16 +1,22 @@
 // The state that all connections share, and its rules. A change runs on a draft, so if it fails or
 // panics, the state stays as it was and the other connections carry on.
 import shared_state { SharedState, Table, Visitor }
+import ./household { Household, Number }
 import ./name { Name }
 import ./refusal { Refusal }
+import ./round { Round }
 
 pub shared port Shared = SharedState<Classroom>
 
 pub type Classroom {
   connected: Table<Name, Bool> = Table(),  // the students who have a connection, as a set
+  open: Round = Round.new(1),
 }
 
-fn Classroom.visit_tables(edit self, edit visitor: Visitor) { @connected.visit(edit visitor) }
+fn Classroom.visit_tables(edit self, edit visitor: Visitor) {
+  @connected.visit(edit visitor)
+  @open.visit_tables(edit visitor)
+}
 
 pub fn new() -> SharedState<Classroom> { shared_state.new(Classroom {}, Classroom.visit_tables) }
 
@@ -20,3 +26,10 @@ pub fn Classroom.join(edit self, student: Name) {
 }
 
 pub fn Classroom.leave(edit self, student: Name) { @connected.remove(student) }
+
+pub fn Classroom.publish(edit self, household: Household) -> Number { @open.publish(household) }
+
+pub fn Classroom.status(self) -> Text {
+  "ok status round={@open.number} households={@open.household_count()} "
+    + "connected={@connected.size()}\n"
+}

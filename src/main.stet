@@ -1,4 +1,4 @@
-// broker --listen HOST:PORT
+// TEACHERS=name:token broker --listen HOST:PORT
 //
 // Streams one made-up population to a class, where each student's subscription is a sampling
 // method. README.md has the protocol.
@@ -6,6 +6,7 @@
 import cli
 import net
 import tasks
+import server/config
 import server/listener
 import ./classroom { Shared }
 import ./talk
@@ -14,16 +15,17 @@ data Options is cli.Cli {
   listen: net.Address,  // where the teacher and the students connect
 }
 
-// The exit code is 2 for a bad option, and 1 for any other failure.
+// The exit code is 2 for a bad option or setting, and 1 for any other failure.
 fn main() {
   Options { listen: address } = cli.read<Options>("broker")
+  teachers = config.tokens_from_env("TEACHERS")
   with Shared = classroom.new() {
     has_listened = listener.serve(
       address.host,
       address.port,
       talk.options,
       port => Console.line("listening on {address.line_with_port(port)}"),
-      connection => talk.handle_connection(edit connection),
+      connection => talk.handle_connection(edit connection, teachers),
       talk.send_goodbye,
     )
     if not has_listened { tasks.quit(1) }

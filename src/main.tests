@@ -6,8 +6,10 @@ import ./refusal { Refusal }
 
 with scenarios
 
+const token = "0123456789abcdef0123456789abcdef"
+
 fn with_server(scenario: fn()) {
-  scenarios.run(main, settings: ["--listen", "127.0.0.1:8090"], scenario)
+  scenarios.run(main, settings: ["TEACHERS=rivera:{token}", "--listen", "127.0.0.1:8090"], scenario)
 }
 
 // Sends text on the named connection, which stays open, and returns what arrives within a second.
@@ -16,6 +18,14 @@ fn send(connection: Str, text: Str) -> Text {
 }
 
 fn receive(connection: Str) -> Text { send(connection, "") }
+
+fn teach(connection: Str) {
+  expect send(connection, "teach {token}\n") == "ok teaching\n"
+}
+
+fn join(student: Str) {
+  expect send(student, "join {student}\n") == "ok joined name={student}\n"
+}
 
 test "a name belongs to one connection, until that ends" {
   with_server(() => {
@@ -65,5 +75,32 @@ test "a silent student keeps the connection, and doesn't hold up a shutdown" {
     expect since.exit_codes() == [0]
     expect checkpoint().at - since.at < 1000
     expect receive("ann") == "bye the broker is shutting down\n"
+  })
+}
+
+test "only a teacher can publish" {
+  with_server(() => {
+    reply = write_bytes("guesser", "teach letmein\npublish elm low 1\n", 1s)
+    expect reply.bytes() == Refusal.bad_token.line()
+    expect reply.is_closed()
+
+    join("rivera")
+    expect send("rivera", "publish elm low 1\n") == Refusal.teacher_only.line()
+
+    teach("teacher")
+    expect send("teacher", "publish elm low 1\n") == "ok published number=1\n"
+  })
+}
+
+test "a round outlasts its teacher's connection, and a bad household isn't counted" {
+  with_server(() => {
+    teach("before")
+    expect send("before", "publish elm low 1\n\npublish elm low -1\npublish elm low 2")
+      == "ok published number=1\n" + Refusal.bad_income.line()
+
+    close("before")
+    teach("after")
+    expect send("after", "status\n").starts_with("ok status round=1 households=1 ")
+    expect send("after", "publish oak high 3\n") == "ok published number=2\n"
   })
 }

@@ -2,8 +2,11 @@
 import net
 import shared_state
 import tasks
+import server/auth_throttle
+import server/config
 import server/listener
 import ./classroom { Shared }
+import ./commands { Client }
 import ./name { Name }
 import ./protocol { max_line_size }
 import ./refusal { Refusal }
@@ -21,31 +24,43 @@ fn leave(student: Name) {
   shared_state.change(Shared, (room, _) => room.leave(student))
 }
 
-pub fn handle_connection(edit connection: listener.Connection) {
+pub fn handle_connection(edit connection: listener.Connection, teachers: config.Tokens) {
   connection.mark_idle()
   line = connection.read_line(max_line_size).utf8_lossy()
 
   // A refused first line closes the connection, since the client may be speaking another protocol.
-  sign_in(edit connection, line) catch Refusal(refusal) { connection.send(refusal.line()) }
+  sign_in(edit connection, line, teachers) catch Refusal(refusal) {
+    connection.send(refusal.line())
+  }
 }
 
-fn sign_in(edit connection: listener.Connection, line: Str) {
+fn sign_in(edit connection: listener.Connection, line: Str, teachers: config.Tokens) {
   match protocol.parse_sign_in(line) {
     :join(student) => {
       shared_state.change(Shared, (room, _) => room.join(student))
       seat = Seat { student }
       connection.send("ok joined name={seat.student}\n")
-      serve(edit connection)
+      serve(edit connection, :student(seat.student))
+    }
+    :teach(token) => match auth_throttle.verify_token_text(connection.socket, token, teachers) {
+      :invalid => fail Refusal.bad_token
+      :try_later => fail Refusal.try_later
+      :valid(_) => {
+        connection.send("ok teaching\n")
+        serve(edit connection, :teacher)
+      }
     }
   }
 }
 
-fn serve(edit connection: listener.Connection) {
+fn serve(edit connection: listener.Connection, client: Client) {
   connection.idle_timeout = forever  // A class mostly listens. TCP keepalive drops a dead client.
   loop {
     connection.mark_idle()
-    _ = connection.read_line(max_line_size)
-    connection.send(Refusal.unknown_command.line())
+    line = connection.read_line(max_line_size).utf8_lossy()
+    if line.is_blank() { continue }
+    reply = commands.run(client, protocol.parse_command(line)) catch refusal { refusal.line() }
+    connection.send(reply)
   }
 }
 
