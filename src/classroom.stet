@@ -5,6 +5,7 @@ import ./household { Household, Number }
 import ./name { Name }
 import ./refusal { Refusal }
 import ./round { Round }
+import ./sampling { Subscription }
 
 pub shared port Shared = SharedState<Classroom>
 
@@ -29,7 +30,13 @@ pub fn Classroom.leave(edit self, student: Name) { @connected.remove(student) }
 
 pub fn Classroom.publish(edit self, household: Household) -> Number { @open.publish(household) }
 
+// Returns the number of the round that the subscription is for.
+pub fn Classroom.subscribe(edit self, student: Name, subscription: Subscription) -> Int {
+  @open.subscribe(student, subscription)
+  @open.number
+}
+
 pub fn Classroom.status(self) -> Text {
   "ok status round={@open.number} households={@open.household_count()} "
-    + "connected={@connected.size()}\n"
+    + "connected={@connected.size()} subscribed={@open.subscriber_count()}\n"
 }

@@ -4,6 +4,11 @@ import ./classroom { Shared }
 import ./name { Name }
 import ./protocol { Command }
 import ./refusal { Refusal }
+import ./sampling { Subscription }
+import ./wording
+
+// A seed that the broker picks is short enough to write down.
+const picked_seeds = 1_000_000
 
 pub type Client = teacher | student(Name)
 
@@ -14,6 +19,12 @@ pub fn run(client: Client, command: Command) -> Text {
       if client is not :teacher { fail Refusal.teacher_only }
       number = shared_state.change(Shared, (room, _) => room.publish(household))
       "ok published number={number}\n"
+    }
+    :subscribe(method, seed) => {
+      :student(student) = client else fail Refusal.student_only
+      subscription = Subscription { method, seed: seed else Random.below(picked_seeds) }
+      round = shared_state.change(Shared, (room, _) => room.subscribe(student, subscription))
+      "ok subscribed round={round} {wording.subscription_text(subscription)}\n"
     }
   }
 }

@@ -104,3 +104,18 @@ test "a round outlasts its teacher's connection, and a bad household isn't count
     expect send("after", "publish oak high 3\n") == "ok published number=2\n"
   })
 }
+
+test "a student can change a subscription until the first household" {
+  with_server(() => {
+    teach("teacher")
+    join("ann")
+    expect send("teacher", "subscribe random 5%\n") == Refusal.student_only.line()
+    expect send("ann", "subscribe random 5%\n").starts_with("ok subscribed round=1 random 5% seed=")
+    expect send("ann", "subscribe cluster 0.010% seed=7\n")
+      == "ok subscribed round=1 cluster 0.01% seed=7\n"
+
+    _ = send("teacher", "publish elm low 1\n")
+    expect send("ann", "subscribe random 5%\n") == Refusal.already_sampling.line()
+    expect send("ann", "status\n") == "ok status round=1 households=1 connected=1 subscribed=1\n"
+  })
+}

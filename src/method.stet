@@ -14,6 +14,17 @@ pub type Method =
   | cluster(Rate)                                    // each whole neighborhood by chance
   | stratified(low: Rate, middle: Rate, high: Rate)  // each household by its group's chance
 
+pub type Kind = random | systematic | cluster | stratified
+
+pub fn Method.kind(self) -> Kind {
+  match self {
+    :random(_) => :random
+    :systematic(_) => :systematic
+    :cluster(_) => :cluster
+    :stratified(_, _, _) => :stratified
+  }
+}
+
 // A household is picked in `wins` of `outcomes` draws, which are equally likely.
 pub data Chance { wins: Int, outcomes: Int } where 1 <= wins <= outcomes <= 10_000
 

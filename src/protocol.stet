@@ -1,14 +1,16 @@
 // Reads the lines that clients send.
 import ./household { Group, Household, Income }
+import ./method { Method, Percent, Rate, Step }
 import ./name { Name, parse_name }
 import ./refusal { Refusal }
+import ./sampling { Seed }
 
 pub const max_line_size = 256
 
 // A connection's first line.
 pub type SignIn = join(Name) | teach(token: Text)
 
-pub type Command = status | publish(Household)
+pub type Command = status | publish(Household) | subscribe(Method, Seed?)
 
 pub fn parse_sign_in(line: Str) -> SignIn {
   match line.words().list() {
@@ -23,6 +25,7 @@ pub fn parse_command(line: Str) -> Command {
   match words {
     ["status"] => :status
     ["publish", ..] => :publish(parse_household(words[1..]))
+    ["subscribe", ..] => parse_subscribe(words[1..])
     else => fail Refusal.unknown_command
   }
 }
@@ -37,3 +40,39 @@ fn parse_household(words: [Str]) -> Household {
 }
 
 fn parse_income(word: Str) -> Income? { Income.of(try word.parse_digits(10)) }
+
+fn parse_subscribe(words: [Str]) -> Command {
+  digits = words.last()?.strip_prefix("seed=") else return :subscribe(parse_method(words), none)
+  seed = parse_seed(digits) else fail Refusal.bad_seed
+  :subscribe(parse_method(words[..words.size - 1]), seed)
+}
+
+fn parse_seed(word: Str) -> Seed? { Seed.of(try word.parse_digits(10)) }
+
+fn parse_method(words: [Str]) -> Method {
+  match words {
+    ["random", rate] => :random(parse_rate(rate))
+    ["systematic", step] => :systematic(parse_step(step) else fail Refusal.bad_step)
+    ["cluster", rate] => :cluster(parse_rate(rate))
+    ["stratified", _, _, _] =>
+      :stratified(group_rate(words, :low), group_rate(words, :middle), group_rate(words, :high))
+    else => fail Refusal.bad_method
+  }
+}
+
+fn parse_step(word: Str) -> Step? { Step.of(try word.parse_digits(10)) }
+
+// The percent sign is required, so that 0.5 can't be meant as a half and taken as 0.5%.
+fn parse_rate(word: Str) -> Rate {
+  number = word.strip_suffix("%") else fail Refusal.bad_rate
+  percent = Percent.read(number) else fail Refusal.bad_rate
+  Rate.of(percent) else fail Refusal.bad_rate
+}
+
+fn group_rate(words: [Str], group: Group) -> Rate {
+  for word in words {
+    if word.strip_prefix("{group.name}=") is some(rate) { return parse_rate(rate) }
+  }
+
+  fail Refusal.bad_method
+}

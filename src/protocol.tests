@@ -1,3 +1,6 @@
+import ./sampling { Subscription }
+import ./wording
+
 expect parse_command("publish  Elm middle 1000000000")
   == :publish(Household { neighborhood: "elm", group: :middle, income: 1_000_000_000 })
 
@@ -10,6 +13,30 @@ expect parse_command(
 ) fails :bad_income
 
 expect parse_command("publish elm=1 low 5") fails :bad_name
+
+expect parse_command("subscribe random 2.5%") == :subscribe(:random(2.5), none)
+
+expect parse_command("subscribe stratified high=3% low=1% middle=2% seed=0")
+  == :subscribe(:stratified(1, 2, 3), 0)
+
+expect parse_command(
+  "subscribe cluster {each("0%", "0.001%", "100.01%", "-5%", "0.5", "%")}"
+) fails :bad_rate
+
+expect parse_command("subscribe systematic {each("0", "10001", "10%")}") fails :bad_step
+
+expect parse_command(
+  "subscribe random 5% seed={each("", "-1", "9223372036854775808")}"
+) fails :bad_seed
+
+expect parse_command(
+  "subscribe {each("", "seed=1", "lucky 5%", "stratified low=1%", "stratified low=1% low=2% high=3%")}"
+) fails :bad_method
+
+test "a subscription reads back as the broker words it" (subscription: Subscription) {
+  expect parse_command("subscribe {wording.subscription_text(subscription)}")
+    == :subscribe(subscription.method, subscription.seed)
+}
 
 test "no line crashes a parser" (line: Text) {
   _ = parse_sign_in(line) catch _ {}

@@ -1,18 +1,43 @@
-// One round: the households that have been published in it.
-import shared_state { Queue, Visitor }
+// One round: the households that have been published in it, and who is sampling them.
+import shared_state { Queue, Table, Visitor }
 import ./household { Household, Number, max_households }
+import ./name { Name }
 import ./refusal { Refusal }
+import ./sampling { Subscription }
 
-pub type Round { pub readonly number: Int, households: Queue<Household> = Queue() }
+const max_subscribers = 500
+
+pub type Round {
+  pub readonly number: Int,
+  households: Queue<Household> = Queue(),
+  subscriptions: Table<Name, Subscription> = Table(),
+}
 
 pub fn Round.new(number: Int) -> Round { Round { number } }
 
-pub fn Round.visit_tables(edit self, edit visitor: Visitor) { @households.visit(edit visitor) }
+pub fn Round.visit_tables(edit self, edit visitor: Visitor) {
+  @households.visit(edit visitor)
+  @subscriptions.visit(edit visitor)
+}
 
 pub fn Round.household_count(self) -> Size { @households.size() }
+
+pub fn Round.subscriber_count(self) -> Size { @subscriptions.size() }
 
 pub fn Round.publish(edit self, household: Household) -> Number {
   if @households.size() >= max_households { fail Refusal.round_full }
   @households.push_back(household)
   @households.size()
+}
+
+// A subscription can be replaced until the first household, and after that it's fixed.
+pub fn Round.subscribe(edit self, student: Name, subscription: Subscription) {
+  if subscription.method.is_census() { fail Refusal.census }
+  if @subscriptions.has(student) {
+    if not @households.is_empty() { fail Refusal.already_sampling }
+  } else if @subscriptions.size() >= max_subscribers {
+    fail Refusal.class_full
+  }
+
+  @subscriptions.put(student, subscription)
 }
