@@ -1,7 +1,6 @@
 // Decides who may run each command, runs it, and words the reply.
 import shared_state
-import ./classroom { Shared }
-import ./name { Name }
+import ./classroom { Client, Shared }
 import ./protocol { Command }
 import ./refusal { Refusal }
 import ./sampling { Subscription }
@@ -10,14 +9,12 @@ import ./wording
 // A seed that the broker picks is short enough to write down.
 const picked_seeds = 1_000_000
 
-pub type Client = teacher | student(Name)
-
 pub fn run(client: Client, command: Command) -> Text {
   match command {
     :status => shared_state.read(Shared, room => room.status())
     :publish(household) => {
       if client is not :teacher { fail Refusal.teacher_only }
-      number = shared_state.change(Shared, (room, _) => room.publish(household))
+      number = shared_state.change(Shared, (room, tx) => room.publish(edit tx, household))
       "ok published number={number}\n"
     }
     :subscribe(method, seed) => {

@@ -1,7 +1,7 @@
 // These tests run the real main on a simulated network and clock, so a wait takes no time and a
 // race can be repeated.
 import tasks
-import server/scenarios { checkpoint, close, send_sigterm, wait, write_bytes }
+import server/scenarios { checkpoint, close, send_sigterm, wait, write_bytes, write_bytes_until }
 import ./refusal { Refusal }
 
 with scenarios
@@ -25,6 +25,26 @@ fn teach(connection: Str) {
 
 fn join(student: Str) {
   expect send(student, "join {student}\n") == "ok joined name={student}\n"
+}
+
+fn subscribe(student: Str, method: Str) {
+  join(student)
+  expect send(student, "subscribe {method}\n").starts_with("ok subscribed")
+}
+
+// Publishes households whose neighborhood, group and income all follow from their number.
+fn publish(first: Int, last: Int) {
+  groups = ["low", "middle", "high"]
+  for start in first..=last by 500 {
+    end = min(start + 499, last)
+    var lines = ""
+    for n in start..=end { lines.add("publish n{n % 10} {groups[n % 3]} {100 * n}\n") }
+    expect send("teacher", lines).ends_with("ok published number={end}\n")
+  }
+}
+
+fn households_in(text: Str) -> List<Text> {
+  text.lines().filter(line => line.starts_with("household ")).map(line => copy line)
 }
 
 test "a name belongs to one connection, until that ends" {
@@ -117,5 +137,74 @@ test "a student can change a subscription until the first household" {
     _ = send("teacher", "publish elm low 1\n")
     expect send("ann", "subscribe random 5%\n") == Refusal.already_sampling.line()
     expect send("ann", "status\n") == "ok status round=1 households=1 connected=1 subscribed=1\n"
+  })
+}
+
+test "a selected household is sent at once, with its weight, and only to its subscriber" {
+  with_server(() => {
+    teach("teacher")
+    join("idle")
+    subscribe("ann", "stratified low=0.01% middle=0.01% high=100% seed=1")
+    expect send("teacher", "publish elm low 9000\npublish Oak high 250000\n")
+      == "ok published number=1\nok published number=2\n"
+    expect receive("ann")
+      == "household number=2 neighborhood=oak group=high income=250000 weight=1\n"
+    expect receive("idle") == ""
+  })
+}
+
+test "a neighborhood sample has whole neighborhoods" {
+  with_server(() => {
+    teach("teacher")
+    subscribe("ann", "cluster 40% seed=3")
+    publish(1, 60)
+    sample = households_in(receive("ann"))
+    counts = List.filled_by(10, n => sample.count(line => line.contains(" neighborhood=n{n} ")))
+    expect Set.of(counts) == Set.of([0, 6])
+    expect sample.all(line => line.ends_with(" weight=2.5"))
+  })
+}
+
+test "a seed gives the same sample alone, in a crowd, late, or after a reconnection" {
+  method =
+    each("random 30%", "systematic 10", "cluster 50%", "stratified low=10% middle=20% high=50%")
+  var alone = List<Text>()
+  with_server(() => {
+    teach("teacher")
+    subscribe("ann", "{method} seed=5")
+    publish(1, 600)
+    alone = households_in(receive("ann"))
+  })
+
+  expect alone.size >= 60
+  with_server(() => {
+    teach("teacher")
+    subscribe("bob", "{method} seed=6")
+    subscribe("cat", "{method} seed=5")
+    subscribe("dan", "{method} seed=5")
+    publish(1, 50)
+    close("bob")
+    close("dan")
+    subscribe("eve", "random 50%")
+    publish(51, 600)
+    expect households_in(receive("cat")) == alone
+    expect households_in(send("late", "join late\nsubscribe {method} seed=5\n")) == alone
+    expect households_in(send("dan", "join dan\n")) == alone
+  })
+}
+
+test "a student who stops reading holds nobody up, and misses nothing" {
+  with_server(() => {
+    teach("teacher")
+    subscribe("slow", "systematic 2 seed=1")
+    subscribe("quick", "systematic 2 seed=1")
+    var sample = ""
+    for start in 1..4000 by 500 {
+      publish(start, start + 499)
+      sample.add(receive("quick"))
+    }
+
+    expect households_in(sample).size == 2000
+    expect write_bytes_until("slow", [], 5s, _ => false).bytes() == sample
   })
 }

@@ -3,9 +3,10 @@ import shared_state { Queue, Table, Visitor }
 import ./household { Household, Number, max_households }
 import ./name { Name }
 import ./refusal { Refusal }
-import ./sampling { Subscription }
+import ./sampling { Record, Subscription }
 
 const max_subscribers = 500
+const batch_size = 512  // how many households one read of the shared state looks through
 
 pub type Round {
   pub readonly number: Int,
@@ -40,4 +41,24 @@ pub fn Round.subscribe(edit self, student: Name, subscription: Subscription) {
   }
 
   @subscriptions.put(student, subscription)
+}
+
+// Whether a subscriber has households to look through, after the first `skipped`.
+pub fn Round.has_more_for(self, student: Name, skipped: Size) -> Bool {
+  skipped < @households.size() and @subscriptions.has(student)
+}
+
+// A piece of a student's sample, from the households up to number `through`.
+pub data Batch { records: List<Record>, through: Size }
+
+pub fn Round.batch_for(self, student: Name, skipped: Size) -> Batch {
+  require @has_more_for(student, skipped)
+
+  through = min(skipped + batch_size, @households.size())
+  records = @subscriptions.at(student).sample(skipped, @households_between(skipped, through))
+  Batch { records, through }
+}
+
+fn Round.households_between(self, start: Size, end: Size) -> List<Household> {
+  List.filled_by(end - start, i => @households.get(start + i) else panic("it was published"))
 }

@@ -1,15 +1,16 @@
-// Handles one connection: it signs the client in, and then answers each line.
+// Handles one connection: it signs the client in, and then answers each line and sends the news.
 import net
 import shared_state
 import tasks
 import server/auth_throttle
 import server/config
 import server/listener
-import ./classroom { Shared }
-import ./commands { Client }
+import ./classroom { Client, Cursor, Shared }
+import ./commands
 import ./name { Name }
 import ./protocol { max_line_size }
 import ./refusal { Refusal }
+import ./wording
 
 pub const options: listener.Options = listener.Options {
   shutdown_timeout: 4s,
@@ -39,28 +40,44 @@ fn sign_in(edit connection: listener.Connection, line: Str, teachers: config.Tok
     :join(student) => {
       shared_state.change(Shared, (room, _) => room.join(student))
       seat = Seat { student }
-      connection.send("ok joined name={seat.student}\n")
-      serve(edit connection, :student(seat.student))
+      serve(edit connection, :student(seat.student), "ok joined name={seat.student}\n")
     }
     :teach(token) => match auth_throttle.verify_token_text(connection.socket, token, teachers) {
       :invalid => fail Refusal.bad_token
       :try_later => fail Refusal.try_later
-      :valid(_) => {
-        connection.send("ok teaching\n")
-        serve(edit connection, :teacher)
-      }
+      :valid(_) => serve(edit connection, :teacher, "ok teaching\n")
     }
   }
 }
 
-fn serve(edit connection: listener.Connection, client: Client) {
+fn serve(edit connection: listener.Connection, client: Client, welcome: Str) {
+  var cursor = shared_state.read(Shared, room => room.first_cursor())
+  connection.send(welcome)
   connection.idle_timeout = forever  // A class mostly listens. TCP keepalive drops a dead client.
   loop {
+    catch_up(edit connection, client, edit cursor)
     connection.mark_idle()
-    line = connection.read_line(max_line_size).utf8_lossy()
-    if line.is_blank() { continue }
-    reply = commands.run(client, protocol.parse_command(line)) catch refusal { refusal.line() }
-    connection.send(reply)
+    line = connection.read_line_or(
+      max_line_size,
+      classroom.news,
+      () => shared_state.read(Shared, room => room.has_news(client, cursor)),
+    ) else continue
+
+    // News may have come with the line, and it has to be sent before the reply that follows it.
+    catch_up(edit connection, client, edit cursor)
+    connection.send(answer(client, line.utf8_lossy()))
+  }
+}
+
+fn answer(client: Client, line: Str) -> Text {
+  if line.is_blank() { return "" }
+  commands.run(client, protocol.parse_command(line)) catch refusal { refusal.line() }
+}
+
+fn catch_up(edit connection: listener.Connection, client: Client, edit cursor: Cursor) {
+  while shared_state.read(Shared, room => room.delivery(client, cursor)) is some(delivery) {
+    connection.send(delivery.records.map(wording.record_line).join(""))
+    cursor = delivery.next
   }
 }
 
