@@ -1,0 +1,54 @@
+// The class's estimates beside the true average, grouped by method.
+import ./average { Dollars }
+import ./household { Household, max_households }
+import ./method { Kind }
+import ./name { Name }
+import ./sampling { Subscription }
+
+pub data Subscriber { student: Name, subscription: Subscription }
+pub data Entry { subscriber: Subscriber, sample_size: Size, estimate: Dollars? }
+pub data Section { kind: Kind, entries: List<Entry> }
+pub data Comparison { households: Size, true_average: Dollars, sections: List<Section> }
+
+// There's a section for each method that someone used, with its students in the order given.
+pub fn compare(households: [Household], subscribers: [Subscriber]) -> Comparison {
+  require 1 <= households.size <= max_households
+
+  entries = subscribers.map(subscriber => entry_for(subscriber, households))
+  Comparison {
+    households: households.size,
+    true_average: average.true_average(households),
+    sections: by_method(entries),
+  }
+}
+
+fn entry_for(subscriber: Subscriber, households: [Household]) -> Entry {
+  require households.size <= max_households
+
+  records = subscriber.subscription.sample(0, households)
+  Entry { subscriber, sample_size: records.size, estimate: average.estimate(records) }
+}
+
+fn by_method(entries: [Entry]) -> List<Section> {
+  var sections = List<Section>()
+  for kind in Kind.all {
+    members = entries.filter(entry => entry.subscriber.subscription.method.kind() == kind)
+    if not members.is_empty() { sections.push(Section { kind, entries: members }) }
+  }
+
+  sections
+}
+
+// How a method did. `typical_error` is the average distance from the true average.
+pub data Summary { mean: Dollars, lowest: Dollars, highest: Dollars, typical_error: Dollars }
+
+// Empty samples are left out. Returns none if there were no others.
+pub fn Section.summary(self, true_average: Dollars) -> Summary? {
+  estimates = @entries.filter_map(entry => entry.estimate)
+  lowest = try estimates.min()
+  highest = try estimates.max()
+  errors = estimates.map(estimate => (estimate - true_average).abs())
+  Summary { mean: mean(estimates), lowest, highest, typical_error: mean(errors) }
+}
+
+fn mean(amounts: [Dollars]) -> Dollars { amounts.sum().div(amounts.size, :half_up) }
