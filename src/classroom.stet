@@ -3,13 +3,17 @@
 //
 // Nothing is queued for a client. Each connection keeps a Cursor, and asks for what comes after it.
 // So a late student gets the whole sample, and a slow one holds nobody up.
-import shared_state { SharedState, Table, Tx, Visitor }
+import shared_state { Queue, SharedState, Table, Tx, Visitor }
 import tasks
+import ./comparison { Comparison }
 import ./household { Household, Number }
 import ./name { Name }
 import ./refusal { Refusal }
 import ./round { Round }
 import ./sampling { Record, Subscription }
+
+// How many ended rounds are kept for clients that are still reading them.
+const kept_rounds = 8
 
 // Woken when a client may have something new to be sent.
 pub const news = tasks.Notify.new()
@@ -18,14 +22,19 @@ pub type Client = teacher | student(Name)
 
 pub shared port Shared = SharedState<Classroom>
 
+// Only a round that has ended has a true average.
+type EndedRound { round: Round, comparison: Frozen<Comparison> }
+
 pub type Classroom {
   connected: Table<Name, Bool> = Table(),  // the students who have a connection, as a set
   open: Round = Round.new(1),
+  ended: Queue<Frozen<EndedRound>> = Queue(),  // the rounds just before the open one, oldest first
 }
 
 fn Classroom.visit_tables(edit self, edit visitor: Visitor) {
   @connected.visit(edit visitor)
   @open.visit_tables(edit visitor)
+  @ended.visit(edit visitor)
 }
 
 pub fn new() -> SharedState<Classroom> { shared_state.new(Classroom {}, Classroom.visit_tables) }
@@ -48,6 +57,17 @@ pub fn Classroom.subscribe(edit self, student: Name, subscription: Subscription)
   @open.number
 }
 
+// Ends the open round, opens the next, and returns the number of the one that ended.
+pub fn Classroom.end_round(edit self, edit tx: Tx) -> Int {
+  number = @open.number
+  comparison = Frozen.of(@open.compare())
+  round = replace(edit @open, Round.new(number + 1))
+  @ended.push_back(Frozen.of(EndedRound { round, comparison }))
+  if @ended.size() > kept_rounds { @ended.pop_front() }
+  tx.wake_all(news)
+  number
+}
+
 pub fn Classroom.status(self) -> Text {
   "ok status round={@open.number} households={@open.household_count()} "
     + "connected={@connected.size()} subscribed={@open.subscriber_count()}\n"
@@ -57,21 +77,33 @@ pub fn Classroom.status(self) -> Text {
 pub data Cursor { round: Int, skipped: Size = 0 }
 
 // What to send a client next, and where that leaves its cursor.
-pub data Delivery { records: List<Record>, next: Cursor }
+pub data Delivery { content: Content, next: Cursor }
+pub type Content = records(List<Record>) | results(Frozen<Comparison>)
+
+// The client's round is no longer kept.
+pub data FellBehind {}
 
 // A new connection starts at the beginning of the open round.
 pub fn Classroom.first_cursor(self) -> Cursor { Cursor { round: @open.number } }
 
 pub fn Classroom.has_news(self, client: Client, cursor: Cursor) -> Bool {
-  client is :student(student) and @open.has_more_for(student, cursor.skipped)
+  cursor.round < @open.number
+    or (client is :student(student) and @open.has_more_for(student, cursor.skipped))
 }
 
-// Returns none if the client is up to date.
+// Returns none if the client is up to date. A round's results come after the last of its records.
 pub fn Classroom.delivery(self, client: Client, cursor: Cursor) -> Delivery? {
-  if client is :student(student) and @open.has_more_for(student, cursor.skipped) {
-    batch = @open.batch_for(student, cursor.skipped)
-    return Delivery { records: batch.records, next: Cursor { ..cursor, skipped: batch.through } }
-  }
+  require cursor.round <= @open.number
 
-  none
+  if cursor.round == @open.number { return next_records(@open, client, cursor) }
+  ended = @ended.get(@ended.size() - (@open.number - cursor.round)) else fail FellBehind {}
+  next_records(ended.round, client, cursor)
+    else Delivery { content: :results(ended.comparison), next: Cursor { round: cursor.round + 1 } }
+}
+
+fn next_records(round: Round, client: Client, cursor: Cursor) -> Delivery? {
+  :student(student) = client else return none
+  if not round.has_more_for(student, cursor.skipped) { return none }
+  batch = round.batch_for(student, cursor.skipped)
+  Delivery { content: :records(batch.records), next: Cursor { ..cursor, skipped: batch.through } }
 }

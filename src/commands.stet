@@ -17,6 +17,11 @@ pub fn run(client: Client, command: Command) -> Text {
       number = shared_state.change(Shared, (room, tx) => room.publish(edit tx, household))
       "ok published number={number}\n"
     }
+    :end => {
+      if client is not :teacher { fail Refusal.teacher_only }
+      round = shared_state.change(Shared, (room, tx) => room.end_round(edit tx))
+      "ok ended round={round}\n"
+    }
     :subscribe(method, seed) => {
       :student(student) = client else fail Refusal.student_only
       subscription = Subscription { method, seed: seed else Random.below(picked_seeds) }

@@ -208,3 +208,110 @@ test "a student who stops reading holds nobody up, and misses nothing" {
     expect write_bytes_until("slow", [], 5s, _ => false).bytes() == sample
   })
 }
+
+test "the true average is hidden until the teacher ends the round, and then everyone is told" {
+  with_server(() => {
+    teach("teacher")
+    join("idle")
+    subscribe("ann", "systematic 2 seed=2")
+    subscribe("gone", "systematic 2 seed=1")
+    close("gone")
+    expect send("teacher", "end\n") == Refusal.empty_round.line()
+    publish(1, 4)
+    expect send("ann", "end\nstatus\n") == """
+      household number=1 neighborhood=n1 group=middle income=100 weight=2
+      household number=3 neighborhood=n3 group=low income=300 weight=2
+      error teacher_only: only a teacher can do that
+      ok status round=1 households=4 connected=2 subscribed=2
+
+      """
+    expect receive("idle") + receive("teacher") == ""
+
+    results = """
+      results round=1 households=4 true_average=250.00
+      method systematic students=2 mean=250.00 lowest=200.00 highest=300.00 typical_error=50.00
+        student ann systematic 2 seed=2 size=2 estimate=200.00 error=-50.00
+        student gone systematic 2 seed=1 size=2 estimate=300.00 error=+50.00
+      done round=1
+
+      """
+    expect send("teacher", "end\n") == "ok ended round=1\n" + results
+    for student in ["ann", "idle"] { expect receive(student) == results }
+  })
+}
+
+test "the next round starts with no households and no subscriptions" {
+  with_server(() => {
+    teach("teacher")
+    subscribe("ann", "random 50% seed=1")
+    publish(1, 20)
+    _ = send("teacher", "end\n")
+    first_sample = households_in(receive("ann"))
+
+    publish(1, 20)
+    expect receive("ann") == ""
+    reply = send("ann", "subscribe random 50% seed=1\n")
+    expect reply.starts_with("ok subscribed round=2 ")
+    expect households_in(reply) == first_sample
+  })
+}
+
+test "a slow student gets the results of 8 rounds, and beyond that is cut off" {
+  rounds = each(8, 9)
+  with_server(() => {
+    teach("teacher")
+    subscribe("slow", "systematic 2 seed=1")
+    publish(1, 4000)
+    _ = send("teacher", "end\n" + "publish elm low 1\nend\n".repeat(rounds - 1))
+
+    reply = write_bytes_until("slow", [], 5s, _ => false)
+    text = reply.bytes().utf8_lossy()
+    if rounds == 8 {
+      expect households_in(text).size == 2000
+      expect text.count("\ndone round=") == 8
+    } else {
+      expect text.ends_with("weight=2\nbye you fell too far behind\n")
+      expect not text.contains("results")
+      expect reply.is_closed()
+    }
+  })
+}
+
+test "a student who is reading keeps up with a burst of rounds" {
+  with_server(() => {
+    teach("teacher")
+    join("ann")
+    _ = send("teacher", "publish elm low 1\nend\n".repeat(50))
+    expect receive("ann").count("\ndone round=") == 50
+  })
+}
+
+test "a subscription that races with the end is wholly in one round or the next" {
+  with_server(() => {
+    teach("teacher")
+    teach("assistant")
+    join("ann")
+    publish(1, 4)
+    lines = [
+      ("ann", "subscribe systematic 2 seed=2\n"),
+      ("teacher", "end\n"),
+      ("assistant", "end\n"),
+    ]
+    replies = simulate(only: [], () => tasks.map(lines, ((who, line)) => send(who, line)))
+    expect replies.count(reply => reply.contains("ok ended round=1\n")) == 1
+    expect replies.all(reply => reply.count("results round=") == 1)
+
+    ann = replies[0]
+    if ann.starts_with("ok subscribed round=1 ") {
+      expect households_in(ann.cut_text("results").0).size == 2
+      expect replies.all(reply => reply.contains("student ann systematic 2 seed=2 size=2 "))
+    } else {
+      expect ann == """
+        results round=1 households=4 true_average=250.00
+        done round=1
+        ok subscribed round=2 systematic 2 seed=2
+
+        """
+    }
+  })
+}

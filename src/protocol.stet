@@ -10,7 +10,7 @@ pub const max_line_size = 256
 // A connection's first line.
 pub type SignIn = join(Name) | teach(token: Text)
 
-pub type Command = status | publish(Household) | subscribe(Method, Seed?)
+pub type Command = status | publish(Household) | end | subscribe(Method, Seed?)
 
 pub fn parse_sign_in(line: Str) -> SignIn {
   match line.words().list() {
@@ -25,6 +25,7 @@ pub fn parse_command(line: Str) -> Command {
   match words {
     ["status"] => :status
     ["publish", ..] => :publish(parse_household(words[1..]))
+    ["end"] => :end
     ["subscribe", ..] => parse_subscribe(words[1..])
     else => fail Refusal.unknown_command
   }

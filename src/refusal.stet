@@ -18,6 +18,7 @@ pub table Refusal  | advice: Str {
   census           | "taking every household would give away the true average"
   already_sampling | "your sample has begun, so wait for the next round"
   class_full       | "a round has at most 500 subscribers"
+  empty_round      | "a round with no households has no average"
 }
 
 pub fn Refusal.line(self) -> Text { "error {@name}: {@advice}\n" }

@@ -1,5 +1,6 @@
 // One round: the households that have been published in it, and who is sampling them.
 import shared_state { Queue, Table, Visitor }
+import ./comparison { Comparison, Subscriber }
 import ./household { Household, Number, max_households }
 import ./name { Name }
 import ./refusal { Refusal }
@@ -57,6 +58,15 @@ pub fn Round.batch_for(self, student: Name, skipped: Size) -> Batch {
   through = min(skipped + batch_size, @households.size())
   records = @subscriptions.at(student).sample(skipped, @households_between(skipped, through))
   Batch { records, through }
+}
+
+// Compares everyone who subscribed, connected or not, in order of name.
+pub fn Round.compare(self) -> Comparison {
+  if @households.is_empty() { fail Refusal.empty_round }
+  subscribers = @subscriptions.keys()
+    .sorted()
+    .map(student => Subscriber { student, subscription: @subscriptions.at(student) })
+  comparison.compare(@households_between(0, @households.size()), subscribers)
 }
 
 fn Round.households_between(self, start: Size, end: Size) -> List<Household> {

@@ -5,7 +5,7 @@ import tasks
 import server/auth_throttle
 import server/config
 import server/listener
-import ./classroom { Client, Cursor, Shared }
+import ./classroom { Client, Cursor, FellBehind, Shared }
 import ./commands
 import ./name { Name }
 import ./protocol { max_line_size }
@@ -15,7 +15,9 @@ import ./wording
 pub const options: listener.Options = listener.Options {
   shutdown_timeout: 4s,
   files_per_connection: 0,
-  limits: tasks.Limits { cpu: :per_slice(10s), memory: (1 << 20) + 16 * max_line_size },
+  memory_per_connection: 256 << 10,  // a batch of records, or a round's results
+  // Ending a round takes a copy of its households.
+  limits: tasks.Limits { cpu: :per_slice(10s), memory: 128 << 20 },
 }
 
 // A student's hold on a name, which is released however the connection ends.
@@ -29,9 +31,13 @@ pub fn handle_connection(edit connection: listener.Connection, teachers: config.
   connection.mark_idle()
   line = connection.read_line(max_line_size).utf8_lossy()
 
-  // A refused first line closes the connection, since the client may be speaking another protocol.
-  sign_in(edit connection, line, teachers) catch Refusal(refusal) {
-    connection.send(refusal.line())
+  sign_in(edit connection, line, teachers) catch e {
+    match e {
+      // A refused first line closes the connection, since the client may speak another protocol.
+      Refusal(refusal) => connection.send(refusal.line())
+      FellBehind(_) => connection.send("bye you fell too far behind\n")
+      listener.EndReason(reason) => fail reason
+    }
   }
 }
 
@@ -76,7 +82,11 @@ fn answer(client: Client, line: Str) -> Text {
 
 fn catch_up(edit connection: listener.Connection, client: Client, edit cursor: Cursor) {
   while shared_state.read(Shared, room => room.delivery(client, cursor)) is some(delivery) {
-    connection.send(delivery.records.map(wording.record_line).join(""))
+    connection.send(match delivery.content {
+      :records(records) => records.map(wording.record_line).join("")
+      :results(comparison) => wording.comparison_lines(cursor.round, comparison.value)
+    })
+
     cursor = delivery.next
   }
 }
