@@ -83,6 +83,10 @@ test "a line that is too long ends the connection" {
   with_server(() => {
     reply = write_bytes("ann", "join {"a".repeat(300)}\n", 1s)
     expect reply.bytes() == "bye a line is at most 256 bytes\n"
+
+    teach("teacher")
+    expect send("teacher", "publish elm low 1\r\npublish elm low 2\r\n{" ".repeat(300)}end\n")
+      == "ok published number=1\nok published number=2\nbye a line is at most 256 bytes\n"
   })
 }
 

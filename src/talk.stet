@@ -7,16 +7,19 @@ import server/config
 import server/listener
 import ./classroom { Client, Cursor, FellBehind, Shared }
 import ./commands
+import ./household { max_households }
 import ./name { Name }
 import ./protocol { max_line_size }
 import ./refusal { Refusal }
 import ./wording
 
+const max_burst_reply_size = 16 << 10
+
 pub const options: listener.Options = listener.Options {
   shutdown_timeout: 4s,
   files_per_connection: 0,
   memory_per_connection: 256 << 10,  // a batch of records, or a round's results
-  // Ending a round takes a copy of its households.
+  // A teacher's connection can hold a population that it has yet to read, and a copy of a round.
   limits: tasks.Limits { cpu: :per_slice(10s), memory: 128 << 20 },
 }
 
@@ -58,21 +61,38 @@ fn sign_in(edit connection: listener.Connection, line: Str, teachers: config.Tok
 
 fn serve(edit connection: listener.Connection, client: Client, welcome: Str) {
   var cursor = shared_state.read(Shared, room => room.first_cursor())
-  connection.send(welcome)
+  send(edit connection, client, welcome)
   connection.idle_timeout = forever  // A class mostly listens. TCP keepalive drops a dead client.
   loop {
     catch_up(edit connection, client, edit cursor)
     connection.mark_idle()
-    line = connection.read_line_or(
-      max_line_size,
-      classroom.news,
-      () => shared_state.read(Shared, room => room.has_news(client, cursor)),
-    ) else continue
+    line = connection.read_line_or(max_line_size, classroom.news, () => has_news(client, cursor))
+      else continue
 
     // News may have come with the line, and it has to be sent before the reply that follows it.
     catch_up(edit connection, client, edit cursor)
-    connection.send(answer(client, line.utf8_lossy()))
+    var replies = answer(client, line.utf8_lossy())
+
+    // Every student is woken when this task next waits. So it first answers the other lines that
+    // have arrived, and the students take a burst of households in batches, not one at a time.
+    while replies.size < max_burst_reply_size and not has_news(client, cursor) {
+      replies.add(answer(client, take_buffered_line(edit connection) else break))
+    }
+
+    send(edit connection, client, replies)
   }
+}
+
+fn has_news(client: Client, cursor: Cursor) -> Bool {
+  shared_state.read(Shared, room => room.has_news(client, cursor))
+}
+
+// Never waits. A line that's unfinished or too long is left for the listener's own read.
+fn take_buffered_line(edit connection: listener.Connection) -> Text? {
+  size = try connection.buffered().first_items(max_line_size).find('\n')
+  line = connection.buffered()[..size].utf8_lossy()
+  connection.skip(size + 1)
+  line
 }
 
 fn answer(client: Client, line: Str) -> Text {
@@ -82,12 +102,25 @@ fn answer(client: Client, line: Str) -> Text {
 
 fn catch_up(edit connection: listener.Connection, client: Client, edit cursor: Cursor) {
   while shared_state.read(Shared, room => room.delivery(client, cursor)) is some(delivery) {
-    connection.send(match delivery.content {
+    send(edit connection, client, match delivery.content {
       :records(records) => records.map(wording.record_line).join("")
       :results(comparison) => wording.comparison_lines(cursor.round, comparison.value)
     })
 
     cursor = delivery.next
+    connection.mark_idle()
+
+    // A long replay mustn't hold up the class. Only a shutdown cancels a connection.
+    if not tasks.yield_now() { fail listener.EndReason.draining }
+  }
+}
+
+// A teacher may send a whole population before she reads a reply. If the broker stopped reading
+// while it waited for her, each would wait for the other.
+fn send(edit connection: listener.Connection, client: Client, text: Str) {
+  match client {
+    :teacher => connection.send_while_reading(text, max_households * max_line_size)
+    :student(_) => connection.send(text)
   }
 }
 
