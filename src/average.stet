@@ -4,15 +4,25 @@ import ./sampling { Record }
 
 pub type Dollars = Decimal(2)
 
+spec fn is_nearest(value: Int, total: Int, count: Int) -> Bool {
+  2 * (value * count - total).abs() <= count
+}
+
 // Divides by `count`, and rounds a half up.
 fn nearest(total: i128, count: i128) -> Int {
   require total >= 0, count > 0
+  claim is_nearest(result, total, count)
 
   Int((2 * total + count) / (2 * count))
 }
 
 pub fn true_average(households: [Household]) -> Dollars {
   require 1 <= households.size <= max_households
+  claim is_nearest(
+    result.units,
+    100 * households.sum(household => household.income),
+    households.size,
+  )
 
   Dollars.units(nearest(100 * i128(households.sum(household => household.income)), households.size))
 }
@@ -21,13 +31,25 @@ pub fn true_average(households: [Household]) -> Dollars {
 // student can check it by hand. An empty sample has none.
 pub fn estimate(records: [Record]) -> Dollars? {
   require records.size <= max_households
+  claim (result is none) == records.is_empty()
+  claim if result is some(average) {
+    is_nearest(average.units, 100 * weighted_total(records), total_weight(records))
+  }
 
   if records.is_empty() { return none }
   var total = i128(0), weights = 0
-  for record in records {
+  for at, record in records {
+    invariant total == weighted_total(records[..at]) and weights == total_weight(records[..at])
+
     total += record.weight.units * record.household.income
     weights += record.weight.units
   }
 
   Dollars.units(nearest(100 * total, weights))
 }
+
+spec fn weighted_total(records: [Record]) -> Int {
+  records.sum(record => record.weight.units * record.household.income)
+}
+
+spec fn total_weight(records: [Record]) -> Int { records.sum(record => record.weight.units) }

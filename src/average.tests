@@ -18,3 +18,9 @@ test "the largest round doesn't overflow" {
   expect true_average(List.filled(max_households, earning(max_income))) == 1_000_000_000
   expect estimate(List.filled(max_households, weighted(max_income, 10_000))) == 1_000_000_000
 }
+
+test "an estimate is never outside the incomes that were sampled" (records: List<Record>) {
+  average = estimate(records) else return
+  expect records.any(record => Dollars(record.household.income) <= average)
+  expect records.any(record => Dollars(record.household.income) >= average)
+}

@@ -40,11 +40,17 @@ fn Classroom.visit_tables(edit self, edit visitor: Visitor) {
 pub fn new() -> SharedState<Classroom> { shared_state.new(Classroom {}, Classroom.visit_tables) }
 
 pub fn Classroom.join(edit self, student: Name) {
+  claim identical(@open, old @open) and identical(@ended, old @ended)
+
   if @connected.has(student) { fail Refusal.name_taken }
   @connected.put(student, true)
 }
 
-pub fn Classroom.leave(edit self, student: Name) { @connected.remove(student) }
+pub fn Classroom.leave(edit self, student: Name) {
+  claim identical(@open, old @open) and identical(@ended, old @ended)
+
+  @connected.remove(student)
+}
 
 pub fn Classroom.publish(edit self, edit tx: Tx, household: Household) -> Number {
   tx.wake_all(news)
@@ -94,6 +100,11 @@ pub fn Classroom.has_news(self, client: Client, cursor: Cursor) -> Bool {
 // Returns none if the client is up to date. A round's results come after the last of its records.
 pub fn Classroom.delivery(self, client: Client, cursor: Cursor) -> Delivery? {
   require cursor.round <= @open.number
+
+  // A client in the open round gets no results.
+  claim if succeeds and result is some(delivery) and delivery.content is :results(_) {
+    cursor.round < @open.number
+  }
 
   if cursor.round == @open.number { return next_records(@open, client, cursor) }
   ended = @ended.get(@ended.size() - (@open.number - cursor.round)) else fail FellBehind {}

@@ -10,6 +10,11 @@ import ./wording
 const picked_seeds = 1_000_000
 
 pub fn run(client: Client, command: Command) -> Text {
+  // A student can't add to the population, or bring the true average out early.
+  claim if client is not :teacher {
+    classroom.Classroom.publish never called and classroom.Classroom.end_round never called
+  }
+
   match command {
     :status => shared_state.read(Shared, room => room.status())
     :publish(household) => {

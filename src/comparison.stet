@@ -29,10 +29,21 @@ fn entry_for(subscriber: Subscriber, households: [Household]) -> Entry {
   Entry { subscriber, sample_size: records.size, estimate: average.estimate(records) }
 }
 
+fn Entry.kind(self) -> Kind { @subscriber.subscription.method.kind() }
+
 fn by_method(entries: [Entry]) -> List<Section> {
+  // Nobody is listed under another method, and nobody is left out.
+  claim every section in result {
+    every entry in section.entries { entry.kind() == section.kind }
+  }
+
+  claim every entry in entries {
+    any section in result { section.entries.has(entry) }
+  }
+
   var sections = List<Section>()
   for kind in Kind.all {
-    members = entries.filter(entry => entry.subscriber.subscription.method.kind() == kind)
+    members = entries.filter(entry => entry.kind() == kind)
     if not members.is_empty() { sections.push(Section { kind, entries: members }) }
   }
 

@@ -8,8 +8,12 @@ import net
 import tasks
 import server/config
 import server/listener
+import ./average
 import ./classroom { Shared }
 import ./talk
+
+// The true average isn't even worked out, except in ending a round.
+claim never uses average.true_average except [classroom.Classroom.end_round]
 
 data Options is cli.Cli {
   listen: net.Address,  // where the teacher and the students connect

@@ -34,6 +34,20 @@ pub fn Round.publish(edit self, household: Household) -> Number {
 
 // A subscription can be replaced until the first household, and after that it's fixed.
 pub fn Round.subscribe(edit self, student: Name, subscription: Subscription) {
+  // Nobody else's subscription changes, and nor does the population.
+  claim every other: Name {
+    other == student or identical(@subscriptions.get(other), (old @subscriptions).get(other))
+  }
+
+  claim identical(@households, old @households)
+
+  // A sample that has begun is never redrawn, and no sample is sure to be the whole population.
+  claim if (old @subscriptions).has(student) and not @households.is_empty() { fails }
+  claim if succeeds {
+    identical(@subscriptions.get(student), some(subscription))
+      and not subscription.method.is_census()
+  }
+
   if subscription.method.is_census() { fail Refusal.census }
   if @subscriptions.has(student) {
     if not @households.is_empty() { fail Refusal.already_sampling }

@@ -3,7 +3,7 @@
 // depend on other students, or on when and in what pieces it's worked out.
 import siphash
 import ./household { Household, Number, max_households }
-import ./method { Method, Weight }
+import ./method { Method, Step, Weight }
 
 pub type Seed = Int where it >= 0
 pub data Subscription { method: Method, seed: Seed }
@@ -34,8 +34,28 @@ pub fn Subscription.sample(self, skipped: Size, households: [Household]) -> List
     uses nothing {
   require skipped + households.size <= max_households
 
+  // Each record is a true copy of a selected household, with that household's weight.
+  claim every record in result { is_selected_copy(self, skipped, households, record) }
+
+  // Every selected household is there, once and in order.
+  claim every index, household in households {
+    if @selects(skipped + index + 1, household) { has_number(result, skipped + index + 1) }
+  }
+
+  claim every i in 1..result.size { result[i - 1].number < result[i].number }
+
   var records = List<Record>()
   for index, household in households {
+    invariant every record in records {
+      record.number <= skipped + index and is_selected_copy(self, skipped, households, record)
+    }
+
+    invariant every done in 0..index {
+      if @selects(skipped + done + 1, households[done]) { has_number(records, skipped + done + 1) }
+    }
+
+    invariant every i in 1..records.size { records[i - 1].number < records[i].number }
+
     number = skipped + index + 1
     if @selects(number, household) {
       records.push(Record { number, household, weight: @method.weight(household.group) })
@@ -43,4 +63,51 @@ pub fn Subscription.sample(self, skipped: Size, households: [Household]) -> List
   }
 
   records
+}
+
+spec fn has_number(records: [Record], number: Int) -> Bool {
+  any record in records { record.number == number }
+}
+
+spec fn is_selected_copy(
+  subscription: Subscription,
+  skipped: Size,
+  households: [Household],
+  record: Record,
+) -> Bool {
+  skipped < record.number <= skipped + households.size
+    and record.household == households[record.number - skipped - 1]
+    and subscription.selects(record.number, record.household)
+    and record.weight == subscription.method.weight(record.household.group)
+}
+
+// A neighborhood is never split: if one household is in a cluster sample, so are its neighbors.
+pub proof fn neighborhoods_are_whole(
+  subscription: Subscription,
+  households: [Household],
+  first: Size,
+  second: Size,
+) {
+  require subscription.method is :cluster(_)
+  require households.size <= max_households, first < households.size, second < households.size
+  require households[first].neighborhood == households[second].neighborhood
+
+  claim has_number(subscription.sample(0, households), first + 1)
+    == has_number(subscription.sample(0, households), second + 1)
+}
+
+// After a household that a systematic sample takes, the next one is exactly a step later.
+pub proof fn steps_are_even(
+  step: Step,
+  seed: Seed,
+  taken: Number,
+  later: Number,
+  a: Household,
+  b: Household,
+) {
+  require taken < later <= taken + step
+  require (Subscription { method: :systematic(step), seed }).selects(taken, a)
+
+  claim (Subscription { method: :systematic(step), seed }).selects(later, b)
+    == (later == taken + step)
 }
