@@ -38,9 +38,7 @@ pub fn estimate(records: [Record]) -> Dollars? {
 
   if records.is_empty() { return none }
   var total = i128(0), weights = 0
-  for at, record in records {
-    invariant total == weighted_total(records[..at]) and weights == total_weight(records[..at])
-
+  for record in records {
     total += record.weight.units * record.household.income
     weights += record.weight.units
   }

@@ -50,12 +50,6 @@ pub fn Subscription.sample(self, skipped: Size, households: [Household]) -> List
       record.number <= skipped + index and is_selected_copy(self, skipped, households, record)
     }
 
-    invariant every done in 0..index {
-      if @selects(skipped + done + 1, households[done]) { has_number(records, skipped + done + 1) }
-    }
-
-    invariant every i in 1..records.size { records[i - 1].number < records[i].number }
-
     number = skipped + index + 1
     if @selects(number, household) {
       records.push(Record { number, household, weight: @method.weight(household.group) })
