@@ -5,7 +5,7 @@ pub table Refusal  | advice: Str {
   name_taken       | "someone with that name is connected"
   bad_token        | "that isn't a teacher's token"
   try_later        | "too many wrong tokens"
-  unknown_command  | "there is no such command"
+  unknown_command  | "the commands are subscribe, status, publish and end"
   teacher_only     | "only a teacher can do that"
   bad_household    | "write: publish NEIGHBORHOOD low|middle|high INCOME"
   bad_income       | "an income is a whole number from 0 to 1000000000"
