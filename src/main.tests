@@ -319,3 +319,61 @@ test "a subscription that races with the end is wholly in one round or the next"
     }
   })
 }
+
+test "a client that hasn't signed in after a minute is disconnected, silent or not" {
+  (first, later) = each(("", ""), ("join ", ""), ("join ", "a"), ("", "a"))
+  with_server(() => {
+    start = checkpoint().at
+    var reply = write_bytes("stranger", first, 5s)
+    while reply.bytes().is_empty() and checkpoint().at - start < 180_000 {
+      reply = write_bytes("stranger", later, 5s)
+    }
+
+    expect reply.bytes() == "bye you were silent for too long\n"
+    expect reply.is_closed()
+    expect 60_000 <= checkpoint().at - start < 61_000
+  })
+}
+
+test "a client that signs in just in time can then take as long as it likes over a line" {
+  with_server(() => {
+    _ = send("ann", "join a")
+    wait(57s)
+    expect send("ann", "nn\nsta") == "ok joined name=ann\n"
+    wait(1h, jumps: 10)
+    expect send("ann", "tus\n").starts_with("ok status ")
+  })
+}
+
+test "a student who can't be written to for a minute is disconnected, and can start again" {
+  with_server(() => {
+    teach("teacher")
+    subscribe("stuck", "systematic 2 seed=1")
+    _ = send("teacher", "publish elm low 1\n".repeat(4000))
+    wait(55s)
+    expect send("teacher", "status\n").contains(" connected=1 ")
+    wait(6s)
+    expect send("teacher", "status\n").contains(" connected=0 ")
+
+    cut_off = write_bytes_until("stuck", [], 5s, _ => false)
+    expect cut_off.is_closed()
+    whole = write_bytes_until("again", "join stuck\n", 5s, _ => false).bytes().utf8_lossy()
+    expect households_in(whole).size == 2000
+    expect whole.trim_prefix("ok joined name=stuck\n").starts_with(cut_off.bytes())
+  })
+}
+
+test "a teacher who can't be written to for a minute is disconnected" {
+  (pause, is_dropped) = each((55s, false), (62s, true))
+  with_server(() => {
+    teach("stuck")
+    teach("teacher")
+    _ = send("teacher", "publish elm low 1\nend\n".repeat(1500))
+    wait(pause)
+
+    // If her connection is still there, she reads on until she's told how far behind she is.
+    reply = write_bytes_until("stuck", [], 5s, _ => false)
+    expect reply.is_closed()
+    expect reply.bytes().ends_with("bye you fell too far behind\n") == not is_dropped
+  })
+}

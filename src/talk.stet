@@ -14,8 +14,10 @@ import ./refusal { Refusal }
 import ./wording
 
 const max_burst_reply_size = 16 << 10
+const sign_in_time = 60s
 
 pub const options: listener.Options = listener.Options {
+  write_timeout: 60s,
   shutdown_timeout: 4s,
   files_per_connection: 0,
   memory_per_connection: 256 << 10,  // a batch of records, or a round's results
@@ -32,7 +34,9 @@ fn leave(student: Name) {
 
 pub fn handle_connection(edit connection: listener.Connection, teachers: config.Tokens) {
   connection.mark_idle()
-  line = connection.read_line(max_line_size).utf8_lossy()
+
+  // The listener's idle timeout wouldn't do, since each byte starts it again.
+  line = tasks.limit_waits(sign_in_time, () => connection.read_line(max_line_size)).utf8_lossy()
 
   sign_in(edit connection, line, teachers) catch e {
     match e {
