@@ -4,8 +4,9 @@ import ./sampling { Record }
 
 pub type Dollars = Decimal(2)
 
-spec fn is_nearest(value: Int, total: Int, count: Int) -> Bool {
-  2 * (value * count - total).abs() <= count
+// Whether `value` is the whole number nearest to total / count, and the higher one if two are.
+pub spec fn is_nearest(value: Int, total: Int, count: Int) -> Bool {
+  -count < 2 * (value * count - total) <= count
 }
 
 // Divides by `count`, and rounds a half up.
@@ -25,6 +26,14 @@ pub fn true_average(households: [Household]) -> Dollars {
   )
 
   Dollars.units(nearest(100 * i128(households.sum(household => household.income)), households.size))
+}
+
+// The plain average of some amounts, none of which is negative.
+pub fn mean(amounts: [Dollars]) -> Dollars {
+  require not amounts.is_empty()
+  claim is_nearest(result.units, amounts.sum(amount => amount.units), amounts.size)
+
+  Dollars.units(nearest(amounts.sum(amount => amount.units), amounts.size))
 }
 
 // The weighted average of a sample's incomes. It uses the weights as they were sent, so that a

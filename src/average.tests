@@ -12,6 +12,7 @@ expect true_average([earning(1), earning(0), earning(0)]) == 0.33
 expect true_average([earning(1)] + List.filled(7, earning(0))) == 0.13
 
 expect estimate([]) is none
+expect estimate([weighted(1, 1), weighted(0, 7)]) == 0.13
 expect estimate([weighted(10_000, 20), weighted(20_000, 20), weighted(240_000, 2)]) == 25_714.29
 
 test "the largest round doesn't overflow" {

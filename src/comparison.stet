@@ -1,5 +1,5 @@
 // The class's estimates beside the true average, grouped by method.
-import ./average { Dollars }
+import ./average { Dollars, is_nearest, mean }
 import ./household { Household, max_households }
 import ./method { Kind }
 import ./name { Name }
@@ -55,11 +55,29 @@ pub data Summary { mean: Dollars, lowest: Dollars, highest: Dollars, typical_err
 
 // Empty samples are left out. Returns none if there were no others.
 pub fn Section.summary(self, true_average: Dollars) -> Summary? {
+  spec given = @entries.filter_map(entry => entry.estimate)
+  claim (result is none) == every entry in @entries { entry.estimate is none }
+  claim if result is some(summary) {
+    given.has(summary.lowest)
+      and given.has(summary.highest)
+      and every estimate in given { summary.lowest <= estimate <= summary.highest }
+  }
+
+  claim if result is some(summary) {
+    is_nearest(summary.mean.units, given.sum(estimate => estimate.units), given.size)
+  }
+
+  claim if result is some(summary) {
+    is_nearest(
+      summary.typical_error.units,
+      given.sum(estimate => (estimate.units - true_average.units).abs()),
+      given.size,
+    )
+  }
+
   estimates = @entries.filter_map(entry => entry.estimate)
   lowest = try estimates.min()
   highest = try estimates.max()
   errors = estimates.map(estimate => (estimate - true_average).abs())
   Summary { mean: mean(estimates), lowest, highest, typical_error: mean(errors) }
 }
-
-fn mean(amounts: [Dollars]) -> Dollars { amounts.sum().div(amounts.size, :half_up) }

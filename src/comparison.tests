@@ -38,3 +38,15 @@ test "estimates are grouped by method, and an empty sample has none" {
 
 expect wording.comparison_lines(1, compare(street, []))
   == "results round=1 households=4 true_average=70000.25\ndone round=1\n"
+
+test "a method's mean and typical error round half a cent up" {
+  estimates: List<Dollars?> = [10.00, none, 10.05]
+  entries = estimates.map(estimate => Entry {
+    subscriber: subscriber("ann", :random(50), 1),
+    sample_size: 1,
+    estimate,
+  })
+
+  expect Section { kind: :random, entries }.summary(10)
+    == Summary { mean: 10.03, lowest: 10.00, highest: 10.05, typical_error: 0.03 }
+}

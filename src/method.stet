@@ -47,9 +47,9 @@ pub type Households = Decimal(4)
 pub type Weight = Households where 1 <= it <= 10_000
 
 pub fn Method.weight(self, group: Group) -> Weight {
-  // It's one over the chance, to the nearest 0.0001.
+  // It's one over the chance, to the nearest 0.0001, with a half rounded up.
   spec odds = @chance(group)
-  claim 2 * (result.units * odds.wins - 10_000 * odds.outcomes).abs() <= odds.wins
+  claim -odds.wins < 2 * (result.units * odds.wins - 10_000 * odds.outcomes) <= odds.wins
 
   chance = @chance(group)
   Households.units((2 * 10_000 * chance.outcomes + chance.wins) / (2 * chance.wins))
@@ -70,5 +70,6 @@ expect Method.random(10).weight(each(Group.all)) == 10
 expect Method.random(0.01).weight(:low) == 10_000
 expect Method.cluster(30).weight(:low) == 3.3333
 expect Method.cluster(15).weight(:low) == 6.6667
+expect Method.random(5.12).weight(:low) == 19.5313  // from 19.53125
 expect Method.systematic(7).weight(:high) == 7
 expect Group.all.map(group => Method.stratified(5, 20, 100).weight(group)) == [20, 5, 1]
