@@ -17,13 +17,13 @@ fn nearest(total: i128, count: i128) -> Int {
   Int((2 * total + count) / (2 * count))
 }
 
+pub spec fn is_average_of(average: Dollars, households: [Household]) -> Bool {
+  is_nearest(average.units, 100 * households.sum(household => household.income), households.size)
+}
+
 pub fn true_average(households: [Household]) -> Dollars {
   require 1 <= households.size <= max_households
-  claim is_nearest(
-    result.units,
-    100 * households.sum(household => household.income),
-    households.size,
-  )
+  claim is_average_of(result, households)
 
   Dollars.units(nearest(100 * i128(households.sum(household => household.income)), households.size))
 }
@@ -40,10 +40,7 @@ pub fn mean(amounts: [Dollars]) -> Dollars {
 // student can check it by hand. An empty sample has none.
 pub fn estimate(records: [Record]) -> Dollars? {
   require records.size <= max_households
-  claim (result is none) == records.is_empty()
-  claim if result is some(average) {
-    is_nearest(average.units, 100 * weighted_total(records), total_weight(records))
-  }
+  claim is_estimate_from(result, records)
 
   if records.is_empty() { return none }
   var total = i128(0), weights = 0
@@ -53,6 +50,12 @@ pub fn estimate(records: [Record]) -> Dollars? {
   }
 
   Dollars.units(nearest(100 * total, weights))
+}
+
+pub spec fn is_estimate_from(estimate: Dollars?, records: [Record]) -> Bool {
+  average = estimate else return records.size == 0
+  records.size > 0
+    and is_nearest(average.units, 100 * weighted_total(records), total_weight(records))
 }
 
 spec fn weighted_total(records: [Record]) -> Int {

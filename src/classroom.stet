@@ -24,6 +24,7 @@ pub shared port Shared = SharedState<Classroom>
 
 // Only a round that has ended has a true average.
 type EndedRound { round: Round, comparison: Frozen<Comparison> }
+  claim @round.is_compared_in(@comparison.value)
 
 pub type Classroom {
   connected: Table<Name, Bool> = Table(),  // the students who have a connection, as a set

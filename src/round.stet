@@ -1,6 +1,6 @@
 // One round: the households that have been published in it, and who is sampling them.
 import shared_state { Queue, Table, Visitor }
-import ./comparison { Comparison, Subscriber }
+import ./comparison { Comparison, Subscriber, times_listed }
 import ./household { Household, Number, max_households }
 import ./name { Name }
 import ./refusal { Refusal }
@@ -13,9 +13,22 @@ pub type Round {
   pub readonly number: Int,
   households: Queue<Household> = Queue(),
   subscriptions: Table<Name, Subscription> = Table(),
+  // The households as a plain list, for claims. It takes no memory.
+  pub readonly population: ProofOnly<List<Household>> = proof_only([]),
+}
+  claim @households.size() == @population.size <= max_households
+  claim every index: Int { identical(@households.get(index), @population.get(index)) }
+
+pub spec fn Round.subscription_of(self, student: Name) -> Subscription? {
+  @subscriptions.get(student)
 }
 
-pub fn Round.new(number: Int) -> Round { Round { number } }
+pub fn Round.new(number: Int) -> Round {
+  claim result.number == number and result.population.size == 0
+  claim every student: Name { result.subscription_of(student) is none }
+
+  Round { number }
+}
 
 pub fn Round.visit_tables(edit self, edit visitor: Visitor) {
   @households.visit(edit visitor)
@@ -27,8 +40,14 @@ pub fn Round.household_count(self) -> Size { @households.size() }
 pub fn Round.subscriber_count(self) -> Size { @subscriptions.size() }
 
 pub fn Round.publish(edit self, household: Household) -> Number {
+  claim fails == (old @population.size == max_households)
+  claim @population == if succeeds { old @population + [household] } else { old @population }
+  claim if succeeds { result == @population.size }
+  claim @number == old @number and identical(@subscriptions, old @subscriptions)
+
   if @households.size() >= max_households { fail Refusal.round_full }
   @households.push_back(household)
+  @population = proof_only(@population + [household])
   @households.size()
 }
 
@@ -74,15 +93,66 @@ pub fn Round.batch_for(self, student: Name, skipped: Size) -> Batch {
   Batch { records, through }
 }
 
+// Whether this is the round's comparison: it has each subscriber once and nobody else, under the
+// subscription that they made, and all of its figures are from the round's whole population.
+pub spec fn Round.is_compared_in(self, comparison: Comparison) -> Bool {
+  comparison.is_true_of(@population)
+    and (every student: Name {
+      times_listed(comparison.sections, student) == Int(@subscription_of(student) is not none)
+    })
+    and every section in comparison.sections {
+      every entry in section.entries {
+        @subscription_of(entry.subscriber.student) == entry.subscriber.subscription
+      }
+    }
+}
+
 // Compares everyone who subscribed, connected or not, in order of name.
 pub fn Round.compare(self) -> Comparison {
+  claim fails == (@population.size == 0)
+  claim if succeeds { @is_compared_in(result) }
+
   if @households.is_empty() { fail Refusal.empty_round }
-  subscribers = @subscriptions.keys()
-    .sorted()
-    .map(student => Subscriber { student, subscription: @subscriptions.at(student) })
-  comparison.compare(@households_between(0, @households.size()), subscribers)
+  comparison.compare(@households_between(0, @households.size()), @subscribers())
+}
+
+fn Round.subscribers(self) -> List<Subscriber> {
+  claim every subscriber in result {
+    @subscription_of(subscriber.student) == subscriber.subscription
+  }
+
+  claim every student: Name {
+    result.count(subscriber => subscriber.student == student)
+      == Int(@subscription_of(student) is not none)
+  }
+
+  students = sorted_names(@subscriptions)
+  subscribers =
+    students.map(student => Subscriber { student, subscription: @subscriptions.at(student) })
+  prove every student: Name {
+    subscribers.count(subscriber => subscriber.student == student)
+      == students.count(name => name == student)
+  }
+
+  subscribers
+}
+
+fn sorted_names(subscriptions: Table<Name, Subscription>) -> List<Name> {
+  claim every student: Name { result.count_of(student) == Int(subscriptions.has(student)) }
+
+  names = subscriptions.keys()
+  prove every name in names { subscriptions.has(name) }
+  prove every name: Name {
+    if subscriptions.has(name) { names.has(name) }
+  }
+
+  prove every name in names { names.count_of(name) == 1 }
+  names.sorted()
 }
 
 fn Round.households_between(self, start: Size, end: Size) -> List<Household> {
+  require start <= end <= @households.size()
+  claim result == @population[start..end]
+
   List.filled_by(end - start, i => @households.get(start + i) else panic("it was published"))
 }

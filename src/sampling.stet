@@ -43,12 +43,15 @@ pub fn Subscription.sample(self, skipped: Size, households: [Household]) -> List
   }
 
   claim every i in 1..result.size { result[i - 1].number < result[i].number }
+  claim result == @selected(skipped, households)
 
   var records = List<Record>()
   for index, household in households {
     invariant every record in records {
       record.number <= skipped + index and is_selected_copy(self, skipped, households, record)
     }
+
+    invariant records == @selected(skipped, households[..index])
 
     number = skipped + index + 1
     if @selects(number, household) {
@@ -57,6 +60,18 @@ pub fn Subscription.sample(self, skipped: Size, households: [Household]) -> List
   }
 
   records
+}
+
+// What `sample` returns, in a form that other modules' claims can build on.
+pub spec fn Subscription.selected(self, skipped: Int, households: [Household]) -> [Record] {
+  household = households.last() else return []
+  earlier = @selected(skipped, households[..households.size - 1])
+  number = skipped + households.size
+  if 1 <= number <= max_households and @selects(number, household) {
+    earlier + [Record { number, household, weight: @method.weight(household.group) }]
+  } else {
+    earlier
+  }
 }
 
 spec fn has_number(records: [Record], number: Int) -> Bool {
