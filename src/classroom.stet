@@ -3,7 +3,7 @@
 //
 // Nothing is queued for a client. Each connection keeps a Cursor, and asks for what comes after it.
 // So a late student gets the whole sample, and a slow one holds nobody up.
-import shared_state { Queue, SharedState, Table, Tx, Visitor }
+import shared_state { SharedState, Table, Tx, Visitor }
 import tasks
 import ./comparison { Comparison }
 import ./household { Household, Number }
@@ -29,8 +29,13 @@ type EndedRound { round: Round, comparison: Frozen<Comparison> }
 pub type Classroom {
   connected: Table<Name, Bool> = Table(),  // the students who have a connection, as a set
   open: Round = Round.new(1),
-  ended: Queue<Frozen<EndedRound>> = Queue(),  // the rounds just before the open one, oldest first
+  // the rounds just before the open one, by number
+  ended: Table<Int, Frozen<EndedRound>> = Table(),
 }
+  claim @open.number >= 1
+  claim every number: Int {
+    @ended.has(number) == (max(1, @open.number - kept_rounds) <= number < @open.number)
+  }
 
 fn Classroom.visit_tables(edit self, edit visitor: Visitor) {
   @connected.visit(edit visitor)
@@ -66,11 +71,32 @@ pub fn Classroom.subscribe(edit self, student: Name, subscription: Subscription)
 
 // Ends the open round, opens the next, and returns the number of the one that ended.
 pub fn Classroom.end_round(edit self, edit tx: Tx) -> Int {
+  claim fails == (old @open.population.size == 0)
+
+  // The round is kept just as it was, and so EndedRound's claim ties its comparison to it.
+  claim if succeeds {
+    result == old @open.number
+      and @ended.get(result) is some(ended)
+      and identical(ended.round, old @open)
+  }
+
+  // The next round starts empty.
+  claim if succeeds {
+    @open.number == result + 1
+      and @open.population.size == 0
+      and every student: Name { @open.subscription_of(student) is none }
+  }
+
+  // The other rounds that are still kept haven't changed.
+  claim every earlier in @open.number - kept_rounds..old @open.number {
+    identical(@ended.get(earlier), (old @ended).get(earlier))
+  }
+
   number = @open.number
   comparison = Frozen.of(@open.compare())
   round = replace(edit @open, Round.new(number + 1))
-  @ended.push_back(Frozen.of(EndedRound { round, comparison }))
-  if @ended.size() > kept_rounds { @ended.pop_front() }
+  @ended.put(number, Frozen.of(EndedRound { round, comparison }))
+  @ended.remove(number - kept_rounds)
   tx.wake_all(news)
   number
 }
@@ -108,7 +134,7 @@ pub fn Classroom.delivery(self, client: Client, cursor: Cursor) -> Delivery? {
   }
 
   if cursor.round == @open.number { return next_records(@open, client, cursor) }
-  ended = @ended.get(@ended.size() - (@open.number - cursor.round)) else fail FellBehind {}
+  ended = @ended.get(cursor.round) else fail FellBehind {}
   next_records(ended.round, client, cursor)
     else Delivery { content: :results(ended.comparison), next: Cursor { round: cursor.round + 1 } }
 }

@@ -31,6 +31,11 @@ pub fn Round.new(number: Int) -> Round {
 }
 
 pub fn Round.visit_tables(edit self, edit visitor: Visitor) {
+  claim @number == old @number and @population == old @population
+  claim every student: Name {
+    @subscription_of(student) == (old self).subscription_of(student)
+  }
+
   @households.visit(edit visitor)
   @subscriptions.visit(edit visitor)
 }
