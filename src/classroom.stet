@@ -37,6 +37,20 @@ pub type Classroom {
     @ended.has(number) == (max(1, @open.number - kept_rounds) <= number < @open.number)
   }
 
+  // No change, now or added later, takes back what a client may already have been sent.
+  claim every method { @continues(old self) }
+
+// The round with this number, if it's open or still kept.
+pub spec fn Classroom.round(self, number: Int) -> Round? {
+  if number == @open.number { @open } else { @ended.get(number)?.round }
+}
+
+pub spec fn Classroom.continues(self, earlier: Classroom) -> Bool {
+  @open.number >= earlier.open.number and every number: Int {
+    if earlier.round(number) is some(was) and @round(number) is some(now) { now.continues(was) }
+  }
+}
+
 fn Classroom.visit_tables(edit self, edit visitor: Visitor) {
   @connected.visit(edit visitor)
   @open.visit_tables(edit visitor)
@@ -116,8 +130,53 @@ pub type Content = records(List<Record>) | results(Frozen<Comparison>)
 // The client's round is no longer kept.
 pub data FellBehind {}
 
+// Whether a client could have got this far. Only a subscriber gets past a round's start.
+pub spec fn Classroom.is_reachable(self, client: Client, cursor: Cursor) -> Bool {
+  1 <= cursor.round <= @open.number
+    and if cursor.skipped > 0 and @round(cursor.round) is some(round) {
+      cursor.skipped <= round.population.size
+        and client is :student(student)
+        and round.subscription_of(student) is not none
+    }
+}
+
+// The records of its round that a client has been sent, by the time that it has this cursor.
+pub spec fn Classroom.sent(self, client: Client, cursor: Cursor) -> [Record] {
+  :student(student) = client else return []
+  round = @round(cursor.round) else return []
+  round.sample_through(student, cursor.skipped)
+}
+
+// A client's sample of all the households that a round has so far.
+pub spec fn Classroom.whole_sample(self, client: Client, number: Int) -> [Record] {
+  :student(student) = client else return []
+  round = @round(number) else return []
+  round.sample_through(student, round.population.size)
+}
+
+// Whatever happens between two deliveries, the second starts from what was sent by the first.
+pub proof fn cursors_keep_their_meaning(
+  earlier: Classroom,
+  later: Classroom,
+  client: Client,
+  cursor: Cursor,
+) {
+  require later.continues(earlier), earlier.is_reachable(client, cursor)
+  claim later.is_reachable(client, cursor)
+  claim if later.round(cursor.round) is not none {
+    later.sent(client, cursor) == earlier.sent(client, cursor)
+  }
+}
+
 // A new connection starts at the beginning of the open round.
-pub fn Classroom.first_cursor(self) -> Cursor { Cursor { round: @open.number } }
+pub fn Classroom.first_cursor(self) -> Cursor {
+  claim result.round == @open.number
+  claim every client: Client {
+    @is_reachable(client, result) and @sent(client, result).size == 0
+  }
+
+  Cursor { round: @open.number }
+}
 
 pub fn Classroom.has_news(self, client: Client, cursor: Cursor) -> Bool {
   cursor.round < @open.number
@@ -131,6 +190,48 @@ pub fn Classroom.delivery(self, client: Client, cursor: Cursor) -> Delivery? {
   // A client in the open round gets no results.
   claim if succeeds and result is some(delivery) and delivery.content is :results(_) {
     cursor.round < @open.number
+  }
+
+  // A client is only cut off if its round is no longer kept, and is woken for anything that's due.
+  claim fails == (@round(cursor.round) is none)
+  claim @has_news(client, cursor) == (fails or result is not none)
+
+  // A client that's up to date has all of its sample of the open round.
+  claim if succeeds and result is none {
+    cursor.round == @open.number and @sent(client, cursor) == @whole_sample(client, cursor.round)
+  }
+
+  // Records carry on from the ones before, with no gap or repeat.
+  claim if succeeds and result is some(delivery) and delivery.content is :records(records) {
+    delivery.next.round == cursor.round
+      and delivery.next.skipped > cursor.skipped
+      and @sent(client, cursor) + records == @sent(client, delivery.next)
+  }
+
+  // The results are their round's own. They come after the whole sample, and just before the start
+  // of the next round.
+  claim if succeeds and result is some(delivery) and delivery.content is :results(comparison) {
+    @ended.get(cursor.round) is some(ended)
+      and identical(comparison, ended.comparison)
+      and ended.round.is_compared_in(comparison.value)
+      and @sent(client, cursor) == @whole_sample(client, cursor.round)
+      and delivery.next.round == cursor.round + 1
+      and delivery.next.skipped == 0
+  }
+
+  // My estimate is made from exactly what I was sent.
+  claim if succeeds and result is some(delivery) and delivery.content is :results(comparison) {
+    every section in comparison.sections {
+      every entry in section.entries {
+        if client == :student(entry.subscriber.student) {
+          entry.is_made_from(@sent(client, cursor))
+        }
+      }
+    }
+  }
+
+  claim if @is_reachable(client, cursor) and succeeds and result is some(delivery) {
+    @is_reachable(client, delivery.next)
   }
 
   if cursor.round == @open.number { return next_records(@open, client, cursor) }

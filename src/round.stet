@@ -4,7 +4,7 @@ import ./comparison { Comparison, Subscriber, times_listed }
 import ./household { Household, Number, max_households }
 import ./name { Name }
 import ./refusal { Refusal }
-import ./sampling { Record, Subscription }
+import ./sampling { Record, Subscription, pieces_join_up }
 
 const max_subscribers = 500
 const batch_size = 512  // how many households one read of the shared state looks through
@@ -21,6 +21,24 @@ pub type Round {
 
 pub spec fn Round.subscription_of(self, student: Name) -> Subscription? {
   @subscriptions.get(student)
+}
+
+// The part of a student's sample that's among the first `count` households.
+pub spec fn Round.sample_through(self, student: Name, count: Int) -> [Record] {
+  subscription = @subscription_of(student) else return []
+  subscription.selected(0, @population[..count.clamp(0, @population.size)])
+}
+
+// Whether this could be `earlier` at a later time: households have only been added, and no sample
+// that had begun has been redrawn.
+pub spec fn Round.continues(self, earlier: Round) -> Bool {
+  @number == earlier.number
+    and earlier.population.is_prefix_of(@population)
+    and every student: Name {
+      if earlier.population.size > 0 and earlier.subscription_of(student) is not none {
+        @subscription_of(student) == earlier.subscription_of(student)
+      }
+    }
 }
 
 pub fn Round.new(number: Int) -> Round {
@@ -93,8 +111,19 @@ pub data Batch { records: List<Record>, through: Size }
 pub fn Round.batch_for(self, student: Name, skipped: Size) -> Batch {
   require @has_more_for(student, skipped)
 
+  // It gets further, and carries on from the records before it with no gap or repeat.
+  claim skipped < result.through <= @population.size
+  claim @sample_through(student, skipped) + result.records
+    == @sample_through(student, result.through)
+
   through = min(skipped + batch_size, @households.size())
   records = @subscriptions.at(student).sample(skipped, @households_between(skipped, through))
+  proof pieces_join_up(
+    @subscriptions.at(student),
+    @population[..skipped],
+    @population[skipped..through],
+  )
+  prove @population[..skipped] + @population[skipped..through] == @population[..through]
   Batch { records, through }
 }
 

@@ -74,6 +74,16 @@ pub spec fn Subscription.selected(self, skipped: Int, households: [Household]) -
   }
 }
 
+// The samples of two runs of households join up to the sample of both.
+pub proof fn pieces_join_up(subscription: Subscription, first: [Household], second: [Household]) {
+  claim subscription.selected(0, first) + subscription.selected(first.size, second)
+    == subscription.selected(0, first + second)
+
+  if second.size > 0 {
+    pieces_join_up(subscription, first, second[..second.size - 1])
+  }
+}
+
 spec fn has_number(records: [Record], number: Int) -> Bool {
   any record in records { record.number == number }
 }
