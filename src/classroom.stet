@@ -28,7 +28,7 @@ type EndedRound { round: Round, comparison: Frozen<Comparison> }
 
 pub type Classroom {
   connected: Table<Name, Bool> = Table(),  // the students who have a connection, as a set
-  open: Round = Round.new(1),
+  pub readonly open: Round = Round.new(1),
   // the rounds just before the open one, by number
   ended: Table<Int, Frozen<EndedRound>> = Table(),
 }
@@ -49,6 +49,14 @@ pub spec fn Classroom.continues(self, earlier: Classroom) -> Bool {
   @open.number >= earlier.open.number and every number: Int {
     if earlier.round(number) is some(was) and @round(number) is some(now) { now.continues(was) }
   }
+}
+
+// Whether the two are the same, apart from which households the open round has. A field that's
+// added here is shown by privacy.stet to hold nothing about them.
+pub spec fn Classroom.differs_only_in_households(self, other: Classroom) -> Bool {
+  identical(@connected, other.connected)
+    and identical(@ended, other.ended)
+    and @open.differs_only_in_households(other.open)
 }
 
 fn Classroom.visit_tables(edit self, edit visitor: Visitor) {

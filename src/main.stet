@@ -10,10 +10,22 @@ import server/config
 import server/listener
 import ./average
 import ./classroom { Shared }
+import ./commands
+import ./privacy
 import ./talk
 
 // The true average isn't even worked out, except in ending a round.
 claim never uses average.true_average except [classroom.Classroom.end_round]
+
+// The classroom is only reached in the ways that privacy.stet covers.
+claim never uses Shared except [
+  commands.run,
+  talk.join,
+  talk.leave,
+  talk.first_cursor,
+  talk.has_news,
+  talk.next_delivery,
+]
 
 data Options is cli.Cli {
   listen: net.Address,  // where the teacher and the students connect

@@ -41,6 +41,13 @@ pub spec fn Round.continues(self, earlier: Round) -> Bool {
     }
 }
 
+// Whether the two are the same, apart from which households they have. They have equally many.
+pub spec fn Round.differs_only_in_households(self, other: Round) -> Bool {
+  @number == other.number
+    and @population.size == other.population.size
+    and identical(@subscriptions, other.subscriptions)
+}
+
 pub fn Round.new(number: Int) -> Round {
   claim result.number == number and result.population.size == 0
   claim every student: Name { result.subscription_of(student) is none }

@@ -5,7 +5,7 @@ import tasks
 import server/auth_throttle
 import server/config
 import server/listener
-import ./classroom { Client, Cursor, FellBehind, Shared }
+import ./classroom { Client, Cursor, Delivery, FellBehind, Shared }
 import ./commands
 import ./household { max_households }
 import ./name { Name }
@@ -28,8 +28,22 @@ pub const options: listener.Options = listener.Options {
 // A student's hold on a name, which is released however the connection ends.
 unique type Seat { student: Name } cleanup leave(student)
 
+// These five and `commands.run` are a connection's only ways to the classroom. privacy.stet proves
+// what each may show, so keep them to the one call.
+fn join(student: Name) { shared_state.change(Shared, (room, _) => room.join(student)) }
+
 fn leave(student: Name) {
   shared_state.change(Shared, (room, _) => room.leave(student))
+}
+
+fn first_cursor() -> Cursor { shared_state.read(Shared, room => room.first_cursor()) }
+
+fn has_news(client: Client, cursor: Cursor) -> Bool {
+  shared_state.read(Shared, room => room.has_news(client, cursor))
+}
+
+fn next_delivery(client: Client, cursor: Cursor) -> Delivery? {
+  shared_state.read(Shared, room => room.delivery(client, cursor))
 }
 
 pub fn handle_connection(edit connection: listener.Connection, teachers: config.Tokens) {
@@ -51,7 +65,7 @@ pub fn handle_connection(edit connection: listener.Connection, teachers: config.
 fn sign_in(edit connection: listener.Connection, line: Str, teachers: config.Tokens) {
   match protocol.parse_sign_in(line) {
     :join(student) => {
-      shared_state.change(Shared, (room, _) => room.join(student))
+      join(student)
       seat = Seat { student }
       serve(edit connection, :student(seat.student), "ok joined name={seat.student}\n")
     }
@@ -64,7 +78,7 @@ fn sign_in(edit connection: listener.Connection, line: Str, teachers: config.Tok
 }
 
 fn serve(edit connection: listener.Connection, client: Client, welcome: Str) {
-  var cursor = shared_state.read(Shared, room => room.first_cursor())
+  var cursor = first_cursor()
   send(edit connection, client, welcome)
   connection.idle_timeout = forever  // A class mostly listens. TCP keepalive drops a dead client.
   loop {
@@ -87,10 +101,6 @@ fn serve(edit connection: listener.Connection, client: Client, welcome: Str) {
   }
 }
 
-fn has_news(client: Client, cursor: Cursor) -> Bool {
-  shared_state.read(Shared, room => room.has_news(client, cursor))
-}
-
 // Never waits. A line that's unfinished or too long is left for the listener's own read.
 fn take_buffered_line(edit connection: listener.Connection) -> Text? {
   size = try connection.buffered().first_items(max_line_size).find('\n')
@@ -105,7 +115,7 @@ fn answer(client: Client, line: Str) -> Text {
 }
 
 fn catch_up(edit connection: listener.Connection, client: Client, edit cursor: Cursor) {
-  while shared_state.read(Shared, room => room.delivery(client, cursor)) is some(delivery) {
+  while next_delivery(client, cursor) is some(delivery) {
     send(edit connection, client, match delivery.content {
       :records(records) => records.map(wording.record_line).join("")
       :results(comparison) => wording.comparison_lines(cursor.round, comparison.value)

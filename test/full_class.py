@@ -105,6 +105,9 @@ def run():
         assert replies.readline() == f"ok published number={number}\n"
     assert replies.readline().startswith("error round_full:")
     published = time.monotonic()
+    teacher.sendall(b"status\n")
+    assert replies.readline() == (f"ok status round=1 households={HOUSEHOLDS} "
+                                  f"connected={STUDENTS} subscribed={STUDENTS}\n")
     teacher.sendall(b"end\n")
     before, results = read_round(replies)
     print(f"publishing took {published - started:.1f} s, ending {time.monotonic() - published:.1f} s")
