@@ -1,6 +1,8 @@
 // Decides who may run each command, runs it, and words the reply.
 import shared_state { Tx }
 import ./classroom { Classroom, Client, Shared }
+import ./household { max_households }
+import ./name { Name }
 import ./protocol { Command }
 import ./refusal { Refusal }
 import ./sampling { Seed, Subscription }
@@ -27,6 +29,40 @@ pub fn apply(
   claim if client is not :teacher {
     Classroom.publish never called and Classroom.end_round never called
   }
+
+  // Whatever a student types, the round, its population and everyone else's subscription stay.
+  claim if client is :student(student) {
+    room.open.number == old room.open.number
+      and room.open.population == old room.open.population
+      and every other: Name {
+        other == student
+          or room.open.subscription_of(other) == (old room.open).subscription_of(other)
+      }
+  }
+
+  // Only `end` ends a round, and a teacher's does if there's anything to average.
+  claim (room.open.number != old room.open.number)
+    == (client is :teacher and command is :end and old room.open.population.size > 0)
+
+  // A teacher's household is added as it was given, if there's room.
+  claim if client is :teacher and command is :publish(household) {
+    succeeds == (old room.open.population.size < max_households)
+      and if succeeds {
+        room.open.population == old room.open.population + [household]
+      }
+  }
+
+  // A student gets the method and the seed that they asked for.
+  claim if client is :student(student) and command is :subscribe(method, seed) {
+    succeeds == (old room.open).accepts(student, method)
+      and if succeeds {
+        room.open.subscription_of(student) is some(subscription)
+          and subscription.method == method
+          and subscription.seed == (seed else spare_seed)
+      }
+  }
+
+  claim room.continues(old room)
 
   match command {
     :status => room.status()

@@ -2,6 +2,7 @@
 import shared_state { Queue, Table, Visitor }
 import ./comparison { Comparison, Subscriber, times_listed }
 import ./household { Household, Number, max_households }
+import ./method { Method }
 import ./name { Name }
 import ./refusal { Refusal }
 import ./sampling { Record, Subscription, pieces_join_up }
@@ -81,8 +82,19 @@ pub fn Round.publish(edit self, household: Household) -> Number {
   @households.size()
 }
 
+pub spec fn Round.accepts(self, student: Name, method: Method) -> Bool {
+  not method.is_census()
+    and if @subscriptions.has(student) {
+      @population.size == 0
+    } else {
+      @subscriptions.size() < max_subscribers
+    }
+}
+
 // A subscription can be replaced until the first household, and after that it's fixed.
 pub fn Round.subscribe(edit self, student: Name, subscription: Subscription) {
+  claim succeeds == (old self).accepts(student, subscription.method)
+
   // Nobody else's subscription changes, and nor does the population.
   claim every other: Name {
     other == student or identical(@subscriptions.get(other), (old @subscriptions).get(other))

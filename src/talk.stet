@@ -47,6 +47,15 @@ fn next_delivery(client: Client, cursor: Cursor) -> Delivery? {
 }
 
 pub fn handle_connection(edit connection: listener.Connection, teachers: config.Tokens) {
+  // A connection's commands are a teacher's only if its token was right, and a student's only if
+  // it got that name.
+  claim before commands.run(client, _) {
+    match client {
+      :teacher => auth_throttle.verify_token_text returned :valid(_)
+      :student(student) => join(student) returned _
+    }
+  }
+
   connection.mark_idle()
 
   // The listener's idle timeout wouldn't do, since each byte starts it again.
@@ -78,6 +87,17 @@ fn sign_in(edit connection: listener.Connection, line: Str, teachers: config.Tok
 }
 
 fn serve(edit connection: listener.Connection, client: Client, welcome: Str) {
+  // Each delivery is asked for from where the last one left off.
+  claim before next_delivery(asker, cursor) {
+    asker == client
+      and if next_delivery called {
+        (last next_delivery returned some(delivery) and cursor == delivery.next)
+          or (last next_delivery(_, asked) returned none and cursor == asked)
+      } else {
+        last first_cursor returned first and cursor == first
+      }
+  }
+
   var cursor = first_cursor()
   send(edit connection, client, welcome)
   connection.idle_timeout = forever  // A class mostly listens. TCP keepalive drops a dead client.
