@@ -422,3 +422,144 @@ test "a teacher who can't be written to for a minute is disconnected" {
     expect reply.bytes().ends_with("bye you fell too far behind\n") == not is_dropped
   })
 }
+
+// The rest is a plain model of a lesson, which shares no code with the broker. It knows which
+// households these three subscriptions take, and each gives them all the same weight.
+table Choice | words: Str            | weight: Int {
+  odd        | "systematic 2 seed=2" | 2
+  even       | "systematic 2 seed=1" | 2
+  rich       | "stratified low=0.01% middle=0.01% high=100% seed=1" | 1
+}
+
+type Student = ann | bob | cat
+
+type Action =
+  | come_or_go(Student)
+  | choose(Student, Choice)
+  | publish_one
+  | publish_many
+  | publish_and_end
+
+type Actions = List<Action> where it.size <= 16
+
+type Lesson {
+  round: Int = 1,
+  households: Int = 0,
+  choices: Map<Student, Choice> = Map(),
+  due: Map<Student, Text> = Map(),  // what each connected student has yet to be sent
+}
+
+fn Lesson.income(self, number: Int) -> Int { number * number * @round }
+
+fn group_of(number: Int) -> Str { ["low", "high", "middle"][number % 3] }
+
+// The numbers of the households in a student's sample, from number `first` on.
+fn Lesson.sample(self, student: Student, first: Int) -> List<Int> {
+  choice = @choices.get(student) else return []
+  List.filled_by(@households + 1 - first, i => first + i).filter(number => match choice {
+    :odd => number % 2 == 1
+    :even => number % 2 == 0
+    :rich => group_of(number) == "high"
+  })
+}
+
+fn Lesson.sample_lines(self, student: Student, first: Int) -> Text {
+  choice = @choices.get(student) else return ""
+  @sample(student, first)
+    .map(
+      n => "household number={n} neighborhood=elm group={group_of(n)} "
+        + "income={@income(n)} weight={choice.weight}\n"
+    )
+    .join("")
+}
+
+fn Lesson.mean_cents(self, numbers: [Int]) -> Int {
+  (200 * numbers.sum(number => @income(number)) + numbers.size) / (2 * numbers.size)
+}
+
+fn dollars(cents: Int) -> Text { "{cents / 100}.{(cents % 100).zero_pad(2)}" }
+
+// This leaves out the `method` lines, which comparison.tests covers.
+fn Lesson.results(self) -> Text {
+  truth = @mean_cents(List.filled_by(@households, i => i + 1))
+  var text = "results round={@round} households={@households} true_average={dollars(truth)}\n"
+  for student in Student.all.sorted_by(student => @choices.get(student) == :rich) {
+    choice = @choices.get(student) else continue
+    sample = @sample(student, 1)
+    text.add("  student {student.name} {choice.words} size={sample.size} estimate=")
+    if sample.is_empty() {
+      text.add("none\n")
+    } else {
+      error = @mean_cents(sample) - truth
+      sign = ["-", "", "+"][error.sign() + 1]
+      text.add("{dollars(truth + error)} error={sign}{dollars(error.abs())}\n")
+    }
+  }
+
+  text + "done round={@round}\n"
+}
+
+// Returns the lines that the teacher sends for it.
+fn Lesson.publish(edit self, count: Size) -> Text {
+  first = @households + 1
+  @households += count
+  for student in @due.keys() { @due[student] += @sample_lines(student, first) }
+  List.filled_by(count, i => "publish elm {group_of(first + i)} {@income(first + i)}\n").join("")
+}
+
+fn Lesson.expect_sent(edit self, student: Student, lines: Str) {
+  sent = send(student.name, lines)
+    .lines()
+    .filter(line => not line.starts_with("method "))
+    .map(line => "{line}\n")
+    .join("")
+  expect sent == @due[student]
+  @due[student] = ""
+}
+
+fn Lesson.come(edit self, student: Student) {
+  @due[student] = "ok joined name={student.name}\n" + @sample_lines(student, 1)
+  @expect_sent(student, "join {student.name}\n")
+}
+
+fn Lesson.act(edit self, action: Action) {
+  match action {
+    :come_or_go(student) => if @due.swap_remove(student) is none {
+      @come(student)
+    } else {
+      close(student.name)
+      wait(1s)
+    }
+    :choose(student, choice) => {
+      if not @due.has(student) { @come(student) }
+      if @choices.has(student) and @households > 0 {
+        @due[student] = Refusal.already_sampling.line()
+      } else {
+        @choices[student] = choice
+        @due[student] = "ok subscribed round={@round} {choice.words}\n" + @sample_lines(student, 1)
+      }
+
+      @expect_sent(student, "subscribe {choice.words}\n")
+    }
+    :publish_one => _ = send("teacher", @publish(1))
+    :publish_many => _ = send("teacher", @publish(520))  // more than one batch
+    :publish_and_end => {
+      _ = send("teacher", @publish(3) + "end\n")
+      results = @results()
+      for student in @due.keys() { @due[student] += results }
+      self = Lesson { round: @round + 1, due: @due }
+    }
+  }
+
+  for student in @due.keys() { @expect_sent(student, "") }
+}
+
+test "each student is sent exactly what a plain model of the lesson says" (actions: Actions) {
+  set_time_limit(120s)
+  with_server(() => {
+    teach("teacher")
+    var lesson = Lesson {}
+    for action in actions { lesson.act(action) }
+    lesson.act(:publish_and_end)
+  })
+}

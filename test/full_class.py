@@ -130,6 +130,12 @@ def run():
         assert entries[f"s{i}"]["size"] == str(len(records))
         assert entries[f"s{i}"]["estimate"] == (decimal(total / weights, 2) if records else "none")
 
+    # As with `nc -N`, a client that closes its sending side gets all its replies, and is let go.
+    teacher.sendall(b"publish elm low 7\nend\n")
+    teacher.shutdown(socket.SHUT_WR)
+    assert replies.read() == ("ok published number=1\nok ended round=2\n"
+                              "results round=2 households=1 true_average=7.00\ndone round=2\n")
+
 
 server = subprocess.Popen([os.environ["PROGRAM"], "--listen", f"127.0.0.1:{PORT}"],
                           env={**os.environ, "TEACHERS": f"teacher:{TOKEN}"}, stdout=subprocess.PIPE)
