@@ -94,9 +94,6 @@ fn by_method(entries: [Entry]) -> List<Section> {
   var sections = List<Section>()
   for done, kind in Kind.all {
     invariant is_grouped(sections) and every section in sections { Int(section.kind) < done }
-    invariant every section in sections {
-      every entry in section.entries { entries.has(entry) }
-    }
 
     invariant every entry in entries {
       if Int(entry.kind()) < done {

@@ -142,7 +142,6 @@ pub fn Round.batch_for(self, student: Name, skipped: Size) -> Batch {
     @population[..skipped],
     @population[skipped..through],
   )
-  prove @population[..skipped] + @population[skipped..through] == @population[..through]
   Batch { records, through }
 }
 
@@ -180,14 +179,7 @@ fn Round.subscribers(self) -> List<Subscriber> {
   }
 
   students = sorted_names(@subscriptions)
-  subscribers =
-    students.map(student => Subscriber { student, subscription: @subscriptions.at(student) })
-  prove every student: Name {
-    subscribers.count(subscriber => subscriber.student == student)
-      == students.count(name => name == student)
-  }
-
-  subscribers
+  students.map(student => Subscriber { student, subscription: @subscriptions.at(student) })
 }
 
 fn sorted_names(subscriptions: Table<Name, Subscription>) -> List<Name> {

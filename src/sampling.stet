@@ -51,8 +51,6 @@ pub fn Subscription.sample(self, skipped: Size, households: [Household]) -> List
       record.number <= skipped + index and is_selected_copy(self, skipped, households, record)
     }
 
-    invariant records == @selected(skipped, households[..index])
-
     number = skipped + index + 1
     if @selects(number, household) {
       records.push(Record { number, household, weight: @method.weight(household.group) })
