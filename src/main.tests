@@ -554,12 +554,37 @@ fn Lesson.act(edit self, action: Action) {
   for student in @due.keys() { @expect_sent(student, "") }
 }
 
-test "each student is sent exactly what a plain model of the lesson says" (actions: Actions) {
-  set_time_limit(120s)
+fn check_lesson(actions: [Action]) {
   with_server(() => {
     teach("teacher")
     var lesson = Lesson {}
     for action in actions { lesson.act(action) }
     lesson.act(:publish_and_end)
   })
+}
+
+test "each student is sent exactly what a plain model of the lesson says" (actions: Actions) {
+  set_time_limit(120s)
+  check_lesson(actions)
+}
+
+// A quick run generates few lessons, and may have no late student who needs several batches.
+test "a lesson with every kind of action agrees with the model" {
+  check_lesson([
+    :choose(:ann, :rich),
+    :choose(:ann, :odd),
+    :come_or_go(:cat),
+    :publish_one,
+    :publish_many,
+    :choose(:bob, :even),
+    :choose(:ann, :even),
+    :come_or_go(:ann),
+    :publish_many,
+    :come_or_go(:ann),
+    :come_or_go(:bob),
+    :publish_and_end,
+    :publish_one,
+    :choose(:cat, :rich),
+    :come_or_go(:bob),
+  ])
 }
