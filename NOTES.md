@@ -18,7 +18,7 @@
 ## Other rules
 - Students have no passwords. A name belongs to whoever is connected under it, so one student could take another's name while it's free. A name whose connection died silently is freed in about three minutes.
 - Names of students and neighborhoods are 1 to 32 of a-z, 0-9, `-` and `_`. Capitals are read as lower case.
-- An income is a whole number from 0 to 1,000,000,000, a rate is from 0.01% to 100%, a step is from 2 to 10,000, and a line is at most 256 bytes.
+- An income is a whole number from 0 to 1,000,000,000, a rate is from 0.01% to 100%, a step is from 2 to 10,000, and a line is at most 256 bytes, not counting its ending.
 - A subscription can be replaced until the round's first household, and not after.
 - A subscriber who disconnects stays in the comparison. Joining again during the round sends the sample again from its start. Results go only to those who are connected when the round ends.
 - Two students with the same method and seed get the same sample, and so does one student in two rounds with the same population.

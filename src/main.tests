@@ -90,6 +90,21 @@ test "a line that is too long ends the connection" {
   })
 }
 
+test "a line may have 256 bytes but not 257, whether it comes alone or in a burst" {
+  before = each("", "status\n")
+  ending = each("\n", "\r\n")
+  with_server(() => {
+    teach("teacher")
+    longest = "publish elm low 1".pad_start(256)
+    expect send("teacher", "{before}{longest}{ending}").ends_with("ok published number=1\n")
+    expect send("teacher", "{before} {longest}{ending}")
+      .ends_with("bye a line is at most 256 bytes\n")
+
+    teach("assistant")
+    expect send("assistant", "status\n").contains(" households=1 ")
+  })
+}
+
 test "a silent student keeps the connection, and doesn't hold up a shutdown" {
   with_server(() => {
     _ = send("ann", "join ann\n")
@@ -194,6 +209,19 @@ test "a seed gives the same sample alone, in a crowd, late, or after a reconnect
     expect households_in(receive("cat")) == alone
     expect households_in(send("late", "join late\nsubscribe {method} seed=5\n")) == alone
     expect households_in(send("dan", "join dan\n")) == alone
+  })
+}
+
+test "the broker picks a fresh seed for each student, and the seed it names repeats the sample" {
+  with_server(() => {
+    teach("teacher")
+    publish(1, 100)
+    ann = send("ann", "join ann\nsubscribe random 50%\n")
+    bob = send("bob", "join bob\nsubscribe random 50%\n")
+    expect households_in(ann) != households_in(bob)
+
+    subscription = ann.lines()[1].trim_prefix("ok subscribed round=1 ")
+    expect households_in(send("cat", "join cat\nsubscribe {subscription}\n")) == households_in(ann)
   })
 }
 
