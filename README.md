@@ -55,17 +55,53 @@ A draw is the SipHash-1-3, with a key of zeros, of the seed and then the househo
 A round takes up to 100,000 households and 500 subscribers. At that size, publishing takes 3 to 15 seconds, and `end` pauses the broker for one or two. Nothing is saved across a restart, and nothing is encrypted, including the teacher's token.
 
 ## What's proved, and what's tested
-Proved, for every input:
+### Proved, and where each proof stops
+**Samples** (src/sampling.stet, src/method.stet)
 - A sample has each household that its subscription selects, once, in order and unchanged, and no others.
 - A cluster sample never splits a neighborhood, and the households of a systematic sample are exactly a step apart.
 - A sample is worked out from its subscription and the households alone. Another student's joining, leaving or subscribing changes neither.
-- The true average is worked out only in ending a round. A student's command can't end one or publish, and a client that's reading the open round is handed no results.
-- A subscription that's sure to take every household is refused, and so is a change to one whose sample has begun.
-- A weight is one over the method's chance, to the nearest 0.0001. The true average and each estimate are right to the nearest cent, for the households and the sample that they're given.
-- Grouping the estimates leaves nobody out, and puts nobody under another method.
+- A weight is one over the method's chance, to the nearest 0.0001, with a half rounded up.
 
-Only tested:
-- That households are picked as often as the rates say.
-- Parsing, the wording of each line, signing in, the limits, and each method's summary figures.
-- Delivery: that the right households reach the sampler, and the right records and results reach each connection, even one that's late, slow, reconnected or racing with `end`.
+It's only tested that the chance is the rate that the student gave, that households are picked that often, and that the draws are the ones described above.
+
+**The hidden average** (src/privacy.stet)
+- No reply to a command or to `join`, and no refusal, depends on the open round's households, beyond how many there are.
+- Until the round ends, a client is handed the same records whatever the incomes outside its own sample are, and is handed none of that round's results.
+- A connection reaches the classroom only through six short functions, which src/main.stet lists.
+
+It's only tested that those six pass on what the proved code gives them and nothing more: a scene runs a lesson twice with different incomes, and compares every byte. Nothing checks how long a reply takes. A student can still get close with a large sample, as NOTES.md says.
+
+**The comparison** (src/comparison.stet, src/round.stet, src/average.stet)
+- An ended round's comparison lists each of its subscribers once and nobody else, with the subscription that they made. Each is under their own method, and no method has two sections.
+- The true average is that of the round's whole population, and each estimate is the weighted average of that student's own sample.
+- A method's `mean`, `lowest`, `highest` and `typical_error` are right for the estimates and the true average that they're worked out from.
+- All of those averages are right to the nearest cent, with a half rounded up.
+
+It's only tested that each figure and each method's name is printed in its right place, with each student's `error`, and in what order the lines come.
+
+**Delivery** (src/classroom.stet, src/talk.stet)
+- Each batch that a connection is handed carries on from the one before, with no gap or repeat, whatever the class does in between. A connection always asks from where it left off.
+- A round's results are handed over only after the client's whole sample, and a student's estimate is made from exactly those batches.
+- A client is refused its next batch only if its round is no longer kept.
+
+It's only tested that a waiting connection is woken, and that it writes out all that it's handed, even when it's late, slow, reconnected or racing with `end`.
+
+**Who may do what** (src/commands.stet, src/talk.stet)
+- A connection runs commands as a teacher only after Stet's token check has passed, and as a student only after it got that name.
+- A student's command can't publish or end a round. Only a teacher's `end` ends one, and it does whenever the round has a household.
+- A teacher's household is added as it was given, unless the round is full.
+- A subscription is accepted with the method and seed that were asked for, unless it's sure to take every household, the student's sample has begun, or the class is full. Then it's refused.
+
+These begin at a parsed command, and take the limits from the code. Parsing, the size of each limit, and that the token check is given the right tokens are only tested.
+
+### Checked at run time
+The proofs don't rule out a panic. A few sums, conversions and preconditions are checked as the broker runs, and `stet review --guards` lists them. If one failed, it would end that connection, and the command would change nothing.
+
+### Only tested
+- The wording of each line, and that a name belongs to one connection at a time.
+- Disconnecting a client that takes over a minute to sign in, can't be written to for a minute, sends too long a line or closes its sending side.
+- Whole lessons. src/main.tests generates them, and compares what each student is sent with a plain model.
 - The largest class. test/full_class.py runs it through the built program, compares four samples with a model in Python, and works out all 500 estimates again from what was sent.
+
+### Neither proved nor tested
+Two things are left to Stet's libraries and the system: the TCP keepalive that frees a name whose connection died silently, and the limit on wrong tokens from a public address.
