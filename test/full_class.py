@@ -4,12 +4,12 @@
 The samples of some students are compared with a plain model that follows README.md, and every
 student's estimate is worked out again, in exact fractions, from the lines that they were sent.
 """
-import os, random, socket, subprocess, time
+import random, socket, time
 from fractions import Fraction
 
+from broker import TOKEN, connect, read_round, running
+
 HOUSEHOLDS, STUDENTS = 100_000, 500
-TOKEN = os.urandom(16).hex()
-PORT = int(os.environ["PORT"])
 MASK = 2**64 - 1
 
 
@@ -65,26 +65,6 @@ def fields(line):
     return dict(word.split("=") for word in line.split() if "=" in word)
 
 
-def connect(*lines):
-    connection = socket.create_connection(("127.0.0.1", PORT), timeout=120)
-    reader = connection.makefile()
-    for line in lines:
-        connection.sendall(f"{line}\n".encode())
-        reply = reader.readline()
-        assert reply.startswith("ok "), reply
-    return connection, reader
-
-
-def read_round(reader):
-    """Returns the lines before the results, and the results."""
-    before, results = [], []
-    for line in reader:
-        (results if results or line.startswith("results ") else before).append(line.rstrip("\n"))
-        if line.startswith("done "):
-            return before, results
-    raise EOFError("the connection ended before the results")
-
-
 def run():
     rng = random.Random(1)
     town = [(f"{rng.randrange(400):032}", rng.choice(["low", "middle", "high"]),
@@ -137,12 +117,5 @@ def run():
                               "results round=2 households=1 true_average=7.00\ndone round=2\n")
 
 
-server = subprocess.Popen([os.environ["PROGRAM"], "--listen", f"127.0.0.1:{PORT}"],
-                          env={**os.environ, "TEACHERS": f"teacher:{TOKEN}"}, stdout=subprocess.PIPE)
-try:
-    assert server.stdout.readline().startswith(b"listening on ")
+with running():
     run()
-    server.terminate()
-    assert server.wait(10) == 0
-finally:
-    server.kill()

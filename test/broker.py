@@ -1,0 +1,41 @@
+"""Starts the built broker and connects to it, for the scripts in test/ and slow/."""
+import contextlib, os, socket, subprocess
+
+TOKEN = os.urandom(16).hex()
+PORT = int(os.environ["PORT"])
+
+
+@contextlib.contextmanager
+def running():
+    """Runs the broker for the length of a `with` block, and checks that it then stops cleanly."""
+    server = subprocess.Popen([os.environ["PROGRAM"], "--listen", f"127.0.0.1:{PORT}"],
+                              env={**os.environ, "TEACHERS": f"teacher:{TOKEN}"},
+                              stdout=subprocess.PIPE)
+    try:
+        assert server.stdout.readline().startswith(b"listening on ")
+        yield
+        server.terminate()
+        assert server.wait(10) == 0
+    finally:
+        server.kill()
+
+
+def connect(*lines):
+    """Sends each line, which has to be accepted, and returns the connection and its reader."""
+    connection = socket.create_connection(("127.0.0.1", PORT), timeout=120)
+    reader = connection.makefile()
+    for line in lines:
+        connection.sendall(f"{line}\n".encode())
+        reply = reader.readline()
+        assert reply.startswith("ok "), reply
+    return connection, reader
+
+
+def read_round(reader):
+    """Returns the lines before the results, and the results."""
+    before, results = [], []
+    for line in reader:
+        (results if results or line.startswith("results ") else before).append(line.rstrip("\n"))
+        if line.startswith("done "):
+            return before, results
+    raise EOFError("the connection ended before the results")
