@@ -16,7 +16,7 @@
 7. Only a teacher can publish a household or end a round.
 
 ## Other rules
-- Students have no passwords. A name belongs to whoever is connected under it, so one student could take another's name while it's free. A name whose connection died silently is freed in about three minutes.
+- Students have no passwords. A name belongs to whoever is connected under it, so one student could take another's name while it's free. A name whose connection died silently is freed within about three minutes, whether or not records were on their way.
 - Names of students and neighborhoods are 1 to 32 of a-z, 0-9, `-` and `_`. Capitals are read as lower case.
 - An income is a whole number from 0 to 1,000,000,000, a rate is from 0.01% to 100%, a step is from 2 to 10,000, and a line is at most 256 bytes, not counting its ending.
 - A subscription can be replaced until the round's first household, and not after.
@@ -24,5 +24,5 @@
 - Two students with the same method and seed get the same sample, and so does one student in two rounds with the same population.
 - A round with no households can't be ended. A round stays open if its teacher disconnects, and any teacher can carry on with it.
 - A refused first line closes the connection. A later one doesn't, and a later blank line is ignored. A refused household isn't in the population.
-- A client is disconnected if it doesn't sign in within a minute, closes its sending side, leaves the broker unable to write to it for a minute, or is still reading a round when 8 more have ended.
+- A client is disconnected if it doesn't sign in within a minute, closes its sending side, leaves the broker unable to write to it for a minute, takes none of what has been written for 90 seconds, or is still reading a round when 8 more have ended.
 - Averages and weights round a half up.

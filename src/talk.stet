@@ -1,6 +1,7 @@
 // Handles one connection: it signs the client in, and then answers each line and sends the news.
 import net
 import shared_state
+import sockets { Sockets }
 import tasks
 import server/auth_throttle
 import server/config
@@ -100,7 +101,8 @@ fn serve(edit connection: listener.Connection, client: Client, welcome: Str) {
 
   var cursor = first_cursor()
   send(edit connection, client, welcome)
-  connection.idle_timeout = forever  // A class mostly listens. TCP keepalive drops a dead client.
+  connection.idle_timeout = forever  // A class mostly listens.
+  drop_when_dead(connection.socket)
   loop {
     catch_up(edit connection, client, edit cursor)
     connection.mark_idle()
@@ -119,6 +121,15 @@ fn serve(edit connection: listener.Connection, client: Client, welcome: Str) {
 
     send(edit connection, client, replies)
   }
+}
+
+// Has the system end the connection within three minutes of the client vanishing. Keepalive alone
+// wouldn't do, since it stops while anything that was sent is unacknowledged. A system that lacks
+// one of these options takes longer, which is no reason to turn the client away.
+fn drop_when_dead(socket: net.Conn) {
+  _ = Sockets.set_option(socket, :keepalive_idle, :time(60s))
+  _ = Sockets.set_option(socket, :keepalive_interval, :time(10s))
+  _ = Sockets.set_option(socket, :user_timeout, :time(90s))
 }
 
 // Never waits. A line that's unfinished or too long is left for the listener's own read.

@@ -99,8 +99,9 @@ def run():
     assert len(entries) == STUDENTS
     entries = {line.split()[1]: fields(line) for line in entries}
 
-    for i, (_, reader) in enumerate(students):
-        sample, own_results = read_round(reader)
+    # Everyone reads before anything is checked, since a student who stalls for long is dropped.
+    received = [read_round(reader) for _, reader in students]
+    for i, (sample, own_results) in enumerate(received):
         assert own_results == results
         if i < len(modeled):
             assert sample == model_sample(methods[i], seeds[i], town), methods[i]
