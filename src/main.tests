@@ -8,8 +8,11 @@ with scenarios
 
 const token = "0123456789abcdef0123456789abcdef"
 
+const short_token = "4821"
+
 fn with_server(scenario: fn()) {
-  scenarios.run(main, settings: ["TEACHERS=rivera:{token}", "--listen", "127.0.0.1:8090"], scenario)
+  teachers = "TEACHERS=rivera:{token},okafor:{short_token}"
+  scenarios.run(main, settings: [teachers, "--listen", "127.0.0.1:8090"], scenario)
 }
 
 // Sends text on the named connection, which stays open, and returns what arrives within a second.
@@ -128,6 +131,30 @@ test "only a teacher can publish" {
 
     teach("teacher")
     expect send("teacher", "publish elm low 1\n") == "ok published number=1\n"
+  })
+}
+
+test "a student on the teacher's own network can't run through the short tokens" {
+  with_server(() => {
+    guesses = tasks.map_index(100, i => send("guess{i}", "teach {i}\n"))
+    expect guesses.count(reply => reply == Refusal.bad_token.line()) == 30
+    expect guesses.count(reply => reply == Refusal.try_later.line()) == 70
+
+    // Now even a right guess gets nowhere, but a long token and a student aren't locked out.
+    expect send("lucky", "teach {short_token}\npublish elm low 1\n") == Refusal.try_later.line()
+    teach("teacher")
+    join("ann")
+
+    wait(2s)
+    expect send("okafor", "teach {short_token}\nstatus\n")
+      == "ok teaching\nok status round=1 households=0 connected=1 subscribed=0\n"
+  })
+}
+
+test "signing in with the right token uses up no tries" {
+  with_server(() => {
+    replies = tasks.map_index(100, i => send("okafor{i}", "teach {short_token}\n"))
+    expect replies.all(reply => reply == "ok teaching\n")
   })
 }
 
