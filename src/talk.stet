@@ -3,6 +3,7 @@ import net
 import shared_state
 import sockets { Sockets }
 import tasks
+import server/auth
 import server/auth_throttle
 import server/config
 import server/listener
@@ -52,7 +53,7 @@ pub fn handle_connection(edit connection: listener.Connection, teachers: config.
   // it got that name.
   claim before commands.run(client, _) {
     match client {
-      :teacher => auth_throttle.verify_token_text returned :valid(_)
+      :teacher => auth.verify_token_text returned some(_)
       :student(student) => join(student) returned _
     }
   }
@@ -79,12 +80,31 @@ fn sign_in(edit connection: listener.Connection, line: Str, teachers: config.Tok
       seat = Seat { student }
       serve(edit connection, :student(seat.student), "ok joined name={seat.student}\n")
     }
-    :teach(token) => match auth_throttle.verify_token_text(connection.socket, token, teachers) {
+    :teach(token) => match check_token(connection, token, teachers) {
       :invalid => fail Refusal.bad_token
       :try_later => fail Refusal.try_later
       :valid(_) => serve(edit connection, :teacher, "ok teaching\n")
     }
   }
+}
+
+// `auth_throttle.verify_token_text` would put no limit on guesses from a local or private address,
+// and that's where the class is.
+fn check_token(
+  connection: listener.Connection,
+  token: Str,
+  teachers: config.Tokens,
+) -> auth_throttle.Outcome<Text> {
+  guesser = match connection.address() {
+    some(address) => auth_throttle.from_forwarded(address)
+    // A client that has already hung up has no address, but its commands still run.
+    none => auth_throttle.from_request(none, limits_unknown: true)
+  }
+
+  auth_throttle.attempt(
+    guesser.unless_long_token_text(token),
+    () => auth.verify_token_text(token, teachers)?.subject,
+  )
 }
 
 fn serve(edit connection: listener.Connection, client: Client, welcome: Str) {
