@@ -6,9 +6,12 @@ PORT = int(os.environ["PORT"])
 
 
 @contextlib.contextmanager
-def running():
-    """Runs the broker for the length of a `with` block, and checks that it then stops cleanly."""
-    server = subprocess.Popen([os.environ["PROGRAM"], "--listen", f"127.0.0.1:{PORT}"],
+def running(under=()):
+    """Runs the broker for the length of a `with` block, and checks that it then stops cleanly.
+
+    `under` is a command that starts it, such as one that sets a limit.
+    """
+    server = subprocess.Popen([*under, os.environ["PROGRAM"], "--listen", f"127.0.0.1:{PORT}"],
                               env={**os.environ, "TEACHERS": f"teacher:{TOKEN}"},
                               stdout=subprocess.PIPE)
     try:
@@ -20,9 +23,9 @@ def running():
         server.kill()
 
 
-def connect(*lines):
+def connect(*lines, source="127.0.0.1"):
     """Sends each line, which has to be accepted, and returns the connection and its reader."""
-    connection = socket.create_connection(("127.0.0.1", PORT), timeout=120)
+    connection = socket.create_connection(("127.0.0.1", PORT), 120, (source, 0))
     reader = connection.makefile()
     for line in lines:
         connection.sendall(f"{line}\n".encode())
