@@ -26,4 +26,5 @@
 - A round with no households can't be ended. A round stays open if its teacher disconnects, and any teacher can carry on with it.
 - A refused first line closes the connection. A later one doesn't, and a later blank line is ignored. A refused household isn't in the population.
 - A client is disconnected if it doesn't sign in within a minute, closes its sending side, leaves the broker unable to write to it for a minute, takes none of what has been written for 90 seconds, or is still reading a round when 8 more have ended.
+- One address can't take the last quarter of the broker's connections, if it already has 500 or half of them. How many there are depends on the limit on open files: 1,024 is enough for a full class at one address.
 - Averages and weights round a half up.

@@ -7,7 +7,7 @@ import ./name { Name }
 import ./refusal { Refusal }
 import ./sampling { Record, Subscription, pieces_join_up }
 
-const max_subscribers = 500
+pub const max_subscribers = 500
 const batch_size = 512  // how many households one read of the shared state looks through
 
 pub type Round {

@@ -13,6 +13,7 @@ import ./household { max_households }
 import ./name { Name }
 import ./protocol { max_line_size }
 import ./refusal { Refusal }
+import ./round { max_subscribers }
 import ./wording
 
 const max_burst_reply_size = 16 << 10
@@ -21,6 +22,9 @@ const sign_in_time = 60s
 pub const options: listener.Options = listener.Options {
   write_timeout: 60s,
   shutdown_timeout: 4s,
+  // Without this, one machine on the local network could take every slot. It only applies once
+  // three quarters of them are taken, so a class that shares an address still fits.
+  max_per_address: max_subscribers,
   files_per_connection: 0,
   memory_per_connection: 256 << 10,  // a batch of records, or a round's results
   // A teacher's connection can hold a population that it has yet to read, and a copy of a round.
