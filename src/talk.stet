@@ -28,7 +28,8 @@ pub const options: listener.Options = listener.Options {
   files_per_connection: 0,
   memory_per_connection: 256 << 10,  // a batch of records, or a round's results
   // A teacher's connection can hold a population that it has yet to read, and a copy of a round.
-  limits: tasks.Limits { cpu: :per_slice(10s), memory: 128 << 20 },
+  // Her `end` may compute for 5 s on a fast machine, and past the limit she gets no results.
+  limits: tasks.Limits { cpu: :per_slice(2m), memory: 128 << 20 },
 }
 
 // A student's hold on a name, which is released however the connection ends.
