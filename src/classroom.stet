@@ -70,12 +70,21 @@ pub fn new() -> SharedState<Classroom> { shared_state.new(Classroom {}, Classroo
 pub fn Classroom.join(edit self, student: Name) {
   claim identical(@open, old @open) and identical(@ended, old @ended)
 
+  // A name is given out only if it's free, and nobody else loses theirs.
+  claim fails == (old @connected).has(student)
+  claim every other: Name {
+    @connected.has(other) == (other == student or (old @connected).has(other))
+  }
+
   if @connected.has(student) { fail Refusal.name_taken }
   @connected.put(student, true)
 }
 
 pub fn Classroom.leave(edit self, student: Name) {
   claim identical(@open, old @open) and identical(@ended, old @ended)
+  claim every other: Name {
+    @connected.has(other) == (other != student and (old @connected).has(other))
+  }
 
   @connected.remove(student)
 }

@@ -13,6 +13,8 @@ const picked_seeds = 1_000_000
 
 // Keep the logic in `apply`, which is what privacy.stet is about.
 pub fn run(client: Client, command: Command) -> Text {
+  claim before apply(client: actor, command: action) { actor == client and action == command }
+
   spare_seed = Random.below(picked_seeds)
   shared_state.change(Shared, (room, tx) => apply(edit room, edit tx, client, command, spare_seed))
 }

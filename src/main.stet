@@ -17,6 +17,12 @@ import ./talk
 // The true average isn't even worked out, except in ending a round.
 claim never uses average.true_average except [classroom.Classroom.end_round]
 
+// The only way to publish or to end a round is a command, from a connection that has signed in.
+claim never uses classroom.Classroom.publish except [commands.apply]
+claim never uses classroom.Classroom.end_round except [commands.apply]
+claim never uses commands.apply except [commands.run]
+claim never uses commands.run except [talk.handle_connection]
+
 // The classroom is only reached in the ways that privacy.stet covers.
 claim never uses Shared except [
   commands.run,
