@@ -17,6 +17,11 @@ pub type Method =
 pub type Kind = random | systematic | cluster | stratified
 
 pub fn Method.kind(self) -> Kind {
+  // The comparison's claims go by this, so it mustn't put anyone under another method.
+  claim (result is :random) == (self is :random(_))
+    and (result is :systematic) == (self is :systematic(_))
+    and (result is :cluster) == (self is :cluster(_))
+
   match self {
     :random(_) => :random
     :systematic(_) => :systematic

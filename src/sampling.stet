@@ -128,3 +128,11 @@ pub proof fn steps_are_even(
   claim (Subscription { method: :systematic(step), seed }).selects(later, b)
     == (later == taken + step)
 }
+
+// A systematic sample starts within its first step, so it never skips more than it should.
+pub proof fn first_step_has_a_household(step: Step, seed: Seed, household: Household) {
+  spec subscription = Subscription { method: :systematic(step), seed }
+  claim any number in 1..=step { subscription.selects(number, household) }
+
+  prove subscription.selects(draw(seed, [], step) + 1, household)
+}
