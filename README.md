@@ -52,13 +52,13 @@ End a subscription with `seed=N` to choose its seed. Otherwise the broker picks 
 
 A draw is the SipHash-1-3, with a key of zeros, of the seed and then the household's number (eight little-endian bytes each). A household is taken if that, modulo 10,000, is below its rate in hundredths of a percent. A cluster sample hashes the neighborhood's name in place of the number. A systematic sample skips as many households at first as the hash of the seed alone, modulo the step.
 
-A round takes up to 100,000 households and 500 subscribers. At that size, publishing takes 3 to 15 seconds, and `end` pauses the broker for one or two. Nothing is saved across a restart, and nothing is encrypted, including the teacher's token.
+A round takes up to 100,000 households and 500 subscribers. At that size, publishing takes 3 to 15 seconds, and `end` pauses the broker for one second if the rates are low, or up to five if they're all high. Nothing is saved across a restart, and nothing is encrypted, including the teacher's token.
 
 ## What's proved, and what's tested
 ### Proved, and where each proof stops
 **Samples** (src/sampling.stet, src/method.stet)
 - A sample has each household that its subscription selects, once, in order and unchanged, and no others.
-- A cluster sample never splits a neighborhood, and the households of a systematic sample are exactly a step apart.
+- A cluster sample never splits a neighborhood, and a systematic sample starts within its first step and goes on exactly a step at a time.
 - A sample is worked out from its subscription and the households alone. Another student's joining, leaving or subscribing changes neither.
 - A weight is one over the method's chance, to the nearest 0.0001, with a half rounded up.
 
@@ -69,7 +69,7 @@ It's only tested that the chance is the rate that the student gave, that househo
 - Until the round ends, a client is handed the same records whatever the incomes outside its own sample are, and is handed none of that round's results.
 - A connection reaches the classroom only through six short functions, which src/main.stet lists.
 
-It's only tested that those six pass on what the proved code gives them and nothing more: a scene runs a lesson twice with different incomes, and compares every byte. Nothing checks how long a reply takes. A student can still get close with a large sample, as NOTES.md says.
+It's only tested that those six pass on what the proved code gives them and nothing more: a scene runs a lesson twice with different incomes, and compares every byte. Nothing checks how long a reply takes. None of this limits the size of a sample, so a student who tries can collect every household and work the average out. NOTES.md shows how.
 
 **The comparison** (src/comparison.stet, src/round.stet, src/average.stet)
 - An ended round's comparison lists each of its subscribers once and nobody else, with the subscription that they made. Each is under their own method, and no method has two sections.
@@ -86,11 +86,12 @@ It's only tested that each figure and each method's name is printed in its right
 
 It's only tested that a waiting connection is woken, and that it writes out all that it's handed, even when it's late, slow, reconnected or racing with `end`.
 
-**Who may do what** (src/commands.stet, src/talk.stet)
+**Who may do what** (src/commands.stet, src/talk.stet, src/classroom.stet, src/main.stet)
 - A connection runs commands as a teacher only after Stet's token check has passed, and as a student only after it got that name.
+- A name is given out if it's free, and not otherwise. Nobody else's joining or leaving frees it.
 - A student's command can't publish or end a round. Only a teacher's `end` ends one, and it does whenever the round has a household.
 - A teacher's household is added as it was given, unless the round is full.
-- A subscription is accepted with the method and seed that were asked for, unless it's sure to take every household, the student's sample has begun, or the class is full. Then it's refused.
+- A subscription is accepted with the method and seed that were asked for, unless its method gives every household a chance of 100%, the student's sample has begun, or the class is full. Then it's refused.
 
 These begin at a parsed command, and take the limits from the code. Parsing, the size of each limit, and that the token check is given the right tokens are only tested.
 
@@ -98,10 +99,14 @@ These begin at a parsed command, and take the limits from the code. Parsing, the
 The proofs don't rule out a panic. A few sums, conversions and preconditions are checked as the broker runs, and `stet review --guards` lists them. If one failed, it would end that connection, and the command would change nothing.
 
 ### Only tested
-- The wording of each line, and that a name belongs to one connection at a time.
+- The wording of each line, and that a name is held for just as long as its connection lasts.
+- The limit on wrong tokens, from one local address.
 - Disconnecting a client that takes over a minute to sign in, can't be written to for a minute, sends too long a line or closes its sending side.
 - Whole lessons. src/main.tests generates them, and compares what each student is sent with a plain model.
 - The largest class. test/full_class.py runs it through the built program, compares four samples with a model in Python, and works out all 500 estimates again from what was sent.
+- That one machine can't take every connection (test/crowding.py).
+
+The scripts in slow/ are run by hand, and each says how. They test that a vanished student's name is freed, and that the teacher gets the costliest round's results on a slow machine.
 
 ### Neither proved nor tested
-Two things are left to Stet's libraries and the system: the TCP keepalive that frees a name whose connection died silently, and the limit on wrong tokens from a public address.
+Dropping a client that is still there, but takes nothing for 90 seconds, is left to the system. So is noticing a vanished client on a system other than Linux, which may take much longer.

@@ -60,7 +60,7 @@ pub fn Method.weight(self, group: Group) -> Weight {
   Households.units((2 * 10_000 * chance.outcomes + chance.wins) / (2 * chance.wins))
 }
 
-// Whether the method is sure to take every household, which would give the true average away.
+// Whether the method takes every household whatever the seed. A lower rate can still take them all.
 pub fn Method.is_census(self) -> Bool {
   claim result == every group: Group { @chance(group).wins == @chance(group).outcomes }
 

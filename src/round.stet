@@ -102,7 +102,7 @@ pub fn Round.subscribe(edit self, student: Name, subscription: Subscription) {
 
   claim identical(@households, old @households)
 
-  // A sample that has begun is never redrawn, and no sample is sure to be the whole population.
+  // A sample that has begun is never redrawn, and no method takes everyone at 100%.
   claim if (old @subscriptions).has(student) and not @households.is_empty() { fails }
   claim if succeeds {
     identical(@subscriptions.get(student), some(subscription))
