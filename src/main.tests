@@ -1,5 +1,6 @@
 // These tests run the real main on a simulated network and clock, so a wait takes no time and a
 // race can be repeated.
+import shlex
 import tasks
 import server/scenarios { checkpoint, close, send_sigterm, wait, write_bytes, write_bytes_until }
 import ./refusal { Refusal }
@@ -13,6 +14,24 @@ const short_token = "4821"
 fn with_server(scenario: fn()) {
   teachers = "TEACHERS=rivera:{token},okafor:{short_token}"
   scenarios.run(main, settings: [teachers, "--listen", "127.0.0.1:8090"], scenario)
+}
+
+// Runs the broker with these settings, and returns what it printed, or none if it's listening. A
+// broker that stops has to exit with 2.
+fn launch(settings: [Str]) -> Text? {
+  variables = settings.map(setting => {
+    (name, value) = setting.cut('=')
+    if value is some(text) { "{name}={shlex.quote(text)}" } else { copy setting }
+  })
+
+  broker = scenarios.start_command("{variables.join(" ")} --listen 127.0.0.1:8090")
+  exit_code = try broker.wait_for_exit(1s)
+  expect exit_code == 2 and broker.stdout() == ""
+  broker.stderr()
+}
+
+fn without_server(scenario: fn()) {
+  scenarios.run(main, autostart: false, settings: ["TEACHERS=rivera:{token}"], scenario)
 }
 
 // Sends text on the named connection, which stays open, and returns what arrives within a second.
@@ -131,6 +150,24 @@ test "only a teacher can publish" {
 
     teach("teacher")
     expect send("teacher", "publish elm low 1\n") == "ok published number=1\n"
+  })
+}
+
+test "a token that couldn't sign in stops the start, and isn't shown" {
+  unusable = each("correct horse battery", "horse".pad_end(251, 'e'))
+  without_server(() => {
+    expect launch(["TEACHERS=rivera:{unusable}"]) is some(message)
+      and message.contains("TEACHERS")
+      and not message.contains("horse")
+  })
+}
+
+test "a token of 250 bytes signs in" {
+  longest = "t".repeat(250)
+  ending = each("\n", "\r\n")
+  without_server(() => {
+    expect launch(["TEACHERS=rivera:{longest}"]) is none
+    expect send("teacher", "teach {longest}{ending}") == "ok teaching\n"
   })
 }
 
