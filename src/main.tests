@@ -1,5 +1,6 @@
 // These tests run the real main on a simulated network and clock, so a wait takes no time and a
 // race can be repeated.
+import json
 import shlex
 import tasks
 import server/scenarios { checkpoint, close, send_sigterm, wait, write_bytes, write_bytes_until }
@@ -168,6 +169,41 @@ test "a token of 250 bytes signs in" {
   without_server(() => {
     expect launch(["TEACHERS=rivera:{longest}"]) is none
     expect send("teacher", "teach {longest}{ending}") == "ok teaching\n"
+  })
+}
+
+// A token with any character in its middle, and a size that's small or near a line's.
+type DrawnToken { middle: Middle, padding: Padding }
+type Middle = any(Char) | awkward(AwkwardIndex)
+type Padding = Int where 0 <= it <= 3 or 242 <= it <= 254
+
+const awkward_texts: List<Text> = ["", " ", "\t", "\r", "\n", ":", ",", "\"", "\\", "}", "é"]
+type AwkwardIndex = Int where 0 <= it < awkward_texts.size
+
+type DrawnTokens = List<DrawnToken> where 1 <= it.size <= 3
+
+fn DrawnToken.text(self, position: Int) -> Text {
+  middle = match @middle {
+    :any(char) => "{char}"
+    :awkward(index) => copy awkward_texts[index]
+  }
+
+  "{position}{middle}{"t".repeat(@padding)}."
+}
+
+test "if the broker starts, every teacher can sign in" (drawn: DrawnTokens, is_json: Bool) {
+  tokens = List.filled_by(drawn.size, i => drawn[i].text(i))
+  listed = if is_json {
+    json.encode(Map.of(tokens, text => (copy text, "teacher")))
+  } else {
+    tokens.map(text => "teacher:{text}").join(",")
+  }
+
+  without_server(() => {
+    if launch(["TEACHERS={listed}"]) is not none { return }
+    for i, text in tokens {
+      expect send("teacher{i}", "teach {text}\n") == "ok teaching\n"
+    }
   })
 }
 
