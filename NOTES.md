@@ -22,7 +22,7 @@
 
 ## Other rules
 - A name belongs to whoever is connected under it. A name whose connection died silently is freed within about three minutes, whether or not records were on their way.
-- An address gets 30 wrong tokens, and then one every 2 seconds, even on the teacher's own network. While it's out of tries, a right token is refused too, unless it has 16 bytes or more. A token with a space in it, or of over 250 bytes, can't be used.
+- An address gets 30 wrong tokens, and then one every 2 seconds, even on the teacher's own network. While it's out of tries, a right token is refused too, unless it has 16 bytes or more. A token with a space in it, or of over 250 bytes, could never sign in, so it stops the start with exit code 2.
 - Names of students and neighborhoods are 1 to 32 of a-z, 0-9, `-` and `_`. Capitals are read as lower case.
 - An income is a whole number from 0 to 1,000,000,000, a rate is from 0.01% to 100%, a step is from 2 to 10,000, and a line is at most 256 bytes, not counting its ending.
 - A subscription can be replaced until the round's first household, and not after.

@@ -6,13 +6,13 @@
 import cli
 import net
 import tasks
-import server/config
 import server/listener
 import ./average
 import ./classroom { Shared }
 import ./commands
 import ./privacy
 import ./talk
+import ./teachers
 
 // The true average isn't even worked out, except in ending a round.
 claim never uses average.true_average except [classroom.Classroom.end_round]
@@ -40,14 +40,14 @@ data Options is cli.Cli {
 // The exit code is 2 for a bad option or setting, and 1 for any other failure.
 fn main() {
   Options { listen: address } = cli.read<Options>("broker")
-  teachers = config.tokens_from_env("TEACHERS")
+  tokens = teachers.from_env()
   with Shared = classroom.new() {
     has_listened = listener.serve(
       address.host,
       address.port,
       talk.options,
       port => Console.line("listening on {address.line_with_port(port)}"),
-      connection => talk.handle_connection(edit connection, teachers),
+      connection => talk.handle_connection(edit connection, tokens),
       talk.send_goodbye,
     )
     if not has_listened { tasks.quit(1) }

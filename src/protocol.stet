@@ -6,6 +6,7 @@ import ./refusal { Refusal }
 import ./sampling { Seed }
 
 pub const max_line_size = 256
+pub const max_token_size = max_line_size - "teach ".size
 
 // A connection's first line.
 pub type SignIn = join(Name) | teach(token: Text)
@@ -18,6 +19,11 @@ pub fn parse_sign_in(line: Str) -> SignIn {
     ["teach", token] => :teach(token)
     else => fail Refusal.sign_in
   }
+}
+
+// Whether a sign-in line could give the broker this token.
+pub fn can_carry_token(token: Str) -> Bool {
+  token.size <= max_token_size and token.words().list() == [token]
 }
 
 pub fn parse_command(line: Str) -> Command {
