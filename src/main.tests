@@ -191,8 +191,7 @@ fn DrawnToken.text(self, position: Int) -> Text {
   "{position}{middle}{"t".repeat(@padding)}."
 }
 
-test "if the broker starts, every teacher can sign in" (drawn: DrawnTokens, is_json: Bool) {
-  tokens = List.filled_by(drawn.size, i => drawn[i].text(i))
+fn expect_sign_ins_if_started(tokens: [Text], is_json: Bool) {
   listed = if is_json {
     json.encode(Map.of(tokens, text => (copy text, "teacher")))
   } else {
@@ -205,6 +204,15 @@ test "if the broker starts, every teacher can sign in" (drawn: DrawnTokens, is_j
       expect send("teacher{i}", "teach {text}\n") == "ok teaching\n"
     }
   })
+}
+
+test "if the broker starts, every teacher can sign in" (drawn: DrawnTokens, is_json: Bool) {
+  expect_sign_ins_if_started(List.filled_by(drawn.size, i => drawn[i].text(i)), is_json)
+}
+
+// Few of the drawn lists have a token that's just too long and nothing else wrong.
+test "a second teacher can sign in too, whichever size near a line's her token has" {
+  expect_sign_ins_if_started([token, "t".repeat(each(248..=258))], is_json: each(false, true))
 }
 
 test "a student on the teacher's own network can't run through the short tokens" {
