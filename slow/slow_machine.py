@@ -13,7 +13,7 @@ from broker import TOKEN, connect, read_round, running
 
 HOUSEHOLDS, STUDENTS = 100_000, 500
 
-with running(under=["valgrind", "--quiet", "--tool=none"]):
+with running("--max-rate", "100%", under=["valgrind", "--quiet", "--tool=none"]):
     # The students leave, since sending their samples isn't what's being tested.
     for i in range(STUDENTS):
         for end in connect(f"join s{i}", f"subscribe random 99.99% seed={i}"):

@@ -28,7 +28,7 @@ def is_free(name):
     return reader.readline() == f"ok joined name={name}\n"
 
 
-with running():
+with running("--max-rate", "100%"):
     teacher, _ = connect(f"teach {TOKEN}")
     listener, heard = connect("join listener")
     gone = {

@@ -7,6 +7,7 @@ import shared_state { SharedState, Table, Tx, Visitor }
 import tasks
 import ./comparison { Comparison }
 import ./household { Household, Number }
+import ./method { Rate }
 import ./name { Name }
 import ./refusal { Refusal }
 import ./round { Round }
@@ -28,7 +29,7 @@ type EndedRound { round: Round, comparison: Frozen<Comparison> }
 
 pub type Classroom {
   connected: Table<Name, Bool> = Table(),  // the students who have a connection, as a set
-  pub readonly open: Round = Round.new(1),
+  pub readonly open: Round,
   // the rounds just before the open one, by number
   ended: Table<Int, Frozen<EndedRound>> = Table(),
 }
@@ -39,6 +40,9 @@ pub type Classroom {
 
   // No change, now or added later, takes back what a client may already have been sent.
   claim every method { @continues(old self) }
+
+  // Every round has the highest rate that the broker started with.
+  claim every method { @open.max_rate == old @open.max_rate }
 
 // The round with this number, if it's open or still kept.
 pub spec fn Classroom.round(self, number: Int) -> Round? {
@@ -65,7 +69,9 @@ fn Classroom.visit_tables(edit self, edit visitor: Visitor) {
   @ended.visit(edit visitor)
 }
 
-pub fn new() -> SharedState<Classroom> { shared_state.new(Classroom {}, Classroom.visit_tables) }
+pub fn new(max_rate: Rate) -> SharedState<Classroom> {
+  shared_state.new(Classroom { open: Round.new(1, max_rate) }, Classroom.visit_tables)
+}
 
 pub fn Classroom.join(edit self, student: Name) {
   claim identical(@open, old @open) and identical(@ended, old @ended)
@@ -125,7 +131,7 @@ pub fn Classroom.end_round(edit self, edit tx: Tx) -> Int {
 
   number = @open.number
   comparison = Frozen.of(@open.compare())
-  round = replace(edit @open, Round.new(number + 1))
+  round = replace(edit @open, Round.new(number + 1, @open.max_rate))
   @ended.put(number, Frozen.of(EndedRound { round, comparison }))
   @ended.remove(number - kept_rounds)
   tx.wake_all(news)

@@ -1,4 +1,4 @@
-// TEACHERS=name:token broker --listen HOST:PORT
+// TEACHERS=name:token broker --listen HOST:PORT [--max-rate RATE]
 //
 // Streams one made-up population to a class, where each student's subscription is a sampling
 // method. README.md has the protocol.
@@ -11,6 +11,7 @@ import ./average
 import ./classroom { Shared }
 import ./commands
 import ./privacy
+import ./protocol
 import ./talk
 import ./teachers
 
@@ -33,15 +34,22 @@ claim never uses Shared except [
   talk.next_delivery,
 ]
 
-data Options is cli.Cli {
-  listen: net.Address,  // where the teacher and the students connect
+data Options {
+  listen: net.Address,     // where the teacher and the students connect
+  max_rate: Text = "50%",  // the greatest chance that a subscription may give a household
 }
+
+Options is cli.Cli { max_rate as "--max-rate RATE" }
 
 // The exit code is 2 for a bad option or setting, and 1 for any other failure.
 fn main() {
-  Options { listen: address } = cli.read<Options>("broker")
+  Options { listen: address, max_rate: rate_text } = cli.read<Options>("broker")
+  max_rate = protocol.parse_rate(rate_text) catch _ {
+    fail cli.invalid("broker", "--max-rate is from 0.01% to 100%, with at most two decimals")
+  }
+
   tokens = teachers.from_env()
-  with Shared = classroom.new() {
+  with Shared = classroom.new(max_rate) {
     has_listened = listener.serve(
       address.host,
       address.port,

@@ -12,10 +12,13 @@ const token = "0123456789abcdef0123456789abcdef"
 
 const short_token = "4821"
 
-fn with_server(scenario: fn()) {
+fn with_settings(settings: [Str], scenario: fn()) {
   teachers = "TEACHERS=rivera:{token},okafor:{short_token}"
-  scenarios.run(main, settings: [teachers, "--listen", "127.0.0.1:8090"], scenario)
+  scenarios.run(main, settings: [teachers, "--listen", "127.0.0.1:8090"] + settings, scenario)
 }
+
+// Most tests allow any rate, since taking a whole group makes a sample easy to foresee.
+fn with_server(scenario: fn()) { with_settings(["--max-rate", "100%"], scenario) }
 
 // Runs the broker with these settings, and returns what it printed, or none if it's listening. A
 // broker that stops has to exit with 2.
@@ -264,6 +267,65 @@ test "a student can change a subscription until the first household" {
     _ = send("teacher", "publish elm low 1\n")
     expect send("ann", "subscribe random 5%\n") == Refusal.already_sampling.line()
     expect send("ann", "status\n") == "ok status round=1 households=1 connected=1 subscribed=1\n"
+  })
+}
+
+// Returns "ok", or the code of the refusal.
+fn try_method(student: Str, method: Str) -> Text {
+  reply = send(student, "subscribe {method}\n")
+  if reply.starts_with("ok subscribed ") { "ok" } else { reply.trim_prefix("error ").cut(':').0 }
+}
+
+test "the highest rate is 50% unless the teacher gives one, in every round" {
+  with_settings([], () => {
+    teach("teacher")
+    join("ann")
+    for _ in 0..2 {
+      for method in ["random 50%", "systematic 2", "stratified low=5% middle=10% high=50%"] {
+        expect try_method("ann", method) == "ok"
+      }
+
+      for method in [
+        "random 50.01%",
+        "cluster 99.99%",
+        "stratified low=5% middle=10% high=100%",
+        "stratified low=5% middle=50.01% high=5%",
+        "stratified low=50.01% middle=5% high=5%",
+      ] {
+        expect send("ann", "subscribe {method}\n")
+          == "error rate_too_high: no household's chance may be above the teacher's limit of 50%\n"
+      }
+
+      expect try_method("ann", "random 100%") == "census"
+      _ = send("teacher", "publish elm low 1\nend\n")
+      _ = receive("ann")
+    }
+  })
+}
+
+test "a step's chance isn't rounded, and a rate that's too high leaves the subscription as it was" {
+  with_settings(["--max-rate", "33.33%"], () => {
+    teach("teacher")
+    subscribe("ann", "systematic 4")
+    reply = send("ann", "subscribe systematic 3\n")
+    expect reply.starts_with("error rate_too_high: ") and reply.ends_with(" 33.33%\n")
+    expect send("teacher", "publish elm low 1\nend\n").contains("  student ann systematic 4 seed=")
+  })
+
+  with_settings(["--max-rate", "33.34%"], () => subscribe("ann", "systematic 3"))
+}
+
+test "a highest rate of 100% allows a whole group, but not a census" {
+  with_settings(["--max-rate", "100%"], () => {
+    subscribe("ann", "stratified low=5% middle=10% high=100%")
+    expect try_method("ann", "random 100%") == "census"
+  })
+}
+
+test "a highest rate that isn't a rate stops the start" {
+  rate = each("0%", "50", "0.5", "100.01%", "33.333%", "-5%", "%", "''")
+  without_server(() => {
+    expect launch(["--max-rate", rate]) is some(message) and message.contains("--max-rate")
   })
 }
 

@@ -71,6 +71,19 @@ pub fn Method.is_census(self) -> Bool {
   }
 }
 
+pub fn Method.is_within(self, max_rate: Rate) -> Bool {
+  // No group's chance is above the limit, with nothing rounded.
+  claim result == every group: Group {
+    @chance(group).wins * 10_000 <= max_rate.units * @chance(group).outcomes
+  }
+
+  match self {
+    :random(rate) | :cluster(rate) => rate <= max_rate
+    :systematic(step) => step * max_rate.units >= 10_000
+    :stratified(low, middle, high) => low <= max_rate and middle <= max_rate and high <= max_rate
+  }
+}
+
 expect Method.random(10).weight(each(Group.all)) == 10
 expect Method.random(0.01).weight(:low) == 10_000
 expect Method.cluster(30).weight(:low) == 3.3333

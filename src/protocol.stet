@@ -70,7 +70,7 @@ fn parse_method(words: [Str]) -> Method {
 fn parse_step(word: Str) -> Step? { Step.of(try word.parse_digits(10)) }
 
 // The percent sign is required, so that 0.5 can't be meant as a half and taken as 0.5%.
-fn parse_rate(word: Str) -> Rate {
+pub fn parse_rate(word: Str) -> Rate {
   number = word.strip_suffix("%") else fail Refusal.bad_rate
   percent = Percent.read(number) else fail Refusal.bad_rate
   Rate.of(percent) else fail Refusal.bad_rate

@@ -1,24 +1,31 @@
+import ./method { Rate }
+import ./wording
+
 // Why a line was refused. The client gets "error", the case's name and the advice.
-pub table Refusal  | advice: Str {
-  sign_in          | "begin with: join NAME, or teach TOKEN"
-  bad_name         | "a name is 1 to 32 of a-z, 0-9, - and _"
-  name_taken       | "someone with that name is connected"
-  bad_token        | "that isn't a teacher's token"
-  try_later        | "too many wrong tokens"
-  unknown_command  | "the commands are subscribe, status, publish and end"
-  teacher_only     | "only a teacher can do that"
-  bad_household    | "write: publish NEIGHBORHOOD low|middle|high INCOME"
-  bad_income       | "an income is a whole number from 0 to 1000000000"
-  round_full       | "a round has at most 100000 households"
-  student_only     | "only a student can do that"
-  bad_method       | "write: subscribe random 10%, systematic 10, cluster 25%, or stratified low=5% middle=10% high=50%"
-  bad_rate         | "a rate is from 0.01% to 100%, with at most two decimals"
-  bad_step         | "a step is a whole number from 2 to 10000"
-  bad_seed         | "a seed is a whole number from 0 to 9223372036854775807"
-  census           | "taking every household would give away the true average"
-  already_sampling | "your sample has begun, so wait for the next round"
-  class_full       | "a round has at most 500 subscribers"
-  empty_round      | "a round with no households has no average"
+pub table Refusal               | advice: Str {
+  sign_in                       | "begin with: join NAME, or teach TOKEN"
+  bad_name                      | "a name is 1 to 32 of a-z, 0-9, - and _"
+  name_taken                    | "someone with that name is connected"
+  bad_token                     | "that isn't a teacher's token"
+  try_later                     | "too many wrong tokens"
+  unknown_command               | "the commands are subscribe, status, publish and end"
+  teacher_only                  | "only a teacher can do that"
+  bad_household                 | "write: publish NEIGHBORHOOD low|middle|high INCOME"
+  bad_income                    | "an income is a whole number from 0 to 1000000000"
+  round_full                    | "a round has at most 100000 households"
+  student_only                  | "only a student can do that"
+  bad_method                    | "write: subscribe random 10%, systematic 10, cluster 25%, or stratified low=5% middle=10% high=50%"
+  bad_rate                      | "a rate is from 0.01% to 100%, with at most two decimals"
+  bad_step                      | "a step is a whole number from 2 to 10000"
+  bad_seed                      | "a seed is a whole number from 0 to 9223372036854775807"
+  census                        | "taking every household would give away the true average"
+  rate_too_high(max_rate: Rate) | "no household's chance may be above the teacher's limit of"
+  already_sampling              | "your sample has begun, so wait for the next round"
+  class_full                    | "a round has at most 500 subscribers"
+  empty_round                   | "a round with no households has no average"
 }
 
-pub fn Refusal.line(self) -> Text { "error {@name}: {@advice}\n" }
+pub fn Refusal.line(self) -> Text {
+  limit = if self is :rate_too_high(max_rate) { " {wording.percent(max_rate)}" } else { "" }
+  "error {@name}: {@advice}{limit}\n"
+}

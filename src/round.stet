@@ -2,7 +2,7 @@
 import shared_state { Queue, Table, Visitor }
 import ./comparison { Comparison, Subscriber, times_listed }
 import ./household { Household, Number, max_households }
-import ./method { Method }
+import ./method { Method, Rate }
 import ./name { Name }
 import ./refusal { Refusal }
 import ./sampling { Record, Subscription, pieces_join_up }
@@ -12,6 +12,7 @@ const batch_size = 512  // how many households one read of the shared state look
 
 pub type Round {
   pub readonly number: Int,
+  pub readonly max_rate: Rate,  // the greatest chance that a subscription may give a household
   households: Queue<Household> = Queue(),
   subscriptions: Table<Name, Subscription> = Table(),
   // The households as a plain list, for claims. It takes no memory.
@@ -19,6 +20,13 @@ pub type Round {
 }
   claim @households.size() == @population.size <= max_households
   claim every index: Int { identical(@households.get(index), @population.get(index)) }
+
+  // No subscription gives a household a greater chance than the teacher allows.
+  claim every student: Name {
+    if @subscriptions.get(student) is some(subscription) {
+      subscription.method.is_within(@max_rate)
+    }
+  }
 
 pub spec fn Round.subscription_of(self, student: Name) -> Subscription? {
   @subscriptions.get(student)
@@ -34,6 +42,7 @@ pub spec fn Round.sample_through(self, student: Name, count: Int) -> [Record] {
 // that had begun has been redrawn.
 pub spec fn Round.continues(self, earlier: Round) -> Bool {
   @number == earlier.number
+    and @max_rate == earlier.max_rate
     and earlier.population.is_prefix_of(@population)
     and every student: Name {
       if earlier.population.size > 0 and earlier.subscription_of(student) is not none {
@@ -45,19 +54,20 @@ pub spec fn Round.continues(self, earlier: Round) -> Bool {
 // Whether the two are the same, apart from which households they have. They have equally many.
 pub spec fn Round.differs_only_in_households(self, other: Round) -> Bool {
   @number == other.number
+    and @max_rate == other.max_rate
     and @population.size == other.population.size
     and identical(@subscriptions, other.subscriptions)
 }
 
-pub fn Round.new(number: Int) -> Round {
-  claim result.number == number and result.population.size == 0
+pub fn Round.new(number: Int, max_rate: Rate) -> Round {
+  claim result.number == number and result.max_rate == max_rate and result.population.size == 0
   claim every student: Name { result.subscription_of(student) is none }
 
-  Round { number }
+  Round { number, max_rate }
 }
 
 pub fn Round.visit_tables(edit self, edit visitor: Visitor) {
-  claim @number == old @number and @population == old @population
+  claim @number == old @number and @max_rate == old @max_rate and @population == old @population
   claim every student: Name {
     @subscription_of(student) == (old self).subscription_of(student)
   }
@@ -84,6 +94,7 @@ pub fn Round.publish(edit self, household: Household) -> Number {
 
 pub spec fn Round.accepts(self, student: Name, method: Method) -> Bool {
   not method.is_census()
+    and method.is_within(@max_rate)
     and if @subscriptions.has(student) {
       @population.size == 0
     } else {
@@ -101,6 +112,7 @@ pub fn Round.subscribe(edit self, student: Name, subscription: Subscription) {
   }
 
   claim identical(@households, old @households)
+  claim if fails { identical(self, old self) }
 
   // A sample that has begun is never redrawn, and no method takes everyone at 100%.
   claim if (old @subscriptions).has(student) and not @households.is_empty() { fails }
@@ -110,6 +122,7 @@ pub fn Round.subscribe(edit self, student: Name, subscription: Subscription) {
   }
 
   if subscription.method.is_census() { fail Refusal.census }
+  if not subscription.method.is_within(@max_rate) { fail Refusal.rate_too_high(@max_rate) }
   if @subscriptions.has(student) {
     if not @households.is_empty() { fail Refusal.already_sampling }
   } else if @subscriptions.size() >= max_subscribers {

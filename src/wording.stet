@@ -4,7 +4,7 @@ import ./comparison { Comparison, Entry, Section }
 import ./method { Method, Rate }
 import ./sampling { Record, Subscription }
 
-fn percent(rate: Rate) -> Text { "{rate.text().without_trailing_zeros()}%" }
+pub fn percent(rate: Rate) -> Text { "{rate.text().without_trailing_zeros()}%" }
 
 fn rates(method: Method) -> Text {
   match method {

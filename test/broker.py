@@ -6,12 +6,13 @@ PORT = int(os.environ["PORT"])
 
 
 @contextlib.contextmanager
-def running(under=()):
+def running(*options, under=()):
     """Runs the broker for the length of a `with` block, and checks that it then stops cleanly.
 
     `under` is a command that starts it, such as one that sets a limit.
     """
-    server = subprocess.Popen([*under, os.environ["PROGRAM"], "--listen", f"127.0.0.1:{PORT}"],
+    command = [*under, os.environ["PROGRAM"], "--listen", f"127.0.0.1:{PORT}", *options]
+    server = subprocess.Popen(command,
                               env={**os.environ, "TEACHERS": f"teacher:{TOKEN}"},
                               stdout=subprocess.PIPE)
     try:

@@ -118,5 +118,5 @@ def run():
                               "results round=2 households=1 true_average=7.00\ndone round=2\n")
 
 
-with running():
+with running("--max-rate", "100%"):
     run()
