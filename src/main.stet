@@ -1,4 +1,4 @@
-// TEACHERS=name:token broker --listen HOST:PORT [--max-rate RATE]
+// TEACHERS=name:token [STUDENTS=name:code,…] broker --listen HOST:PORT [--max-rate RATE]
 //
 // Streams one made-up population to a class, where each student's subscription is a sampling
 // method. README.md has the protocol.
@@ -12,6 +12,7 @@ import ./classroom { Shared }
 import ./commands
 import ./privacy
 import ./protocol
+import ./roster
 import ./talk
 import ./teachers
 
@@ -49,13 +50,14 @@ fn main() {
   }
 
   tokens = teachers.from_env()
+  students = roster.from_env(tokens)
   with Shared = classroom.new(max_rate) {
     has_listened = listener.serve(
       address.host,
       address.port,
       talk.options,
       port => Console.line("listening on {address.line_with_port(port)}"),
-      connection => talk.handle_connection(edit connection, tokens),
+      connection => talk.handle_connection(edit connection, tokens, students),
       talk.send_goodbye,
     )
     if not has_listened { tasks.quit(1) }

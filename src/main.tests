@@ -242,6 +242,92 @@ test "signing in with the right token uses up no tries" {
   })
 }
 
+fn with_roster(scenario: fn()) {
+  with_settings(["STUDENTS=ann:k7Qm,bob:p2Xd,cat:{long_code},dan:d\u{fffd}"], scenario)
+}
+
+const long_code = "0123456789abcdef"
+
+fn expect_turned_away(line: [u8], refusal: Refusal) {
+  reply = write_bytes("stranger", concat([line, "\nsubscribe random 1%\n"]), 1s)
+  expect reply.bytes() == refusal.line() and reply.is_closed()
+  close("stranger")
+}
+
+test "with a roster, only Ann's own code joins as her, whether or not she's connected" {
+  is_connected = each(true, false)
+  with_roster(() => {
+    expect send("ann", "join Ann k7Qm\r\n") == "ok joined name=ann\n"
+    expect try_method("ann", "systematic 2 seed=1") == "ok"
+    if is_connected { expect_turned_away("join ann k7Qm", :name_taken) } else { close("ann") }
+    wait(1s)
+
+    for words in ["ann", "ann k7qm", "ann p2Xd", "ann {token}", "eve k7Qm", "eve", "ann=1 k7Qm"] {
+      expect_turned_away("join {words}", :bad_code)
+    }
+
+    expect_turned_away(concat(["join dan d", [0xff]]), :bad_code)
+    expect_turned_away("teach k7Qm", :bad_token)
+    teach("teacher")
+    results = send("teacher", "publish elm low 1\nend\n")
+    expect results.count("  student ") == 1 and results.contains(" ann systematic 2 seed=1 ")
+  })
+}
+
+test "without a roster, a code isn't expected" {
+  with_server(() => {
+    join("ann")
+    expect_turned_away("join {each("bob", "ann", "ann=1")} p2Xd", :sign_in)
+    expect_turned_away("join ann=1", :bad_name)
+  })
+}
+
+test "of those who race for Ann's name, only one with her code gets it" {
+  with_roster(() => {
+    lines = ["join ann p2Xd\n", "join ann k7Qm\n", "join ann k7Qm\n"]
+    replies = simulate(only: [], () => tasks.map_index(3, i => send("client-{i}", lines[i])))
+    expect replies[0] == Refusal.bad_code.line()
+    expect replies[1..].sorted() == [Refusal.name_taken.line(), "ok joined name=ann\n"]
+  })
+}
+
+test "wrong codes are limited as wrong tokens are, and right ones use up no tries" {
+  with_roster(() => {
+    right = tasks.map_index(40, i => send("bob{i}", "join bob p2Xd\n"))
+    expect right.count(reply => reply == Refusal.name_taken.line()) == 39
+
+    guesses = tasks.map_index(100, i => send("guess{i}", "join {["ann", "eve"][i % 2]} {i}\n"))
+    expect guesses.count(reply => reply == Refusal.bad_code.line()) == 30
+    expect guesses.count(reply => reply == Refusal.try_later.line()) == 70
+
+    // Now even a right guess gets nowhere, but a long code and a long token aren't locked out.
+    expect_turned_away("join ann k7Qm", :try_later)
+    expect_turned_away(concat(["join ann ", [0xff; 6]]), :try_later)
+    expect send("cat", "join cat {long_code}\n") == "ok joined name=cat\n"
+    teach("teacher")
+
+    wait(2s)
+    expect send("ann", "join ann k7Qm\n") == "ok joined name=ann\n"
+  })
+}
+
+test "a bad roster stops the start, and no code is shown" {
+  listed = each(
+    "",
+    "ann:k7Qm,Ann:p2Xd",
+    "ann:k7Qm,bob:k7Qm",
+    "ann:k7 Qm",
+    "ann:{token}",
+    "k7Qm",
+    "k7Qm!:ann",
+  )
+  without_server(() => {
+    expect launch(["STUDENTS={listed}"]) is some(message)
+      and message.contains("STUDENTS")
+      and ["k7", "p2Xd", token].all(code => not message.contains(code))
+  })
+}
+
 test "a round outlasts its teacher's connection, and a bad household isn't counted" {
   with_server(() => {
     teach("before")

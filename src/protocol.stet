@@ -8,23 +8,23 @@ import ./sampling { Seed }
 pub const max_line_size = 256
 pub const max_token_size = max_line_size - "teach ".size
 
-// A connection's first line.
-pub type SignIn = join(Name) | teach(token: Text)
+// A connection's first line. What's wrong with a `join` depends on whether there's a roster, so its
+// name is none if it's a bad one, and its code is empty if it's missing.
+pub type SignIn = join(student: Name?, code: List<u8>) | teach(token: Text)
 
 pub type Command = status | publish(Household) | end | subscribe(Method, Seed?)
 
-pub fn parse_sign_in(line: Str) -> SignIn {
+pub fn parse_sign_in(line: [u8]) -> SignIn {
   match line.words().list() {
-    ["join", name] => :join(parse_name(name) else fail Refusal.bad_name)
-    ["teach", token] => :teach(token)
+    ["join", name] => :join(parse_name(name.utf8_lossy()), [])
+    ["join", name, code] => :join(parse_name(name.utf8_lossy()), code)
+    ["teach", token] => :teach(token.utf8_lossy())
     else => fail Refusal.sign_in
   }
 }
 
-// Whether a sign-in line could give the broker this token.
-pub fn can_carry_token(token: Str) -> Bool {
-  token.size <= max_token_size and token.words().list() == [token]
-}
+// A token or a code that isn't one word could never be given in a sign-in line.
+pub fn is_word(secret: [u8]) -> Bool { secret.words().list() == [secret] }
 
 pub fn parse_command(line: Str) -> Command {
   words = line.words().list()

@@ -13,7 +13,7 @@ expect parse_command(
 ) fails :bad_income
 
 expect parse_command("publish elm=1 low 5") fails :bad_name
-expect parse_sign_in("join ann=1") fails :bad_name
+expect parse_sign_in("join ann=1") == :join(none, [])
 
 expect parse_command("subscribe random 2.5%") == :subscribe(:random(2.5), none)
 

@@ -6,8 +6,9 @@ pub table Refusal               | advice: Str {
   sign_in                       | "begin with: join NAME, or teach TOKEN"
   bad_name                      | "a name is 1 to 32 of a-z, 0-9, - and _"
   name_taken                    | "someone with that name is connected"
+  bad_code                      | "write: join NAME CODE, with the name and the code that your teacher gave you"
   bad_token                     | "that isn't a teacher's token"
-  try_later                     | "too many wrong tokens"
+  try_later                     | "too many wrong tokens or codes"
   unknown_command               | "the commands are subscribe, status, publish and end"
   teacher_only                  | "only a teacher can do that"
   bad_household                 | "write: publish NEIGHBORHOOD low|middle|high INCOME"

@@ -13,6 +13,7 @@ import ./household { max_households }
 import ./name { Name }
 import ./protocol { max_line_size }
 import ./refusal { Refusal }
+import ./roster { Roster }
 import ./round { max_subscribers }
 import ./wording
 
@@ -53,7 +54,11 @@ fn next_delivery(client: Client, cursor: Cursor) -> Delivery? {
   shared_state.read(Shared, room => room.delivery(client, cursor))
 }
 
-pub fn handle_connection(edit connection: listener.Connection, teachers: config.Tokens) {
+pub fn handle_connection(
+  edit connection: listener.Connection,
+  teachers: config.Tokens,
+  students: Roster?,
+) {
   // A connection's commands are a teacher's only if its token was right, and a student's only if
   // it got that name.
   claim before commands.run(client, _) {
@@ -63,12 +68,19 @@ pub fn handle_connection(edit connection: listener.Connection, teachers: config.
     }
   }
 
+  // With a roster, it only gets a name by giving that student's own code.
+  claim before join(student) {
+    if students is some(listed) {
+      last protocol.parse_sign_in returned :join(_, code) and listed.gives(student, code)
+    }
+  }
+
   connection.mark_idle()
 
   // The listener's idle timeout wouldn't do, since each byte starts it again.
-  line = tasks.limit_waits(sign_in_time, () => connection.read_line(max_line_size)).utf8_lossy()
+  line = tasks.limit_waits(sign_in_time, () => connection.read_line(max_line_size))
 
-  sign_in(edit connection, line, teachers) catch e {
+  sign_in(edit connection, line, teachers, students) catch e {
     match e {
       // A refused first line closes the connection, since the client may speak another protocol.
       Refusal(refusal) => connection.send(refusal.line())
@@ -78,9 +90,15 @@ pub fn handle_connection(edit connection: listener.Connection, teachers: config.
   }
 }
 
-fn sign_in(edit connection: listener.Connection, line: Str, teachers: config.Tokens) {
+fn sign_in(
+  edit connection: listener.Connection,
+  line: [u8],
+  teachers: config.Tokens,
+  students: Roster?,
+) {
   match protocol.parse_sign_in(line) {
-    :join(student) => {
+    :join(asked_name, code) => {
+      student = admit(connection, asked_name, code, students)
       join(student)
       seat = Seat { student }
       serve(edit connection, :student(seat.student), "ok joined name={seat.student}\n")
@@ -93,23 +111,50 @@ fn sign_in(edit connection: listener.Connection, line: Str, teachers: config.Tok
   }
 }
 
-// `auth_throttle.verify_token_text` would put no limit on guesses from a local or private address,
-// and that's where the class is.
+// Returns the name that the client may join under.
+fn admit(
+  connection: listener.Connection,
+  asked_name: Name?,
+  code: [u8],
+  students: Roster?,
+) -> Name {
+  listed = students else {
+    if not code.is_empty() { fail Refusal.sign_in }
+    return asked_name else fail Refusal.bad_name
+  }
+
+  // Bytes that aren't UTF-8 would grow as text, and let a short code pass for a long one.
+  origin = guesser(connection).unless_long_token_text(code.utf8() else "")
+  outcome = auth_throttle.attempt(origin, () => {
+    if asked_name is some(student) and listed.admits(student, code) { copy student } else { none }
+  })
+
+  match outcome {
+    :invalid => fail Refusal.bad_code
+    :try_later => fail Refusal.try_later
+    :valid(student) => student
+  }
+}
+
 fn check_token(
   connection: listener.Connection,
   token: Str,
   teachers: config.Tokens,
 ) -> auth_throttle.Outcome<Text> {
-  guesser = match connection.address() {
+  auth_throttle.attempt(
+    guesser(connection).unless_long_token_text(token),
+    () => auth.verify_token_text(token, teachers)?.subject,
+  )
+}
+
+// `auth_throttle.from_conn` would put no limit on guesses from a local or private address, and
+// that's where the class is.
+fn guesser(connection: listener.Connection) -> auth_throttle.Source {
+  match connection.address() {
     some(address) => auth_throttle.from_forwarded(address)
     // A client that has already hung up has no address, but its commands still run.
     none => auth_throttle.from_request(none, limits_unknown: true)
   }
-
-  auth_throttle.attempt(
-    guesser.unless_long_token_text(token),
-    () => auth.verify_token_text(token, teachers)?.subject,
-  )
 }
 
 fn serve(edit connection: listener.Connection, client: Client, welcome: Str) {

@@ -2,14 +2,14 @@
 import json
 import settings
 import server/config
-import ./protocol { max_token_size }
+import ./protocol { is_word, max_token_size }
 
 pub fn from_env() -> config.Tokens {
   teachers = config.tokens_from_env("TEACHERS")
 
   // That table only keeps hashes, so the tokens themselves have to come from the setting.
   listed = settings.secret("TEACHERS") else panic("it was just read")
-  if not tokens_in(listed.expose()).all(token => protocol.can_carry_token(token)) {
+  if not tokens_in(listed.expose()).all(token => is_word(token) and token.size <= max_token_size) {
     fail config.invalid(
       "TEACHERS",
       "a token with a space in it, or of over {max_token_size} bytes, could never sign in",
