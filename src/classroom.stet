@@ -13,7 +13,7 @@ import ./refusal { Refusal }
 import ./round { Round }
 import ./sampling { Record, Subscription }
 
-// How many ended rounds are kept for clients that are still reading them.
+// How many ended rounds are kept, for clients that are still reading them or ask for results.
 const kept_rounds = 8
 
 // Woken when a client may have something new to be sent.
@@ -41,12 +41,29 @@ pub type Classroom {
   // No change, now or added later, takes back what a client may already have been sent.
   claim every method { @continues(old self) }
 
+  // A round's results stay as they were when it ended, for as long as it's kept.
+  claim every method {
+    every number: Int {
+      if (old self).results_of(number) is some(was) and @results_of(number) is some(now) {
+        identical(now, was)
+      }
+    }
+  }
+
   // Every round has the highest rate that the broker started with.
   claim every method { @open.max_rate == old @open.max_rate }
 
 // The round with this number, if it's open or still kept.
 pub spec fn Classroom.round(self, number: Int) -> Round? {
   if number == @open.number { @open } else { @ended.get(number)?.round }
+}
+
+// The comparison of the round with this number, if it has ended and is still kept.
+pub fn Classroom.results_of(self, number: Int) -> Frozen<Comparison>? {
+  // The last eight rounds have results, and the open one has none.
+  claim (result is not none) == (number >= 1 and @open.number - 8 <= number < @open.number)
+
+  @ended.get(number)?.comparison
 }
 
 pub spec fn Classroom.continues(self, earlier: Classroom) -> Bool {
@@ -236,6 +253,7 @@ pub fn Classroom.delivery(self, client: Client, cursor: Cursor) -> Delivery? {
   claim if succeeds and result is some(delivery) and delivery.content is :results(comparison) {
     @ended.get(cursor.round) is some(ended)
       and identical(comparison, ended.comparison)
+      and identical(@results_of(cursor.round), some(comparison))
       and ended.round.is_compared_in(comparison.value)
       and @sent(client, cursor) == @whole_sample(client, cursor.round)
       and delivery.next.round == cursor.round + 1

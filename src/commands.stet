@@ -64,6 +64,16 @@ pub fn apply(
       }
   }
 
+  // Anyone gets a kept round's results, in the words that `end` used, and asking changes nothing.
+  claim if command is :results(asked) {
+    number = asked else room.open.number - 1
+    identical(room, old room) and match room.results_of(number) {
+      some(kept) => succeeds
+        and result == "ok results round={number}\n" + wording.comparison_lines(number, kept.value)
+      none => fails
+    }
+  }
+
   claim room.continues(old room)
 
   match command {
@@ -81,6 +91,11 @@ pub fn apply(
       subscription = Subscription { method, seed: seed else spare_seed }
       round = room.subscribe(student, subscription)
       "ok subscribed round={round} {wording.subscription_text(subscription)}\n"
+    }
+    :results(asked) => {
+      round = asked else room.open.number - 1
+      comparison = room.results_of(round) else fail Refusal.no_results
+      "ok results round={round}\n" + wording.comparison_lines(round, comparison.value)
     }
   }
 }

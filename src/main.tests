@@ -528,6 +528,79 @@ test "the true average is hidden until the teacher ends the round, and then ever
   })
 }
 
+test "a student who was away at the end can ask for the results, and only she is sent them" {
+  with_settings([], () => {
+    teach("teacher")
+    subscribe("ann", "systematic 2 seed=1")
+    close("ann")
+    for household in ["elm low 10", "elm low 20", "oak middle 60", "oak high 110"] {
+      _ = send("teacher", "publish {household}\n")
+    }
+
+    expect send("teacher", "results\nresults 1\n") == Refusal.no_results.line().repeat(2)
+
+    results = """
+      results round=1 households=4 true_average=50.00
+      method systematic students=1 mean=65.00 lowest=65.00 highest=65.00 typical_error=15.00
+        student ann systematic 2 seed=1 size=2 estimate=65.00 error=+15.00
+      done round=1
+
+      """
+    expect send("teacher", "end\n") == "ok ended round=1\n" + results
+    join("ann")
+    expect send("ann", "results\n") == "ok results round=1\n" + results
+    expect receive("teacher") == ""
+  })
+}
+
+fn results_of_one_household(round: Int) -> Text {
+  "results round={round} households=1 true_average={round}.00\ndone round={round}\n"
+}
+
+test "the last eight rounds have results, and nothing else does" {
+  with_server(() => {
+    teach("teacher")
+    for round in 1..=9 {
+      results = results_of_one_household(round)
+      expect send("teacher", "publish elm low {round}\nend\nresults\n")
+        == "ok published number=1\nok ended round={round}\n{results}ok results round={round}\n{results}"
+    }
+
+    _ = send("teacher", "publish elm low 10\n")
+    join("ann")
+    for client in ["teacher", "ann"] {
+      expect send(client, "results\n") == "ok results round=9\n" + results_of_one_household(9)
+      for round in 2..=9 {
+        expect send(client, "results {round}\n")
+          == "ok results round={round}\n" + results_of_one_household(round)
+      }
+
+      for words in ["1", "10", "11", "0", "x", "2 3", "9223372036854775807"] {
+        expect send(client, "results {words}\n") == Refusal.no_results.line()
+      }
+    }
+  })
+}
+
+test "results that are asked for while a sample arrives come whole, and leave it whole" {
+  with_server(() => {
+    teach("teacher")
+    _ = send("teacher", "publish elm low 1\nend\n")
+    subscribe("ann", "systematic 2 seed=1")
+    subscribe("bob", "systematic 2 seed=1")
+    publish(1, 20)
+    lines = [
+      ("ann", "results 1\n".repeat(2)),
+      ("teacher", "publish elm low 1\n".repeat(20) + "end\n"),
+    ]
+    replies = simulate(only: [], () => tasks.map(lines, ((who, line)) => send(who, line)))
+
+    answer = "ok results round=1\n" + results_of_one_household(1)
+    expect replies[0].count(answer) == 2
+    expect replies[0].replace(answer, "") == receive("bob")
+  })
+}
+
 // Runs a round of 1,200 households but doesn't end it, and returns all that's sent to Ann, to a
 // student who hasn't subscribed, and to the teacher. Each tries every command along the way.
 fn sent_before_the_end(method: Str, income_of: fn(Int) -> Int) -> Text {
@@ -543,7 +616,7 @@ fn sent_before_the_end(method: Str, income_of: fn(Int) -> Int) -> Text {
       })
 
       sent.add(send("teacher", lines.join("") + "status\nsubscribe random 5%\npublish elm\n"))
-      tries = "status\nend\npublish elm low 1\nsubscribe random 100%\nhelp\n"
+      tries = "status\nend\npublish elm low 1\nsubscribe random 100%\nhelp\nresults\nresults 1\n"
       sent.add(send("ann", tries + "subscribe random 5%\n"))
       sent.add(send("idle{start}", "join idle{start}\n" + tries))
       sent.add(send("twin{start}", "join ann\n"))
@@ -717,9 +790,12 @@ table Choice | words: Str            | weight: Int {
 
 type Student = ann | bob | cat
 
+type RoundsBack = Int where 0 <= it <= 2
+
 type Action =
   | come_or_go(Student)
   | choose(Student, Choice)
+  | ask_results(Student, rounds_back: RoundsBack)
   | publish_one
   | publish_many
   | publish_and_end
@@ -731,6 +807,7 @@ type Lesson {
   households: Int = 0,
   choices: Map<Student, Choice> = Map(),
   due: Map<Student, Text> = Map(),  // what each connected student has yet to be sent
+  ended: Map<Int, Text> = Map(),    // what `end` sent, by round
 }
 
 fn Lesson.income(self, number: Int) -> Int { number * number * @round }
@@ -825,13 +902,24 @@ fn Lesson.act(edit self, action: Action) {
 
       @expect_sent(student, "subscribe {choice.words}\n")
     }
+    :ask_results(student, rounds_back) => {
+      if not @due.has(student) { @come(student) }
+      round = @round - rounds_back
+      @due[student] = match @ended.get(round) {
+        some(results) => "ok results round={round}\n{results}"
+        none => Refusal.no_results.line()
+      }
+
+      @expect_sent(student, if rounds_back == 1 { "results\n" } else { "results {round}\n" })
+    }
     :publish_one => _ = send("teacher", @publish(1))
     :publish_many => _ = send("teacher", @publish(520))  // more than one batch
     :publish_and_end => {
       _ = send("teacher", @publish(3) + "end\n")
       results = @results()
       for student in @due.keys() { @due[student] += results }
-      self = Lesson { round: @round + 1, due: @due }
+      @ended[@round] = results
+      self = Lesson { round: @round + 1, due: @due, ended: @ended }
     }
   }
 
@@ -870,5 +958,9 @@ test "a lesson with every kind of action agrees with the model" {
     :publish_one,
     :choose(:cat, :rich),
     :come_or_go(:bob),
+    :ask_results(:bob, 1),
+    :ask_results(:cat, 0),
+    :publish_and_end,
+    :ask_results(:ann, 2),
   ])
 }

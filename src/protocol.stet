@@ -12,7 +12,12 @@ pub const max_token_size = max_line_size - "teach ".size
 // name is none if it's a bad one, and its code is empty if it's missing.
 pub type SignIn = join(student: Name?, code: List<u8>) | teach(token: Text)
 
-pub type Command = status | publish(Household) | end | subscribe(Method, Seed?)
+pub type Command =
+  | status
+  | publish(Household)
+  | end
+  | subscribe(Method, Seed?)
+  | results(round: Int?)
 
 pub fn parse_sign_in(line: [u8]) -> SignIn {
   match line.words().list() {
@@ -33,9 +38,14 @@ pub fn parse_command(line: Str) -> Command {
     ["publish", ..] => :publish(parse_household(words[1..]))
     ["end"] => :end
     ["subscribe", ..] => parse_subscribe(words[1..])
+    ["results"] => :results(none)
+    ["results", round] => :results(parse_round(round) else fail Refusal.no_results)
+    ["results", ..] => fail Refusal.no_results
     else => fail Refusal.unknown_command
   }
 }
+
+fn parse_round(word: Str) -> Int? { Int.of(try word.parse_digits(10)) }
 
 fn parse_household(words: [Str]) -> Household {
   [neighborhood, group, income] = words else fail Refusal.bad_household

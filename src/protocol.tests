@@ -34,6 +34,10 @@ expect parse_command(
   "subscribe {each("", "seed=1", "lucky 5%", "stratified low=1%", "stratified low=1% low=2% high=3%")}"
 ) fails :bad_method
 
+expect parse_command(
+  "results {each("x", "-1", "+1", "1.0", "2 3", "9223372036854775808", "9".repeat(30))}"
+) fails :no_results
+
 test "a subscription reads back as the broker words it" (subscription: Subscription) {
   expect parse_command("subscribe {wording.subscription_text(subscription)}")
     == :subscribe(subscription.method, subscription.seed)
