@@ -169,6 +169,24 @@ fn serve(edit connection: listener.Connection, client: Client, welcome: Str) {
       }
   }
 
+  // Before any record is on its way, the system has been told to give up on a client that vanishes.
+  claim before next_delivery(_, _) {
+    Sockets.set_option(_, :keepalive_idle, _) called
+      and Sockets.set_option(_, :keepalive_interval, _) called
+      and Sockets.set_option(_, :user_timeout, _) called
+  }
+
+  // That may take about three minutes. A record that's sent just before keepalive gives up starts
+  // the user timeout again, so each gets half. A user timeout of 0 would mean none.
+  claim before Sockets.set_option(_, option, value) {
+    match option {
+      :keepalive_idle => value is :time(time) and 1s <= time <= 60s
+      :keepalive_interval => value is :time(time) and 1s <= time <= 10s
+      :user_timeout => value is :time(time) and 1s <= time <= 3m / 2
+      else => true
+    }
+  }
+
   var cursor = first_cursor()
   send(edit connection, client, welcome)
   connection.idle_timeout = forever  // A class mostly listens.
