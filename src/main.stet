@@ -35,6 +35,13 @@ claim never uses Shared except [
   talk.next_delivery,
 ]
 
+// The teacher gets the costliest round's results on a slow machine. Her `end` computes for up to 5
+// s on a fast one, so a connection's processor limit has to allow for one that's twelve times
+// slower. That limit is on each stretch of work, or a long lesson could use it up.
+claim before listener.serve(options: options) {
+  options.limits.cpu is :per_slice(limit) and limit >= 12 * 5s
+}
+
 data Options {
   listen: net.Address,     // where the teacher and the students connect
   max_rate: Text = "50%",  // the greatest chance that a subscription may give a household
