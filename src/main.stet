@@ -25,6 +25,14 @@ claim never uses classroom.Classroom.end_round except [commands.apply]
 claim never uses commands.apply except [commands.run]
 claim never uses commands.run except [talk.handle_connection]
 
+// Nor is there a way around the roster, to a name or to its sample.
+claim never uses talk.join except [talk.handle_connection]
+claim never uses talk.next_delivery except [talk.handle_connection]
+
+claim before talk.handle_connection(students: given) {
+  last roster.from_env returned listed and identical(given, listed)
+}
+
 // The classroom is only reached in the ways that privacy.stet covers.
 claim never uses Shared except [
   commands.run,

@@ -75,6 +75,11 @@ pub fn handle_connection(
     }
   }
 
+  // And it's only sent the sample of a name that it got.
+  claim before next_delivery(client, _) {
+    if client is :student(student) { join(student) returned _ }
+  }
+
   connection.mark_idle()
 
   // The listener's idle timeout wouldn't do, since each byte starts it again.
