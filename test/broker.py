@@ -6,14 +6,15 @@ PORT = int(os.environ["PORT"])
 
 
 @contextlib.contextmanager
-def running(*options, under=()):
+def running(*options, under=(), **settings):
     """Runs the broker for the length of a `with` block, and checks that it then stops cleanly.
 
-    `under` is a command that starts it, such as one that sets a limit.
+    `under` is a command that starts it, such as one that sets a limit. `settings` are more
+    environment variables.
     """
     command = [*under, os.environ["PROGRAM"], "--listen", f"127.0.0.1:{PORT}", *options]
     server = subprocess.Popen(command,
-                              env={**os.environ, "TEACHERS": f"teacher:{TOKEN}"},
+                              env={**os.environ, "TEACHERS": f"teacher:{TOKEN}", **settings},
                               stdout=subprocess.PIPE)
     try:
         assert server.stdout.readline().startswith(b"listening on ")

@@ -1,15 +1,18 @@
 #!/usr/bin/env python3
-"""Runs the largest round through the built broker: 100,000 households and 500 students.
+"""Runs the largest round through the built broker: 100,000 households and 500 students, who are
+on a roster with the longest names and codes.
 
 The samples of some students are compared with a plain model that follows README.md, and every
 student's estimate is worked out again, in exact fractions, from the lines that they were sent.
 """
-import random, socket, time
+import os, random, socket, time
 from fractions import Fraction
 
 from broker import TOKEN, connect, read_round, running
 
 HOUSEHOLDS, STUDENTS = 100_000, 500
+NAMES = [f"s{i}".ljust(32, "_") for i in range(STUDENTS)]
+CODES = [os.urandom(32).hex() for _ in NAMES]
 MASK = 2**64 - 1
 
 
@@ -74,7 +77,7 @@ def run():
     others = ["random 1%", "systematic 100", "cluster 0.5%", "stratified low=1% middle=1% high=2%"]
     methods = modeled + [others[i % 4] for i in range(STUDENTS - len(modeled))]
     seeds = [2**63 - 1 - i for i in range(STUDENTS)]
-    students = [connect(f"join s{i}", f"subscribe {methods[i]} seed={seeds[i]}")
+    students = [connect(f"join {NAMES[i]} {CODES[i]}", f"subscribe {methods[i]} seed={seeds[i]}")
                 for i in range(STUDENTS)]
 
     # The teacher sends everything before she reads a reply, and no student reads until she's done.
@@ -108,8 +111,14 @@ def run():
         records = [(Fraction(f["weight"]), int(f["income"])) for f in map(fields, sample)]
         weights = sum(weight for weight, _ in records)
         total = sum(weight * income for weight, income in records)
-        assert entries[f"s{i}"]["size"] == str(len(records))
-        assert entries[f"s{i}"]["estimate"] == (decimal(total / weights, 2) if records else "none")
+        assert entries[NAMES[i]]["size"] == str(len(records))
+        assert entries[NAMES[i]]["estimate"] == (decimal(total / weights, 2) if records else "none")
+
+    # The whole class asks for the results again, all at once.
+    for connection, _ in students:
+        connection.sendall(b"results\nresults 1\n")
+    for _, reader in students * 2:
+        assert read_round(reader) == (["ok results round=1"], results)
 
     # As with `nc -N`, a client that closes its sending side gets all its replies, and is let go.
     teacher.sendall(b"publish elm low 7\nend\n")
@@ -118,5 +127,5 @@ def run():
                               "results round=2 households=1 true_average=7.00\ndone round=2\n")
 
 
-with running("--max-rate", "100%"):
+with running("--max-rate", "100%", STUDENTS=",".join(map(":".join, zip(NAMES, CODES)))):
     run()
