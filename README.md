@@ -33,12 +33,26 @@ Ann sees her sample arrive, and then the results. Here two classmates chose othe
 
 An estimate is Σ(weight × income) / Σ weight over the lines that the student was sent. `typical_error` is the average distance of a method's estimates from the true average. An empty sample has `estimate=none`, and is left out of its method's figures.
 
+## Settings
+A bad setting stops the start, with exit code 2.
+
+| Setting | What it does |
+|-|-|
+| `TEACHERS=name:token,name:token` | Lists the teachers. A token has no spaces, and at most 250 bytes |
+| `--max-rate RATE` | Sets the greatest chance that a subscription may give any household. It's written like `25%`, and is 50% if left out |
+| `STUDENTS=name:code,name:code` | Sets a roster of up to 500 students, who then sign in by `join NAME CODE`. Each has a different code, of 1 to 64 bytes with no spaces |
+
+**The highest rate limits a chance, and not what students can find out.** They can pool their samples, or hunt for a seed that takes everything, and so work out the true average early. At 50%, `systematic 2` with seeds 1 and 2 covers every household between two students, and `cluster 50% seed=305945` takes the whole demo town. A lower rate makes both harder.
+
+**Without a roster, anyone who can reach the port may join under any free name.** They can take the name of a student who is disconnected, read her sample, or replace her subscription before the first household. They can also collect samples under several names, or use up the round's 500 subscriptions under made-up ones.
+
 ## The protocol
-Each command is a line, and gets one line back: `ok …` or `error CODE: advice`. `bye …` says why the broker is closing the connection.
+Each command is a line, and gets one line back: `ok …` or `error CODE: advice`. After `end` and `results`, the results follow it. `bye …` says why the broker is closing the connection.
 
 | Who | Line | What it does |
 |-|-|-|
 | student | `join NAME` | Signs in, as the first line |
+| student | `join NAME CODE` | Signs in instead, if there's a roster |
 | student | `subscribe random 10%` | Takes each household by chance |
 | student | `subscribe systematic 10` | Takes every tenth household, from a random start |
 | student | `subscribe cluster 25%` | Takes each whole neighborhood by chance |
@@ -47,12 +61,13 @@ Each command is a line, and gets one line back: `ok …` or `error CODE: advice`
 | teacher | `publish NEIGHBORHOOD GROUP INCOME` | Adds a household. The group is `low`, `middle` or `high` |
 | teacher | `end` | Sends the results, and opens the next round |
 | anyone | `status` | Counts the round's households and students |
+| anyone | `results`, `results N` | Gets the results again, of the last round that ended or of any of the last eight |
 
 End a subscription with `seed=N` to choose its seed. Otherwise the broker picks one, and tells you. A subscription lasts for one round, and a student who subscribes late gets the whole sample all the same.
 
 A draw is the SipHash-1-3, with a key of zeros, of the seed and then the household's number (eight little-endian bytes each). A household is taken if that, modulo 10,000, is below its rate in hundredths of a percent. A cluster sample hashes the neighborhood's name in place of the number. A systematic sample skips as many households at first as the hash of the seed alone, modulo the step.
 
-A round takes up to 100,000 households and 500 subscribers. At that size, publishing takes 3 to 15 seconds, and `end` pauses the broker for one second if the rates are low, or up to five if they're all high. Nothing is saved across a restart, and nothing is encrypted, including the teacher's token.
+A round takes up to 100,000 households and 500 subscribers. At that size, publishing takes 3 to 15 seconds, and `end` pauses the broker for one second if the rates are low, or up to five if they're all high. Nothing is saved across a restart, and nothing is encrypted, including the teacher's token and the students' codes.
 
 ## What's proved, and what's tested
 ### Proved, and where each proof stops
@@ -61,15 +76,16 @@ A round takes up to 100,000 households and 500 subscribers. At that size, publis
 - A cluster sample never splits a neighborhood, and a systematic sample starts within its first step and goes on exactly a step at a time.
 - A sample is worked out from its subscription and the households alone. Another student's joining, leaving or subscribing changes neither.
 - A weight is one over the method's chance, to the nearest 0.0001, with a half rounded up.
+- No subscription gives any household a chance above the round's highest rate, which is the same in every round (src/round.stet, src/classroom.stet).
 
-It's only tested that the chance is the rate that the student gave, that households are picked that often, and that the draws are the ones described above.
+It's only tested that the chance is the rate that the student gave, that the highest rate is the one that the teacher gave, that households are picked that often, and that the draws are the ones described above.
 
 **The hidden average** (src/privacy.stet)
 - No reply to a command or to `join`, and no refusal, depends on the open round's households, beyond how many there are.
 - Until the round ends, a client is handed the same records whatever the incomes outside its own sample are, and is handed none of that round's results.
 - A connection reaches the classroom only through six short functions, which src/main.stet lists.
 
-It's only tested that those six pass on what the proved code gives them and nothing more: a scene runs a lesson twice with different incomes, and compares every byte. Nothing checks how long a reply takes. None of this limits the size of a sample, so a student who tries can collect every household and work the average out. NOTES.md shows how.
+It's only tested that those six pass on what the proved code gives them and nothing more: a scene runs a lesson twice with different incomes, and compares every byte. Nothing checks how long a reply takes. None of this limits the size of a sample, so students who try can still work the average out, as Settings describes.
 
 **The comparison** (src/comparison.stet, src/round.stet, src/average.stet)
 - An ended round's comparison lists each of its subscribers once and nobody else, with the subscription that they made. Each is under their own method, and no method has two sections.
@@ -83,27 +99,36 @@ It's only tested that each figure and each method's name is printed in its right
 - Each batch that a connection is handed carries on from the one before, with no gap or repeat, whatever the class does in between. A connection always asks from where it left off.
 - A round's results are handed over only after the client's whole sample, and a student's estimate is made from exactly those batches.
 - A client is refused its next batch only if its round is no longer kept.
+- `results` answers for each of the last eight ended rounds and for no other, so never for the open one, and it changes nothing (src/commands.stet). It gives the comparison that `end` handed out, which never changes.
 
-It's only tested that a waiting connection is woken, and that it writes out all that it's handed, even when it's late, slow, reconnected or racing with `end`.
+It's only tested that the two come out as the same lines, that a waiting connection is woken, and that it writes out all that it's handed, even when it's late, slow, reconnected or racing with `end`.
 
-**Who may do what** (src/commands.stet, src/talk.stet, src/classroom.stet, src/main.stet)
+**Who may do what** (src/commands.stet, src/talk.stet, src/classroom.stet, src/roster.stet, src/main.stet)
 - A connection runs commands as a teacher only after Stet's token check has passed, and as a student only after it got that name.
-- A name is given out if it's free, and not otherwise. Nobody else's joining or leaving frees it.
+- With a roster, a connection gets a name, or is sent that name's sample, only if it gave the code that the roster has for that student. No code is good for two students.
+- The classroom gives out a name if it's free, and not otherwise. Nobody else's joining or leaving frees it.
 - A student's command can't publish or end a round. Only a teacher's `end` ends one, and it does whenever the round has a household.
 - A teacher's household is added as it was given, unless the round is full.
-- A subscription is accepted with the method and seed that were asked for, unless its method gives every household a chance of 100%, the student's sample has begun, or the class is full. Then it's refused.
+- A subscription is accepted with the method and seed that were asked for, unless its method gives every household a chance of 100%, it's above the highest rate, the student's sample has begun, or the class is full. Then it's refused.
 
-These begin at a parsed command, and take the limits from the code. Parsing, the size of each limit, and that the token check is given the right tokens are only tested.
+These begin at a parsed command, and take the limits from the code. Parsing, the size of each limit, which refusal comes first, reading the roster from `STUDENTS`, that a right code or token is let in, and that the token check is given the right tokens are only tested.
+
+**Two time limits** (src/talk.stet, src/main.stet)
+- Before a client is sent any record, the broker asks the system for keepalive and a user timeout, with times that add up to about three minutes at most.
+- The listener is given a processor limit of at least a minute for each stretch of work, which is twelve times what the costliest `end` was measured to take.
+
+Those are only the settings. That they free a vanished student's name, and get the teacher her results on a slow machine, is only tested, by the scripts in slow/.
 
 ### Checked at run time
 The proofs don't rule out a panic. A few sums, conversions and preconditions are checked as the broker runs, and `stet review --guards` lists them. If one failed, it would end that connection, and the command would change nothing.
 
 ### Only tested
 - The wording of each line, and that a name is held for just as long as its connection lasts.
-- The limit on wrong tokens, from one local address.
+- The limit on wrong tokens and codes, from one local address.
+- That a bad setting stops the start without showing a token or a code, and that every token that the broker starts with can sign in.
 - Disconnecting a client that takes over a minute to sign in, can't be written to for a minute, sends too long a line or closes its sending side.
 - Whole lessons. src/main.tests generates them, and compares what each student is sent with a plain model.
-- The largest class. test/full_class.py runs it through the built program, compares four samples with a model in Python, and works out all 500 estimates again from what was sent.
+- The largest class. test/full_class.py runs it through the built program with a roster, compares four samples with a model in Python, and works out all 500 estimates again from what was sent.
 - That one machine can't take every connection (test/crowding.py).
 
 The scripts in slow/ are run by hand, and each says how. They test that a vanished student's name is freed, and that the teacher gets the costliest round's results on a slow machine.
