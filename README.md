@@ -114,7 +114,7 @@ It's only tested that the two come out as the same lines, that a waiting connect
 These begin at a parsed command, and take the limits from the code. Parsing, the size of each limit, which refusal comes first, reading the roster from `STUDENTS`, that a right code or token is let in, and that the token check is given the right tokens are only tested.
 
 **Two time limits** (src/talk.stet, src/main.stet)
-- Before a client is sent any record, the broker asks the system for keepalive and a user timeout, with times that add up to about three minutes at most.
+- Before a client is sent any record, the broker asks the system for keepalive within a minute of silence, and for a user timeout of at most 90 seconds.
 - The listener is given a processor limit of at least a minute for each stretch of work, which is twelve times what the costliest `end` was measured to take.
 
 Those are only the settings. That they free a vanished student's name, and get the teacher her results on a slow machine, is only tested, by the scripts in slow/.

@@ -43,9 +43,9 @@ claim never uses Shared except [
   talk.next_delivery,
 ]
 
-// The teacher gets the costliest round's results on a slow machine. Her `end` computes for up to 5
-// s on a fast one, so a connection's processor limit has to allow for one that's twelve times
-// slower. That limit is on each stretch of work, or a long lesson could use it up.
+// The teacher gets the costliest round's results on a slow machine. Her `end` computes for up to
+// five seconds on a fast one, and the processor limit has to allow for twelve times that. It's a
+// limit on each stretch of work, or a long lesson could use it up.
 claim before listener.serve(options: options) {
   options.limits.cpu is :per_slice(limit) and limit >= 12 * 5s
 }
