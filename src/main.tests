@@ -274,6 +274,14 @@ test "with a roster, only Ann's own code joins as her, whether or not she's conn
   })
 }
 
+test "a code may make the first line look like HTTP, and real HTTP is still turned away" {
+  with_settings(["STUDENTS=ann:HTTP/1.1"], () => {
+    expect_turned_away("POST / HTTP/1.1\r\n\r\njoin ann HTTP/1.1", :sign_in)
+    expect_turned_away("join ann HTTP/1.0", :bad_code)
+    expect send("ann", "join ann HTTP/1.1\r\n") == "ok joined name=ann\n"
+  })
+}
+
 test "without a roster, a code isn't expected" {
   with_server(() => {
     join("ann")
