@@ -21,6 +21,7 @@ None.
 - The income groups are low, middle and high, and the teacher says which one each household is in.
 - A subscription that gives any group a chance above `--max-rate` gets `rate_too_high`. Exactly the limit is allowed, and a systematic chance is exactly one over the step. The checks come in the order `census`, `rate_too_high`, `already_sampling`, `class_full`, and a refusal changes nothing.
 - With a roster, an unlisted or impossible name, a missing code and a wrong code all get the same `bad_code`, which comes before `name_taken`. A code has to match byte for byte.
+- A first line that looks like HTTP closes the connection with no reply, unless there's a roster. Then it's read as any other, since a code could make it look so.
 - The start exits with 2, and shows no code, if `STUDENTS` is set but lists nobody or over 500, has a bad or repeated name, or has a code that's repeated, is a teacher's token, has a space or isn't 1 to 64 bytes. A tab or a line break counts as a space, and nothing around a comma or a colon is trimmed.
 - `results` goes to the asker alone, and doesn't disturb a sample that's arriving. Anything after it but the number of one of the last 8 ended rounds gets `no_results`, and so does `results` before any round has ended.
 - A name belongs to whoever is connected under it. A name whose connection died silently is freed within about three minutes, whether or not records were on their way.

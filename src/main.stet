@@ -70,7 +70,8 @@ fn main() {
     has_listened = listener.serve(
       address.host,
       address.port,
-      talk.options,
+      // `join NAME CODE` can look like HTTP. A real request is refused as a bad first line.
+      listener.Options { ..talk.options, http: students is not none },
       port => Console.line("listening on {address.line_with_port(port)}"),
       connection => talk.handle_connection(edit connection, tokens, students),
       talk.send_goodbye,
