@@ -1,7 +1,7 @@
 # Notes
 
 ## Open questions about the spec
-None.
+- Should `explain` leave out an income group that the town doesn't have? For now it always gives all three, and such a group has `town=0` and `town_average=none`.
 
 ## Rules that must always hold
 1. My neighborhood sample has every household of a chosen neighborhood, and none from the others.
@@ -14,6 +14,10 @@ None.
 8. No subscription gives a household a greater chance than the teacher allows.
 9. With a roster, nobody acts as me without my code.
 10. `results` gives just what `end` gave, and nothing of a round that's still open.
+11. Each sample in a repeat is exactly what a student with that method and seed would have been sent, with the same estimate.
+12. `mix` and `within` add up to my error, to the cent.
+13. `explain` and `repeat` tell nothing of a round that's still open, and change nothing.
+14. Repeats don't hold up the class, and the asker still gets her whole sample of the next round.
 
 ## Other rules
 - The student's seed chooses the neighborhoods, at the rate that the student gives. So a sample can be empty, and then it has no estimate.
@@ -24,7 +28,12 @@ None.
 - A first line that looks like HTTP closes the connection with no reply, unless there's a roster. Then it's read as any other, since a code could make it look so.
 - The start exits with 2, and shows no code, if `STUDENTS` is set but lists nobody or over 500, has a bad or repeated name, or has a code that's repeated, is a teacher's token, has a space or isn't 1 to 64 bytes. A tab or a line break counts as a space, and nothing around a comma or a colon is trimmed.
 - `results` goes to the asker alone, and doesn't disturb a sample that's arriving. Anything after it but the number of one of the last 8 ended rounds gets `no_results`, and so does `results` before any round has ended.
-- A name belongs to whoever is connected under it. A name whose connection died silently is freed within about three minutes, whether or not records were on their way.
+- `explain` gets `no_results` before `not_subscribed`. An impossible name, or more than one, gets `not_subscribed`.
+- `repeat` checks its seed, its method, `times`, its last seed, the round and then the limit of 10,000,000, in that order.
+- An option of `explain` or `repeat` may stand anywhere after the command. If it's given twice, the first is read as part of the name or the method, and so is refused.
+- `explain` and `repeat` are about the round that was meant when the broker came to the line, even if others end before the reply. Meanwhile the asker is sent her records and any results, and her later lines wait their turn. A shutdown drops the work.
+- `mix`, `bias` and the chart go by the true average as it's printed, to the cent.
+- A name belongs to whoever is connected under it. A name whose connection died silently is freed within about three minutes, whether or not records were on their way. Someone who hangs up during a `repeat` may hold hers until it's worked out.
 - An address gets 30 wrong tokens and codes in all, and then one every 2 seconds, even on the teacher's own network. While it's out of tries, a right one is refused too. One of 16 bytes or more is neither counted nor held back, so it has to be random.
 - A token with a space in it, or of over 250 bytes, could never sign in, so it stops the start with exit code 2.
 - Names of students and neighborhoods are 1 to 32 of a-z, 0-9, `-` and `_`. Capitals are read as lower case.
@@ -36,4 +45,4 @@ None.
 - A refused first line closes the connection. A later one doesn't, and a later blank line is ignored. A last line with no ending is ignored. A refused household isn't in the population.
 - A client is disconnected if it doesn't sign in within a minute, closes its sending side, leaves the broker unable to write to it for a minute, takes none of what has been written for 90 seconds, or is still reading a round when 8 more have ended.
 - One address can't take the last quarter of the broker's connections, if it already has 500 or half of them. How many there are depends on the limit on open files: 1,024 is enough for a full class at one address.
-- Averages and weights round a half up.
+- Averages, shares, weights and `standard_error` round a half up.
