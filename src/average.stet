@@ -10,11 +10,24 @@ pub spec fn is_nearest(value: Int, total: Int, count: Int) -> Bool {
 }
 
 // Divides by `count`, and rounds a half up.
-fn nearest(total: i128, count: i128) -> Int {
+pub fn nearest(total: i128, count: i128) -> Int {
   require total >= 0, count > 0
   claim is_nearest(result, total, count)
 
   Int((2 * total + count) / (2 * count))
+}
+
+// The average of `count` incomes that add up to `total`, or none if there are no incomes.
+pub fn average_income(total: Int, count: Size) -> Dollars? {
+  require total >= 0
+  claim is_average_income(result, total, count)
+
+  if count == 0 { none } else { Dollars.units(nearest(100 * i128(total), count)) }
+}
+
+pub spec fn is_average_income(average: Dollars?, total: Int, count: Int) -> Bool {
+  amount = average else return count == 0
+  count > 0 and is_nearest(amount.units, 100 * total, count)
 }
 
 pub spec fn is_average_of(average: Dollars, households: [Household]) -> Bool {
@@ -62,4 +75,4 @@ spec fn weighted_total(records: [Record]) -> Int {
   records.sum(record => record.weight.units * record.household.income)
 }
 
-spec fn total_weight(records: [Record]) -> Int { records.sum(record => record.weight.units) }
+pub spec fn total_weight(records: [Record]) -> Int { records.sum(record => record.weight.units) }

@@ -1,7 +1,8 @@
 // Writes the lines that the broker sends.
 import ./average { Dollars }
 import ./comparison { Comparison, Entry, Section }
-import ./method { Method, Rate }
+import ./explanation { Explanation, GroupFigures }
+import ./method { Method, Percent, Rate }
 import ./sampling { Record, Subscription }
 
 pub fn percent(rate: Rate) -> Text { "{rate.text().without_trailing_zeros()}%" }
@@ -49,5 +50,38 @@ fn entry_line(entry: Entry, truth: Dollars) -> Text {
   who = entry.subscriber
   start = "  student {who.student} {subscription_text(who.subscription)} size={entry.sample_size}"
   estimate = entry.estimate else return "{start} estimate=none\n"
-  "{start} estimate={estimate} error={if estimate > truth { "+" } else { "" }}{estimate - truth}\n"
+  "{start} estimate={estimate} error={signed(estimate - truth)}\n"
+}
+
+fn signed(amount: Dollars) -> Text {
+  if amount > 0 { "+{amount}" } else { "{amount}" }
+}
+
+pub fn explanation_lines(round: Int, truth: Dollars, explanation: Explanation) -> Text {
+  var text = "ok explain round={round} true_average={truth}\n"
+  text.add(entry_line(explanation.entry, truth))
+  for figures in explanation.groups { text.add(group_line(figures)) }
+  text.add("neighborhoods town={explanation.town_neighborhoods} ")
+  text.add("sampled={explanation.sampled_neighborhoods}\n")
+  if explanation.why is some(why) {
+    text.add("why mix={signed(why.mix)} within={signed(why.within)} unweighted={why.unweighted}\n")
+  }
+
+  text + "done explain\n"
+}
+
+fn group_line(figures: GroupFigures) -> Text {
+  "group {figures.group.name} town={figures.town} sampled={figures.sampled} "
+    + "town_share={share_text(figures.town_share)} "
+    + "weighted_share={share_text(figures.weighted_share)} "
+    + "town_average={average_text(figures.town_average)} "
+    + "sample_average={average_text(figures.sample_average)}\n"
+}
+
+fn share_text(share: Percent?) -> Text {
+  if share is some(known) { "{known}%" } else { "none" }
+}
+
+fn average_text(amount: Dollars?) -> Text {
+  if amount is some(known) { "{known}" } else { "none" }
 }
