@@ -13,7 +13,7 @@ import ./refusal { Refusal }
 import ./round { Round }
 import ./sampling { Record, Subscription }
 
-// How many ended rounds are kept, for clients that are still reading them or ask for results.
+// How many ended rounds are kept, for clients that are still reading them or ask about them.
 const kept_rounds = 8
 
 // Woken when a client may have something new to be sent.
@@ -24,8 +24,13 @@ pub type Client = teacher | student(Name)
 pub shared port Shared = SharedState<Classroom>
 
 // Only a round that has ended has a true average.
-type EndedRound { round: Round, comparison: Frozen<Comparison> }
+type EndedRound {
+  round: Round,
+  comparison: Frozen<Comparison>,
+  households: Frozen<List<Household>>,  // one copy, which all who study the round share
+}
   claim @round.is_compared_in(@comparison.value)
+  claim @households.value == @round.population
 
 pub type Classroom {
   connected: Table<Name, Bool> = Table(),  // the students who have a connection, as a set
@@ -64,6 +69,11 @@ pub fn Classroom.results_of(self, number: Int) -> Frozen<Comparison>? {
   claim (result is not none) == (number >= 1 and @open.number - 8 <= number < @open.number)
 
   @ended.get(number)?.comparison
+}
+
+// The households of the round with this number, if it has ended and is still kept.
+pub fn Classroom.households_of(self, number: Int) -> Frozen<List<Household>>? {
+  @ended.get(number)?.households
 }
 
 pub spec fn Classroom.continues(self, earlier: Classroom) -> Bool {
@@ -148,8 +158,9 @@ pub fn Classroom.end_round(edit self, edit tx: Tx) -> Int {
 
   number = @open.number
   comparison = Frozen.of(@open.compare())
+  households = Frozen.of(@open.all_households())
   round = replace(edit @open, Round.new(number + 1, @open.max_rate))
-  @ended.put(number, Frozen.of(EndedRound { round, comparison }))
+  @ended.put(number, Frozen.of(EndedRound { round, comparison, households }))
   @ended.remove(number - kept_rounds)
   tx.wake_all(news)
   number

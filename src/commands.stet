@@ -6,13 +6,17 @@ import ./name { Name }
 import ./protocol { Command }
 import ./refusal { Refusal }
 import ./sampling { Seed, Subscription }
+import ./study { Study }
 import ./wording
 
 // A seed that the broker picks is short enough to write down.
 const picked_seeds = 1_000_000
 
+// The lines to send, or what the connection has to work them out from.
+pub type Reply = ready(Text) | pending(Study)
+
 // Keep the logic in `apply`, which is what privacy.stet is about.
-pub fn run(client: Client, command: Command) -> Text {
+pub fn run(client: Client, command: Command) -> Reply {
   claim before apply(client: actor, command: action) { actor == client and action == command }
 
   spare_seed = Random.below(picked_seeds)
@@ -26,7 +30,7 @@ pub fn apply(
   client: Client,
   command: Command,
   spare_seed: Seed,
-) -> Text uses nothing {
+) -> Reply uses nothing {
   // A student can't add to the population, or bring the true average out early.
   claim if client is not :teacher {
     Classroom.publish never called and Classroom.end_round never called
@@ -69,7 +73,8 @@ pub fn apply(
     number = asked else room.open.number - 1
     identical(room, old room) and match room.results_of(number) {
       some(kept) => succeeds
-        and result == "ok results round={number}\n" + wording.comparison_lines(number, kept.value)
+        and result is :ready(text)
+        and text == "ok results round={number}\n" + wording.comparison_lines(number, kept.value)
       none => fails
     }
   }
@@ -77,25 +82,41 @@ pub fn apply(
   claim room.continues(old room)
 
   match command {
-    :status => room.status()
+    :status => :ready(room.status())
     :publish(household) => {
       if client is not :teacher { fail Refusal.teacher_only }
-      "ok published number={room.publish(edit tx, household)}\n"
+      :ready("ok published number={room.publish(edit tx, household)}\n")
     }
     :end => {
       if client is not :teacher { fail Refusal.teacher_only }
-      "ok ended round={room.end_round(edit tx)}\n"
+      :ready("ok ended round={room.end_round(edit tx)}\n")
     }
     :subscribe(method, seed) => {
       :student(student) = client else fail Refusal.student_only
       subscription = Subscription { method, seed: seed else spare_seed }
       round = room.subscribe(student, subscription)
-      "ok subscribed round={round} {wording.subscription_text(subscription)}\n"
+      :ready("ok subscribed round={round} {wording.subscription_text(subscription)}\n")
     }
     :results(asked) => {
       round = asked else room.open.number - 1
       comparison = room.results_of(round) else fail Refusal.no_results
-      "ok results round={round}\n" + wording.comparison_lines(round, comparison.value)
+      :ready("ok results round={round}\n" + wording.comparison_lines(round, comparison.value))
+    }
+    :explain(named, asked) => {
+      round = asked else room.open.number - 1
+      comparison = room.results_of(round) else fail Refusal.no_results
+      entry = match (named, client) {
+        (some(student), _) => comparison.entry_of(student)
+        (none, :student(student)) => comparison.entry_of(student)
+        (none, :teacher) => none
+      }
+
+      :pending(Study {
+        round,
+        households: room.households_of(round) else panic("the round is kept"),
+        true_average: comparison.true_average,
+        question: :explain(entry else fail Refusal.not_subscribed),
+      })
     }
   }
 }

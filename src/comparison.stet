@@ -64,6 +64,16 @@ pub fn compare(households: [Household], subscribers: [Subscriber]) -> Comparison
   }
 }
 
+pub fn Comparison.entry_of(self, student: Str) -> Entry? {
+  for section in @sections {
+    for entry in section.entries {
+      if entry.subscriber.student == student { return entry }
+    }
+  }
+
+  none
+}
+
 fn entry_for(subscriber: Subscriber, households: [Household]) -> Entry {
   require households.size <= max_households
   claim result.subscriber == subscriber

@@ -609,6 +609,81 @@ test "results that are asked for while a sample arrives come whole, and leave it
   })
 }
 
+const small_town =
+  "publish elm low 10\npublish elm low 20\npublish oak middle 60\npublish oak high 110\n"
+
+fn end_round_of(town: Str) {
+  expect send("teacher", town + "end\n").contains("\nok ended round=")
+}
+
+const ann_explained = """
+  ok explain round=1 true_average=50.00
+    student ann systematic 2 seed=1 size=2 estimate=65.00 error=+15.00
+  group low town=2 sampled=1 town_share=50.00% weighted_share=50.00% town_average=15.00 sample_average=20.00
+  group middle town=1 sampled=0 town_share=25.00% weighted_share=0.00% town_average=60.00 sample_average=none
+  group high town=1 sampled=1 town_share=25.00% weighted_share=50.00% town_average=110.00 sample_average=110.00
+  neighborhoods town=2 sampled=2
+  why mix=+12.50 within=+2.50 unweighted=65.00
+  done explain
+
+  """
+
+test "anyone can have a subscriber's sample explained, and nobody else is sent it" {
+  with_settings([], () => {
+    teach("teacher")
+    subscribe("ann", "systematic 2 seed=1")
+    subscribe("bob", "random 0.01% seed=1")
+    end_round_of(small_town)
+    _ = receive("ann") + receive("bob")
+
+    for (who, words) in [("ann", ""), ("bob", " ANN"), ("teacher", " ann round=1")] {
+      expect send(who, "explain{words}\n") == ann_explained
+      expect receive("ann") + receive("bob") + receive("teacher") == ""
+    }
+
+    expect send("ann", "explain bob\n") == """
+      ok explain round=1 true_average=50.00
+        student bob random 0.01% seed=1 size=0 estimate=none
+      group low town=2 sampled=0 town_share=50.00% weighted_share=none town_average=15.00 sample_average=none
+      group middle town=1 sampled=0 town_share=25.00% weighted_share=none town_average=60.00 sample_average=none
+      group high town=1 sampled=0 town_share=25.00% weighted_share=none town_average=110.00 sample_average=none
+      neighborhoods town=2 sampled=0
+      done explain
+
+      """
+
+    for words in ["eve", "ann=1", "ann bob"] {
+      expect send("ann", "explain {words}\n") == Refusal.not_subscribed.line()
+    }
+
+    expect send("teacher", "explain\n") == Refusal.not_subscribed.line()
+  })
+}
+
+test "explain is about any of the last eight rounds, and keeps its place among the replies" {
+  with_settings([], () => {
+    teach("teacher")
+    subscribe("ann", "systematic 2 seed=1")
+    _ = send("teacher", small_town)
+    _ = receive("ann")
+    none_yet = Refusal.no_results.line()
+    expect send("ann", "explain\nexplain eve\nexplain round=1\n") == none_yet.repeat(3)
+    expect send("teacher", "explain\n") == none_yet
+    expect send("teacher", "end\nexplain ann\n").ends_with("done round=1\n" + ann_explained)
+    _ = receive("ann")
+    expect send("ann", "explain round=0\nexplain round=2\nexplain round=x\n") == none_yet.repeat(3)
+
+    for _ in 2..=8 { end_round_of("publish elm low 1\n") }
+    _ = receive("ann")
+    status = "ok status round=9 households=0 connected=1 subscribed=0\n"
+    expect send("ann", "status\nexplain round=1\nexplain\nstatus\n")
+      == status + ann_explained + Refusal.not_subscribed.line() + status
+
+    end_round_of("publish elm low 1\n")
+    expect send("teacher", "explain ann round=1\n") == none_yet
+  })
+}
+
 // Runs a round of 1,200 households but doesn't end it, and returns all that's sent to Ann, to a
 // student who hasn't subscribed, and to the teacher. Each tries every command along the way.
 fn sent_before_the_end(method: Str, income_of: fn(Int) -> Int) -> Text {
@@ -625,6 +700,7 @@ fn sent_before_the_end(method: Str, income_of: fn(Int) -> Int) -> Text {
 
       sent.add(send("teacher", lines.join("") + "status\nsubscribe random 5%\npublish elm\n"))
       tries = "status\nend\npublish elm low 1\nsubscribe random 100%\nhelp\nresults\nresults 1\n"
+        + "explain\nexplain bob round=1\n"
       sent.add(send("ann", tries + "subscribe random 5%\n"))
       sent.add(send("idle{start}", "join idle{start}\n" + tries))
       sent.add(send("twin{start}", "join ann\n"))

@@ -33,7 +33,7 @@ pub fn replies_hide_households(
   reply = outcome(() => commands.apply(edit one, edit tx, client, command, seed))
   other_reply = outcome(() => commands.apply(edit other, edit tx, client, other_command, seed))
   proof_only(
-    reply == other_reply
+    identical(reply, other_reply)
       and (one.differs_only_in_households(other) or (client is :teacher and command is :end))
   )
 }

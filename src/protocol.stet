@@ -18,6 +18,8 @@ pub type Command =
   | end
   | subscribe(Method, Seed?)
   | results(round: Int?)
+  // The name is in lower case, but may be an impossible one.
+  | explain(student: Text?, round: Int?)
 
 pub fn parse_sign_in(line: [u8]) -> SignIn {
   match line.words().list() {
@@ -41,11 +43,29 @@ pub fn parse_command(line: Str) -> Command {
     ["results"] => :results(none)
     ["results", round] => :results(parse_round(round) else fail Refusal.no_results)
     ["results", ..] => fail Refusal.no_results
+    ["explain", ..] => parse_explain(words[1..])
     else => fail Refusal.unknown_command
   }
 }
 
 fn parse_round(word: Str) -> Int? { Int.of(try word.parse_digits(10)) }
+
+// Removes the last of the words that begins with `prefix`, and returns the rest of that word.
+fn take_option(edit words: List<Text>, prefix: Str) -> Text? {
+  at = try words.find_last_where(word => word.starts_with(prefix))
+  words.remove(at).trim_prefix(prefix)
+}
+
+fn take_round(edit words: List<Text>) -> Int? {
+  digits = try take_option(edit words, "round=")
+  parse_round(digits) else fail Refusal.no_results
+}
+
+fn parse_explain(arguments: [Str]) -> Command {
+  var words = arguments.map(word => copy word)
+  round = take_round(edit words)
+  :explain(if words.is_empty() { none } else { words.join(" ").lower_ascii() }, round)
+}
 
 fn parse_household(words: [Str]) -> Household {
   [neighborhood, group, income] = words else fail Refusal.bad_household

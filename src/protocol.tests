@@ -38,6 +38,11 @@ expect parse_command(
   "results {each("x", "-1", "+1", "1.0", "2 3", "9223372036854775808", "9".repeat(30))}"
 ) fails :no_results
 
+expect parse_command("explain") == :explain(none, none)
+expect parse_command("explain round=3") == :explain(none, 3)
+expect parse_command("explain {each("Ann round=3", "round=3 ann")}") == :explain("ann", 3)
+expect parse_command("explain ann round={each("", "x", "-1", "9".repeat(30))}") fails :no_results
+
 test "a subscription reads back as the broker words it" (subscription: Subscription) {
   expect parse_command("subscribe {wording.subscription_text(subscription)}")
     == :subscribe(subscription.method, subscription.seed)

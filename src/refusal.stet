@@ -9,7 +9,7 @@ pub table Refusal               | advice: Str {
   bad_code                      | "write: join NAME CODE, with the name and the code that your teacher gave you"
   bad_token                     | "that isn't a teacher's token"
   try_later                     | "too many wrong tokens or codes"
-  unknown_command               | "the commands are subscribe, status, results, publish and end"
+  unknown_command               | "the commands are subscribe, status, results, explain, publish and end"
   teacher_only                  | "only a teacher can do that"
   bad_household                 | "write: publish NEIGHBORHOOD low|middle|high INCOME"
   bad_income                    | "an income is a whole number from 0 to 1000000000"
@@ -24,7 +24,8 @@ pub table Refusal               | advice: Str {
   already_sampling              | "your sample has begun, so wait for the next round"
   class_full                    | "a round has at most 500 subscribers"
   empty_round                   | "a round with no households has no average"
-  no_results                    | "write: results, or results N, for one of the last 8 rounds that have ended"
+  no_results                    | "ask about one of the last 8 rounds that have ended, as in results N or explain round=N"
+  not_subscribed                | "write: explain NAME, for a student who subscribed in that round"
 }
 
 pub fn Refusal.line(self) -> Text {

@@ -178,7 +178,7 @@ pub fn Round.compare(self) -> Comparison {
   claim if succeeds { @is_compared_in(result) }
 
   if @households.is_empty() { fail Refusal.empty_round }
-  comparison.compare(@households_between(0, @households.size()), @subscribers())
+  comparison.compare(@all_households(), @subscribers())
 }
 
 fn Round.subscribers(self) -> List<Subscriber> {
@@ -206,6 +206,12 @@ fn sorted_names(subscriptions: Table<Name, Subscription>) -> List<Name> {
 
   prove every name in names { names.count_of(name) == 1 }
   names.sorted()
+}
+
+pub fn Round.all_households(self) -> List<Household> {
+  claim result == @population
+
+  @households_between(0, @households.size())
 }
 
 fn Round.households_between(self, start: Size, end: Size) -> List<Household> {

@@ -1,4 +1,5 @@
 // Handles one connection: it signs the client in, and then answers each line and sends the news.
+import cores
 import net
 import shared_state
 import sockets { Sockets }
@@ -15,6 +16,7 @@ import ./protocol { max_line_size }
 import ./refusal { Refusal }
 import ./roster { Roster }
 import ./round { max_subscribers }
+import ./study { Study }
 import ./wording
 
 const max_burst_reply_size = 16 << 10
@@ -204,16 +206,28 @@ fn serve(edit connection: listener.Connection, client: Client, welcome: Str) {
 
     // News may have come with the line, and it has to be sent before the reply that follows it.
     catch_up(edit connection, client, edit cursor)
-    var replies = answer(client, line.utf8_lossy())
+    var replies = ""
+    var pending = answer(client, line.utf8_lossy(), edit replies)
 
     // Every student is woken when this task next waits. So it first answers the other lines that
     // have arrived, and the students take a burst of households in batches, not one at a time.
-    while replies.size < max_burst_reply_size and not has_news(client, cursor) {
-      replies.add(answer(client, take_buffered_line(edit connection) else break))
+    while pending is none and replies.size < max_burst_reply_size and not has_news(client, cursor) {
+      pending = answer(client, take_buffered_line(edit connection) else break, edit replies)
     }
 
     send(edit connection, client, replies)
+    if pending is some(study) {
+      reply = work_out(edit connection, study)
+      send(edit connection, client, reply)
+    }
   }
+}
+
+// Works out a reply on another thread, so that the class carries on.
+fn work_out(edit connection: listener.Connection, study: Study) -> Text {
+  connection.flush()
+  connection.mark_idle()  // This lets a shutdown cancel the work.
+  cores.compute(() => study.reply()) else fail listener.EndReason.draining
 }
 
 // Has the system end the connection within three minutes of the client vanishing. Keepalive alone
@@ -233,9 +247,19 @@ fn take_buffered_line(edit connection: listener.Connection) -> Text? {
   line
 }
 
-fn answer(client: Client, line: Str) -> Text {
-  if line.is_blank() { return "" }
-  commands.run(client, protocol.parse_command(line)) catch refusal { refusal.line() }
+// Adds the line's reply to `replies`, or returns the study that it has to be worked out from.
+fn answer(client: Client, line: Str, edit replies: Text) -> Study? {
+  if line.is_blank() { return none }
+  reply = commands.run(client, protocol.parse_command(line)) catch refusal {
+    :ready(refusal.line())
+  }
+
+  match reply {
+    :ready(text) => replies.add(text)
+    :pending(study) => return study
+  }
+
+  none
 }
 
 fn catch_up(edit connection: listener.Connection, client: Client, edit cursor: Cursor) {
