@@ -1,0 +1,124 @@
+// Draws one method's sample many times, and sums up how its estimates fall.
+import ./average { Dollars, average_income, is_estimate_from, is_nearest, mean, nearest }
+import ./household { Household, max_households }
+import ./method { Method }
+import ./sampling { Record, Seed, Subscription }
+
+pub const max_times = 10_000
+pub type Times = Int where 1 <= it <= max_times
+
+// The samples have the seeds `first_seed`, `first_seed + 1` and so on.
+pub data Plan { method: Method, first_seed: Seed, times: Times }
+  where first_seed <= Int.max_value() - (times - 1)
+
+// One sample's size, its estimate and its plain average. An empty sample has neither average.
+pub data Trial { size: Size, weighted: Dollars?, unweighted: Dollars? }
+
+pub fn Plan.trials(self, households: [Household]) -> List<Trial> {
+  require households.size <= max_households
+
+  List.filled_by(
+    @times,
+    i => trial(Subscription { method: @method, seed: @first_seed + i }, households),
+  )
+}
+
+fn trial(subscription: Subscription, households: [Household]) -> Trial {
+  require households.size <= max_households
+
+  records = subscription.sample(0, households)
+  Trial {
+    size: records.size,
+    weighted: average.estimate(records),
+    unweighted: average_income(records.sum(record => record.household.income), records.size),
+  }
+}
+
+pub type MeanSize = Decimal(2)
+pub data Sizes { lowest: Size, mean: MeanSize, highest: Size, empty: Size }
+
+pub fn sizes(trials: [Trial]) -> Sizes {
+  require not trials.is_empty()
+
+  all = trials.map(each => each.size)
+  Sizes {
+    lowest: all.min() else panic("there's a trial"),
+    mean: MeanSize.units(nearest(100 * all.sum(), all.size)),
+    highest: all.max() else panic("there's a trial"),
+    empty: all.count(size => size == 0),
+  }
+}
+
+// How some estimates fall, none of which is negative.
+pub data Spread { mean: Dollars, standard_error: Dollars, p5: Dollars, p95: Dollars }
+
+pub fn spread(estimates: [Dollars]) -> Spread {
+  require 1 <= estimates.size <= max_times
+
+  sorted = estimates.sorted()
+  Spread {
+    mean: mean(estimates),
+    standard_error: standard_error(estimates),
+    p5: sorted[(5 * sorted.size).ceil_div(100) - 1],
+    p95: sorted[(95 * sorted.size).ceil_div(100) - 1],
+  }
+}
+
+// The root of the mean squared distance from the exact mean. For n estimates that's
+// √(n Σx² - (Σx)²) / n, so nothing has to be rounded before the end.
+fn standard_error(estimates: [Dollars]) -> Dollars {
+  require 1 <= estimates.size <= max_times
+
+  var total = i128(0), squares = i128(0)
+  for estimate in estimates {
+    total += estimate.units
+    squares += i128(estimate.units) * estimate.units
+  }
+
+  // Doubling the root before it's rounded down keeps the half that decides the nearest cent.
+  count = estimates.size
+  Dollars.units(nearest(floor_root(4 * (count * squares - total * total)), 2 * count))
+}
+
+// The square root, rounded down. An i128 has no `isqrt`.
+fn floor_root(square: i128) -> i128 {
+  require 0 <= square < 1 << 120
+
+  var low = i128(0), high = i128(1 << 60)
+  while high - low > 1 {
+    middle = (low + high) / 2
+    if middle * middle <= square { low = middle } else { high = middle }
+  }
+
+  low
+}
+
+// The chart's bands are this many percent apart, and there are this many on each side of 0%.
+const band_width = 5
+const bands_per_side = 10
+
+// The estimates whose error is nearest to `percent` of the true average, and the length of their
+// bar.
+pub data Band { percent: Int, count: Size, bar: Size }
+
+// A true average of 0 has no percentages, and so no bands.
+pub fn chart(estimates: [Dollars], true_average: Dollars) -> List<Band> {
+  require not estimates.is_empty(), true_average >= 0
+
+  if true_average == 0 { return [] }
+  percents = estimates.map(estimate => band_of(estimate, true_average))
+  List.filled_by(2 * bands_per_side + 1, i => {
+    percent = band_width * (i - bands_per_side)
+    count = percents.count(found => found == percent)
+    Band { percent, count, bar: (50 * count).ceil_div(estimates.size) }
+  })
+}
+
+// A half goes away from zero, and the end bands take everything beyond them.
+fn band_of(estimate: Dollars, true_average: Dollars) -> Int {
+  require true_average > 0
+
+  error = estimate.units - true_average.units
+  steps = nearest(100 * i128(error.abs()), band_width * i128(true_average.units))
+  error.sign() * band_width * min(steps, bands_per_side)
+}
