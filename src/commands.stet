@@ -5,6 +5,7 @@ import ./household { max_households }
 import ./name { Name }
 import ./protocol { Command }
 import ./refusal { Refusal }
+import ./repetition
 import ./sampling { Seed, Subscription }
 import ./study { Study }
 import ./wording
@@ -116,6 +117,18 @@ pub fn apply(
         households: room.households_of(round) else panic("the round is kept"),
         true_average: comparison.true_average,
         question: :explain(entry else fail Refusal.not_subscribed),
+      })
+    }
+    :repeat(plan, asked) => {
+      round = asked else room.open.number - 1
+      comparison = room.results_of(round) else fail Refusal.no_results
+      most = repetition.most_times(comparison.households)
+      if plan.times > most { fail Refusal.too_many_times(most) }
+      :pending(Study {
+        round,
+        households: room.households_of(round) else panic("the round is kept"),
+        true_average: comparison.true_average,
+        question: :repeat(plan),
       })
     }
   }

@@ -3,6 +3,7 @@ import ./household { Group, Household, Income }
 import ./method { Method, Percent, Rate, Step }
 import ./name { Name, parse_name }
 import ./refusal { Refusal }
+import ./repetition { Plan, Times }
 import ./sampling { Seed }
 
 pub const max_line_size = 256
@@ -20,6 +21,7 @@ pub type Command =
   | results(round: Int?)
   // The name is in lower case, but may be an impossible one.
   | explain(student: Text?, round: Int?)
+  | repeat(Plan, round: Int?)
 
 pub fn parse_sign_in(line: [u8]) -> SignIn {
   match line.words().list() {
@@ -44,6 +46,7 @@ pub fn parse_command(line: Str) -> Command {
     ["results", round] => :results(parse_round(round) else fail Refusal.no_results)
     ["results", ..] => fail Refusal.no_results
     ["explain", ..] => parse_explain(words[1..])
+    ["repeat", ..] => parse_repeat(words[1..])
     else => fail Refusal.unknown_command
   }
 }
@@ -56,16 +59,30 @@ fn take_option(edit words: List<Text>, prefix: Str) -> Text? {
   words.remove(at).trim_prefix(prefix)
 }
 
-fn take_round(edit words: List<Text>) -> Int? {
-  digits = try take_option(edit words, "round=")
-  parse_round(digits) else fail Refusal.no_results
+fn parse_round_option(option: Text?) -> Int? {
+  parse_round(try option) else fail Refusal.no_results
 }
 
 fn parse_explain(arguments: [Str]) -> Command {
   var words = arguments.map(word => copy word)
-  round = take_round(edit words)
+  round = parse_round_option(take_option(edit words, "round="))
   :explain(if words.is_empty() { none } else { words.join(" ").lower_ascii() }, round)
 }
+
+fn parse_repeat(arguments: [Str]) -> Command {
+  var words = arguments.map(word => copy word)
+  seed_digits = take_option(edit words, "seed=") else "1"
+  times_digits = take_option(edit words, "times=") else "100"
+  round_digits = take_option(edit words, "round=")
+
+  first_seed = parse_seed(seed_digits) else fail Refusal.bad_seed
+  method = parse_method(words.map(word => word[..]))
+  times = parse_times(times_digits) else fail Refusal.bad_times
+  if first_seed.checked_add(times - 1) is none { fail Refusal.bad_seed }
+  :repeat(Plan { method, first_seed, times }, parse_round_option(round_digits))
+}
+
+fn parse_times(word: Str) -> Times? { Times.of(try word.parse_digits(10)) }
 
 fn parse_household(words: [Str]) -> Household {
   [neighborhood, group, income] = words else fail Refusal.bad_household

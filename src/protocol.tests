@@ -43,6 +43,29 @@ expect parse_command("explain round=3") == :explain(none, 3)
 expect parse_command("explain {each("Ann round=3", "round=3 ann")}") == :explain("ann", 3)
 expect parse_command("explain ann round={each("", "x", "-1", "9".repeat(30))}") fails :no_results
 
+expect parse_command("repeat cluster 100%")
+  == :repeat(Plan { method: :cluster(100), first_seed: 1, times: 100 }, none)
+
+expect parse_command(
+  "repeat systematic 1 {each("times=10000 seed=0 round=2", "round=2 seed=0 times=10000")}"
+) == :repeat(Plan { method: :systematic(1), first_seed: 0, times: 10_000 }, 2)
+
+expect parse_command(
+  "repeat random 5% round=x times={each("", "0", "10001", "-1", "1.0")}"
+) fails :bad_times
+
+expect parse_command("repeat random 5% seed=9223372036854775708") succeeds
+
+expect parse_command(
+  "repeat random 5% round=x seed={each("", "-1", "9223372036854775709")}"
+) fails :bad_seed
+
+expect parse_command("repeat systematic 0 times=0 round=x") fails :bad_step
+
+expect parse_command(
+  "repeat random 5% {each("seed=1 seed=2", "times=1 times=2", "time=3")}"
+) fails :bad_method
+
 test "a subscription reads back as the broker words it" (subscription: Subscription) {
   expect parse_command("subscribe {wording.subscription_text(subscription)}")
     == :subscribe(subscription.method, subscription.seed)

@@ -9,7 +9,7 @@ pub table Refusal               | advice: Str {
   bad_code                      | "write: join NAME CODE, with the name and the code that your teacher gave you"
   bad_token                     | "that isn't a teacher's token"
   try_later                     | "too many wrong tokens or codes"
-  unknown_command               | "the commands are subscribe, status, results, explain, publish and end"
+  unknown_command               | "the commands are subscribe, status, results, explain, repeat, publish and end"
   teacher_only                  | "only a teacher can do that"
   bad_household                 | "write: publish NEIGHBORHOOD low|middle|high INCOME"
   bad_income                    | "an income is a whole number from 0 to 1000000000"
@@ -26,9 +26,16 @@ pub table Refusal               | advice: Str {
   empty_round                   | "a round with no households has no average"
   no_results                    | "ask about one of the last 8 rounds that have ended, as in results N or explain round=N"
   not_subscribed                | "write: explain NAME, for a student who subscribed in that round"
+  bad_times                     | "times is a whole number from 1 to 10000"
+  too_many_times(most: Int)     | "for a round with that many households, times is at most"
 }
 
 pub fn Refusal.line(self) -> Text {
-  limit = if self is :rate_too_high(max_rate) { " {wording.percent(max_rate)}" } else { "" }
+  limit = match self {
+    :rate_too_high(max_rate) => " {wording.percent(max_rate)}"
+    :too_many_times(most) => " {most}"
+    else => ""
+  }
+
   "error {@name}: {@advice}{limit}\n"
 }

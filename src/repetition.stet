@@ -11,6 +11,13 @@ pub type Times = Int where 1 <= it <= max_times
 pub data Plan { method: Method, first_seed: Seed, times: Times }
   where first_seed <= Int.max_value() - (times - 1)
 
+// The most samples that one repeat may draw from a round of this size.
+pub fn most_times(households: Size) -> Int {
+  require households >= 1
+
+  10_000_000 / households
+}
+
 // One sample's size, its estimate and its plain average. An empty sample has neither average.
 pub data Trial { size: Size, weighted: Dollars?, unweighted: Dollars? }
 

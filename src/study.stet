@@ -4,9 +4,10 @@ import ./average { Dollars }
 import ./comparison { Entry }
 import ./explanation
 import ./household { Household }
+import ./repetition { Plan }
 import ./wording
 
-pub type Question = explain(Entry)
+pub type Question = explain(Entry) | repeat(Plan)
 
 pub data Study {
   round: Int,
@@ -22,5 +23,7 @@ pub fn Study.reply(self) -> Text uses nothing {
       @true_average,
       explanation.explain(@households.value, @true_average, entry),
     )
+    :repeat(plan) =>
+      wording.repetition_lines(@round, @true_average, plan, plan.trials(@households.value))
   }
 }

@@ -3,6 +3,7 @@ import ./average { Dollars }
 import ./comparison { Comparison, Entry, Section }
 import ./explanation { Explanation, GroupFigures }
 import ./method { Method, Percent, Rate }
+import ./repetition { Band, Plan, Trial }
 import ./sampling { Record, Subscription }
 
 pub fn percent(rate: Rate) -> Text { "{rate.text().without_trailing_zeros()}%" }
@@ -84,4 +85,34 @@ fn share_text(share: Percent?) -> Text {
 
 fn average_text(amount: Dollars?) -> Text {
   if amount is some(known) { "{known}" } else { "none" }
+}
+
+pub fn repetition_lines(round: Int, truth: Dollars, plan: Plan, trials: [Trial]) -> Text {
+  first = Subscription { method: plan.method, seed: plan.first_seed }
+  sizes = repetition.sizes(trials)
+  var text = "ok repeat round={round} {subscription_text(first)} times={plan.times} "
+    + "true_average={truth}\n"
+    + "sizes lowest={sizes.lowest} mean={sizes.mean} highest={sizes.highest} empty={sizes.empty}\n"
+
+  estimates = trials.filter_map(trial => trial.weighted)
+  if not estimates.is_empty() {
+    text.add(spread_line("weighted", estimates, truth))
+    text.add(spread_line("unweighted", trials.filter_map(trial => trial.unweighted), truth))
+    for band in repetition.chart(estimates, truth) { text.add(band_line(band)) }
+  }
+
+  text + "done repeat\n"
+}
+
+fn spread_line(label: Str, estimates: [Dollars], truth: Dollars) -> Text {
+  spread = repetition.spread(estimates)
+  "{label} mean={spread.mean} bias={signed(spread.mean - truth)} "
+    + "standard_error={spread.standard_error} p5={spread.p5} p95={spread.p95}\n"
+}
+
+fn band_line(band: Band) -> Text {
+  label = if band.percent > 0 { "+{band.percent}%" } else { "{band.percent}%" }
+  count = "{band.count}"
+  bar = if band.bar > 0 { " " + "#".repeat(band.bar) } else { "" }
+  "band {label.pad_start(4)} {count.pad_start(5)}{bar}\n"
 }
