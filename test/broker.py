@@ -44,3 +44,21 @@ def read_round(reader):
         if line.startswith("done "):
             return before, results
     raise EOFError("the connection ended before the results")
+
+
+def ask(client, line):
+    """Sends a command whose reply ends with a `done` line, and returns the reply's lines."""
+    connection, reader = client
+    connection.sendall(f"{line}\n".encode())
+    lines = []
+    while not lines or not lines[-1].startswith(("done ", "error ")):
+        lines.append(reader.readline().removesuffix("\n"))
+        assert lines[-1], "the connection ended before the reply did"
+    return lines
+
+
+def hold_round(teacher, town):
+    """Publishes each (neighborhood, group, income), and ends the round."""
+    connection, reader = teacher
+    connection.sendall("".join(f"publish {n} {g} {i}\n" for n, g, i in town).encode() + b"end\n")
+    read_round(reader)

@@ -9,63 +9,11 @@ import os, random, socket, time
 from fractions import Fraction
 
 from broker import TOKEN, connect, read_round, running
+from model import decimal, fields, model_sample
 
 HOUSEHOLDS, STUDENTS = 100_000, 500
 NAMES = [f"s{i}".ljust(32, "_") for i in range(STUDENTS)]
 CODES = [os.urandom(32).hex() for _ in NAMES]
-MASK = 2**64 - 1
-
-
-def siphash13(data):
-    """SipHash-1-3 with a key of zeros."""
-    v = [0x736F6D6570736575, 0x646F72616E646F6D, 0x6C7967656E657261, 0x7465646279746573]
-
-    def mix():
-        for a, b, bits, turn in (0, 1, 13, 32), (2, 3, 16, 0), (0, 3, 21, 0), (2, 1, 17, 32):
-            v[a] = (v[a] + v[b]) & MASK
-            v[b] = (v[b] << bits | v[b] >> 64 - bits) & MASK ^ v[a]
-            v[a] = (v[a] << turn | v[a] >> 64 - turn) & MASK
-
-    data += bytes(7 - len(data) % 8) + bytes([len(data)])
-    for at in range(0, len(data), 8):
-        word = int.from_bytes(data[at:at + 8], "little")
-        v[3] ^= word
-        mix()
-        v[0] ^= word
-    v[2] ^= 0xFF
-    mix(), mix(), mix()
-    return v[0] ^ v[1] ^ v[2] ^ v[3]
-
-
-def decimal(value, places):
-    units = int(value * 10**places + Fraction(1, 2))
-    return f"{units // 10**places}.{units % 10**places:0{places}}"
-
-
-def model_sample(method, seed, town):
-    def draw(subject):
-        return siphash13(seed.to_bytes(8, "little") + subject)
-
-    kind, *rates = method.split()
-    chances = [Fraction(rate.split("=")[-1].rstrip("%")) / 100 for rate in rates] * 3
-    lines = []
-    for number, (neighborhood, group, income) in enumerate(town, 1):
-        if kind == "systematic":
-            step = int(rates[0])
-            chance, is_picked = Fraction(1, step), (number - 1) % step == draw(b"") % step
-        else:
-            chance = chances[["low", "middle", "high"].index(group)]
-            subject = neighborhood.encode() if kind == "cluster" else number.to_bytes(8, "little")
-            is_picked = draw(subject) % 10_000 < chance * 10_000
-        if is_picked:
-            weight = decimal(1 / chance, 4).rstrip("0").rstrip(".")
-            lines.append(f"household number={number} neighborhood={neighborhood} group={group} "
-                         f"income={income} weight={weight}")
-    return lines
-
-
-def fields(line):
-    return dict(word.split("=") for word in line.split() if "=" in word)
 
 
 def run():
