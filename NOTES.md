@@ -31,7 +31,7 @@
 - `explain` gets `no_results` before `not_subscribed`. An impossible name, or more than one, gets `not_subscribed`.
 - `repeat` checks its seed, its method, `times`, its last seed, the round and then the limit of 10,000,000, in that order.
 - An option of `explain` or `repeat` may stand anywhere after the command. If it's given twice, the first is read as part of the name or the method, and so is refused.
-- `explain` and `repeat` are about the round that was meant when the broker came to the line, even if others end before the reply. Meanwhile the asker is sent her records and any results, and her later lines wait their turn. A shutdown drops the work.
+- `explain` and `repeat` are about the round that was meant when the broker came to the line, even if others end before the reply. Meanwhile the asker is sent her records and any results, and her later lines wait their turn. A shutdown gives up on the reply after about a second.
 - `mix`, `bias` and the chart go by the true average as it's printed, to the cent.
 - A name belongs to whoever is connected under it. A name whose connection died silently is freed within about three minutes, whether or not records were on their way. Someone who hangs up during a `repeat` may hold hers until it's worked out.
 - An address gets 30 wrong tokens and codes in all, and then one every 2 seconds, even on the teacher's own network. While it's out of tries, a right one is refused too. One of 16 bytes or more is neither counted nor held back, so it has to be random.

@@ -818,6 +818,21 @@ test "a repeat's own words are checked first, and then that its round has ended"
   })
 }
 
+test "repeats that race with a round come whole, and leave each asker's sample whole" {
+  after_rounds([small_town], () => {
+    line = "repeat systematic 2 times=10 round=1\n"
+    answer = send("ann", line)
+    for student in ["bob", "cat", "dan"] { subscribe(student, "systematic 2 seed=1") }
+    lines = [("bob", line.repeat(2)), ("cat", line), ("teacher", small_town + "end\n")]
+    replies = simulate(only: [], () => tasks.map(lines, ((who, text)) => send(who, text)))
+
+    news = receive("dan")
+    expect households_in(news).size == 2 and news.ends_with("done round=2\n")
+    expect replies[0].count(answer) == 2 and replies[1].count(answer) == 1
+    expect replies[..2].all(reply => reply.replace(answer, "") == news)
+  })
+}
+
 test "a repeat of over 10,000,000 households in all is told the most times allowed" {
   after_rounds([], () => {
     publish(1, 1001)

@@ -217,17 +217,60 @@ fn serve(edit connection: listener.Connection, client: Client, welcome: Str) {
 
     send(edit connection, client, replies)
     if pending is some(study) {
-      reply = work_out(edit connection, study)
+      reply = work_out(edit connection, client, edit cursor, study)
       send(edit connection, client, reply)
     }
   }
 }
 
-// Works out a reply on another thread, so that the class carries on.
-fn work_out(edit connection: listener.Connection, study: Study) -> Text {
-  connection.flush()
-  connection.mark_idle()  // This lets a shutdown cancel the work.
-  cores.compute(() => study.reply()) else fail listener.EndReason.draining
+// Tells the task that writes to a connection that its reply has been worked out.
+shared port Progress = Work { finish, is_finished }
+
+type Work { has_finished: Bool = false }
+
+fn Work.finish(edit self) {
+  @has_finished = true
+  classroom.news.wake_all()
+}
+
+fn Work.is_finished(self) -> Bool { @has_finished }
+
+// Works out a reply on another thread, so that the class carries on. The asker is sent her news
+// meanwhile, or she could fall too far behind. A race wouldn't do, as it could cut a send short.
+fn work_out(
+  edit connection: listener.Connection,
+  client: Client,
+  edit cursor: Cursor,
+  study: Study,
+) -> Text {
+  connection.mark_idle()  // Otherwise a shutdown would reset the connection, with no goodbye.
+  with Progress = Work {} {
+    (_, reply) = tasks.all(
+      () => keep_up(edit connection, client, edit cursor),
+      () => {
+        lines = cores.compute(() => study.reply())
+        Progress.finish()
+        lines
+      },
+    )
+
+    reply else fail listener.EndReason.draining
+  }
+}
+
+fn keep_up(edit connection: listener.Connection, client: Client, edit cursor: Cursor) {
+  while not Progress.is_finished() {
+    connection.flush()
+
+    // A client that has closed its sending side may still be waiting for the reply. A shutdown
+    // doesn't end this wait, and so it's a short one.
+    woke = connection.wait_for(classroom.news, 1s, () => {
+      Progress.is_finished() or has_news(client, cursor)
+    })
+
+    if woke is :timed_out and listener.is_draining() { fail listener.EndReason.draining }
+    catch_up(edit connection, client, edit cursor)
+  }
 }
 
 // Has the system end the connection within three minutes of the client vanishing. Keepalive alone
