@@ -21,12 +21,14 @@ pub fn most_times(households: Size) -> Int {
 // One sample's size, its estimate and its plain average. An empty sample has neither average.
 pub data Trial { size: Size, weighted: Dollars?, unweighted: Dollars? }
 
-pub fn Plan.trials(self, households: [Household]) -> List<Trial> {
-  require households.size <= max_households
+// Draws the samples that come after the first `done`, but only as many as take about as long as one
+// sample of the largest round.
+pub fn Plan.next_trials(self, done: Size, households: [Household]) -> List<Trial> {
+  require done < @times, 1 <= households.size <= max_households
 
   List.filled_by(
-    @times,
-    i => trial(Subscription { method: @method, seed: @first_seed + i }, households),
+    min(max_households / households.size, @times - done),
+    i => trial(Subscription { method: @method, seed: @first_seed + done + i }, households),
   )
 }
 

@@ -5,10 +5,11 @@ test "each trial has the next seed's sample and estimate" (
   method: Method,
   first_seed: u32,
 ) {
-  trials = Plan { method, first_seed, times: 3 }.trials(households)
+  if households.is_empty() { return }
+  trials = Plan { method, first_seed, times: 5 }.next_trials(2, households)
   expect trials.size == 3
   for i, drawn in trials {
-    records = Subscription { method, seed: first_seed + i }.sample(0, households)
+    records = Subscription { method, seed: first_seed + 2 + i }.sample(0, households)
     expect drawn.size == records.size and drawn.weighted == average.estimate(records)
   }
 }

@@ -1,10 +1,11 @@
 // A question about a round that has ended, with all that it takes to answer it. The answer can take
 // long, so it's worked out away from the classroom, and holds even if the round is no longer kept.
+import cores
 import ./average { Dollars }
 import ./comparison { Entry }
 import ./explanation
 import ./household { Household }
-import ./repetition { Plan }
+import ./repetition { Plan, Trial }
 import ./wording
 
 pub type Question = explain(Entry) | repeat(Plan)
@@ -16,14 +17,31 @@ pub data Study {
   question: Question,
 }
 
-pub fn Study.reply(self) -> Text uses nothing {
+// Works on other threads, so that the class carries on. Returns none if it's canceled.
+pub fn Study.reply(self) -> Text? {
   match @question {
-    :explain(entry) => wording.explanation_lines(
-      @round,
-      @true_average,
-      explanation.explain(@households.value, @true_average, entry),
+    :explain(entry) => cores.compute(
+      () => wording.explanation_lines(
+        @round,
+        @true_average,
+        explanation.explain(@households.value, @true_average, entry),
+      )
     )
-    :repeat(plan) =>
-      wording.repetition_lines(@round, @true_average, plan, plan.trials(@households.value))
+    :repeat(plan) => {
+      trials = try draw_trials(plan, @households.value)
+      cores.compute(() => wording.repetition_lines(@round, @true_average, plan, trials))
+    }
   }
+}
+
+// Each batch waits its turn for a thread. If a repeat were one job, a short question would wait for
+// all of the repeats that were asked before it.
+fn draw_trials(plan: Plan, households: [Household]) -> List<Trial>? {
+  var trials = List<Trial>()
+  while trials.size < plan.times {
+    done = trials.size
+    trials.append(try cores.compute(() => plan.next_trials(done, households)))
+  }
+
+  trials
 }

@@ -1,5 +1,4 @@
 // Handles one connection: it signs the client in, and then answers each line and sends the news.
-import cores
 import net
 import shared_state
 import sockets { Sockets }
@@ -235,8 +234,8 @@ fn Work.finish(edit self) {
 
 fn Work.is_finished(self) -> Bool { @has_finished }
 
-// Works out a reply on another thread, so that the class carries on. The asker is sent her news
-// meanwhile, or she could fall too far behind. A race wouldn't do, as it could cut a send short.
+// The asker is sent her news while her reply is worked out, or she could fall too far behind.
+// `tasks.race` wouldn't do, since it could cut a send short.
 fn work_out(
   edit connection: listener.Connection,
   client: Client,
@@ -248,7 +247,7 @@ fn work_out(
     (_, reply) = tasks.all(
       () => keep_up(edit connection, client, edit cursor),
       () => {
-        lines = cores.compute(() => study.reply())
+        lines = study.reply()
         Progress.finish()
         lines
       },

@@ -44,6 +44,12 @@ def check_next_round_goes_on(teacher, reply):
         send_promptly(teacher, f"publish {household}")
     results = send_promptly(teacher, "end")
 
+    # Nor does a short question wait for the long ones.
+    started = time.monotonic()
+    assert ask(teacher, "explain a0")[-1] == "done explain"
+    assert ask(teacher, "repeat random 50%")[-1] == "done repeat"
+    assert time.monotonic() - started < 1
+
     expected = ["household number=2 neighborhood=elm group=low income=20 weight=2",
                 "household number=4 neighborhood=oak group=high income=110 weight=2", *results]
     kept_up = 0
