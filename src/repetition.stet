@@ -32,14 +32,24 @@ pub fn Plan.next_trials(self, done: Size, households: [Household]) -> List<Trial
   )
 }
 
+// This adds the sample up as it goes, since copying out its records would take most of the time.
 fn trial(subscription: Subscription, households: [Household]) -> Trial {
   require households.size <= max_households
 
-  records = subscription.sample(0, households)
+  var size = 0, income = 0, weighted_income = i128(0), weights = 0
+  for index, household in households {
+    if not subscription.selects(index + 1, household) { continue }
+    weight = subscription.method.weight(household.group)
+    size += 1
+    income += household.income
+    weighted_income += weight.units * household.income
+    weights += weight.units
+  }
+
   Trial {
-    size: records.size,
-    weighted: average.estimate(records),
-    unweighted: average_income(records.sum(record => record.household.income), records.size),
+    size,
+    weighted: if size == 0 { none } else { Dollars.units(nearest(100 * weighted_income, weights)) },
+    unweighted: average_income(income, size),
   }
 }
 
