@@ -71,7 +71,7 @@ pub spec fn is_estimate_from(estimate: Dollars?, records: [Record]) -> Bool {
     and is_nearest(average.units, 100 * weighted_total(records), total_weight(records))
 }
 
-spec fn weighted_total(records: [Record]) -> Int {
+pub spec fn weighted_total(records: [Record]) -> Int {
   records.sum(record => record.weight.units * record.household.income)
 }
 

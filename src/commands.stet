@@ -80,6 +80,40 @@ pub fn apply(
     }
   }
 
+  // `explain` and `repeat` change nothing. They're given only the ended round that was asked for.
+  claim if command is :explain(_, asked) | :repeat(_, asked) {
+    identical(room, old room)
+      and if succeeds {
+        result is :pending(study)
+          and study.round == (asked else room.open.number - 1)
+          and study.round < room.open.number
+          and room.round(study.round) is some(round)
+          and study.households.value == round.population
+          and room.results_of(study.round)?.true_average == study.true_average
+      }
+  }
+
+  // `explain` describes the named subscriber or else the asker, by her line of the results.
+  claim if command is :explain(named, asked) {
+    match (room.results_of(asked else room.open.number - 1), subject(client, named)) {
+      (some(kept), some(student)) => match kept.entry_of(student) {
+        some(entry) => succeeds and result is :pending(study) and study.question == :explain(entry)
+        none => fails
+      }
+      else => fails
+    }
+  }
+
+  // A kept round can be repeated as asked, up to 10,000,000 households in all.
+  claim if command is :repeat(plan, asked) {
+    succeeds
+        == (room.results_of(asked else room.open.number - 1) is some(kept)
+          and plan.times * kept.households <= 10_000_000)
+      and if succeeds {
+        result is :pending(study) and study.question == :repeat(plan)
+      }
+  }
+
   claim room.continues(old room)
 
   match command {
@@ -106,17 +140,13 @@ pub fn apply(
     :explain(named, asked) => {
       round = asked else room.open.number - 1
       comparison = room.results_of(round) else fail Refusal.no_results
-      entry = match (named, client) {
-        (some(student), _) => comparison.entry_of(student)
-        (none, :student(student)) => comparison.entry_of(student)
-        (none, :teacher) => none
-      }
-
+      student = subject(client, named) else fail Refusal.not_subscribed
+      entry = comparison.entry_of(student) else fail Refusal.not_subscribed
       :pending(Study {
         round,
         households: room.households_of(round) else panic("the round is kept"),
         true_average: comparison.true_average,
-        question: :explain(entry else fail Refusal.not_subscribed),
+        question: :explain(entry),
       })
     }
     :repeat(plan, asked) => {
@@ -132,4 +162,9 @@ pub fn apply(
       })
     }
   }
+}
+
+// Whose sample `explain` is about. A student who gives no name means herself.
+fn subject(client: Client, named: Text?) -> Text? {
+  if named is none and client is :student(student) { student } else { named }
 }

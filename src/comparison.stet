@@ -65,6 +65,14 @@ pub fn compare(households: [Household], subscribers: [Subscriber]) -> Comparison
 }
 
 pub fn Comparison.entry_of(self, student: Str) -> Entry? {
+  claim match result {
+    some(found) => found.subscriber.student == student
+      and any section in @sections { section.entries.has(found) }
+    none => every section in @sections {
+      every entry in section.entries { entry.subscriber.student != student }
+    }
+  }
+
   for section in @sections {
     for entry in section.entries {
       if entry.subscriber.student == student { return entry }

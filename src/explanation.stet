@@ -28,9 +28,16 @@ pub data GroupFigures {
 // which comes from who was drawn in each group.
 pub data Why { mix: Dollars, within: Dollars, unweighted: Dollars }
 
+// Whether the two parts add up to the student's error, and are there whenever she has one.
+pub spec fn Explanation.splits_error_from(self, true_average: Dollars) -> Bool {
+  estimate = @entry.estimate else return @why is none
+  @why is some(why) and why.mix.units + why.within.units == estimate.units - true_average.units
+}
+
 // `true_average` and `entry` are from the comparison of these households.
 pub fn explain(households: [Household], true_average: Dollars, entry: Entry) -> Explanation {
   require households.size <= max_households
+  claim result.entry == entry and result.splits_error_from(true_average)
 
   records = entry.subscriber.subscription.sample(0, households)
   groups = Group.all.map(group => group_figures(group, households, records))
@@ -86,6 +93,7 @@ fn split_error(
   groups: [GroupFigures],
 ) -> Why {
   require 1 <= records.size <= max_households
+  claim result.mix.units + result.within.units == estimate.units - true_average.units
 
   // This is the estimate again, as if each household earned its group's average.
   var total = i128(0), weights = 0

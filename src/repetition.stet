@@ -1,5 +1,6 @@
 // Draws one method's sample many times, and sums up how its estimates fall.
-import ./average { Dollars, average_income, is_estimate_from, is_nearest, mean, nearest }
+import ./average { Dollars, average_income, is_average_income, is_estimate_from, is_nearest }
+import ./average { mean, nearest, total_weight, weighted_total }
 import ./household { Household, max_households }
 import ./method { Method }
 import ./sampling { Record, Seed, Subscription }
@@ -21,10 +22,27 @@ pub fn most_times(households: Size) -> Int {
 // One sample's size, its estimate and its plain average. An empty sample has neither average.
 pub data Trial { size: Size, weighted: Dollars?, unweighted: Dollars? }
 
+spec fn Trial.is_made_from(self, sample: [Record]) -> Bool {
+  @size == sample.size
+    and is_estimate_from(@weighted, sample)
+    and is_average_income(@unweighted, sample.sum(record => record.household.income), sample.size)
+}
+
+// Whether the trial is made from the whole sample of a student who subscribed with this plan's
+// method, and with the seed that's `index` after its first.
+pub spec fn Plan.gives(self, index: Int, households: [Household], trial: Trial) -> Bool {
+  0 <= index < @times
+    and trial.is_made_from(
+      Subscription { method: @method, seed: @first_seed + index }.selected(0, households)
+    )
+}
+
 // Draws the samples that come after the first `done`, but only as many as take about as long as one
 // sample of the largest round.
 pub fn Plan.next_trials(self, done: Size, households: [Household]) -> List<Trial> {
   require done < @times, 1 <= households.size <= max_households
+  claim 1 <= result.size <= @times - done
+  claim every i, drawn in result { @gives(done + i, households, drawn) }
 
   List.filled_by(
     min(max_households / households.size, @times - done),
@@ -35,9 +53,16 @@ pub fn Plan.next_trials(self, done: Size, households: [Household]) -> List<Trial
 // This adds the sample up as it goes, since copying out its records would take most of the time.
 fn trial(subscription: Subscription, households: [Household]) -> Trial {
   require households.size <= max_households
+  claim result.is_made_from(subscription.selected(0, households))
 
   var size = 0, income = 0, weighted_income = i128(0), weights = 0
   for index, household in households {
+    invariant size == subscription.selected(0, households[..index]).size
+    invariant income
+      == subscription.selected(0, households[..index]).sum(record => record.household.income)
+    invariant weighted_income == weighted_total(subscription.selected(0, households[..index]))
+    invariant weights == total_weight(subscription.selected(0, households[..index]))
+
     if not subscription.selects(index + 1, household) { continue }
     weight = subscription.method.weight(household.group)
     size += 1

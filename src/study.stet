@@ -19,6 +19,23 @@ pub data Study {
 
 // Works on other threads, so that the class carries on. Returns none if it's canceled.
 pub fn Study.reply(self) -> Text? {
+  // A repeat sums up one sample for each seed, just as a student would have been sent it.
+  claim before wording.repetition_lines(round, truth, plan, trials) {
+    round == @round
+      and truth == @true_average
+      and @question == :repeat(plan)
+      and trials.size == plan.times
+      and every i, trial in trials { plan.gives(i, @households.value, trial) }
+  }
+
+  // An explanation's two parts add up to the error that's printed above them.
+  claim before wording.explanation_lines(round, truth, shown) {
+    round == @round
+      and truth == @true_average
+      and @question == :explain(shown.entry)
+      and shown.splits_error_from(truth)
+  }
+
   match @question {
     :explain(entry) => cores.compute(
       () => wording.explanation_lines(
@@ -37,6 +54,10 @@ pub fn Study.reply(self) -> Text? {
 // Each batch waits its turn for a thread. If a repeat were one job, a short question would wait for
 // all of the repeats that were asked before it.
 fn draw_trials(plan: Plan, households: [Household]) -> List<Trial>? {
+  claim if result is some(trials) {
+    trials.size == plan.times and every i, trial in trials { plan.gives(i, households, trial) }
+  }
+
   var trials = List<Trial>()
   while trials.size < plan.times {
     done = trials.size
