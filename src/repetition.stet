@@ -1,6 +1,7 @@
 // Draws one method's sample many times, and sums up how its estimates fall.
 import ./average { Dollars, average_income, is_average_income, is_estimate_from, is_nearest }
 import ./average { mean, nearest, total_weight, weighted_total }
+import ./comparison { Entry }
 import ./household { Household, max_households }
 import ./method { Method }
 import ./sampling { Record, Seed, Subscription }
@@ -35,6 +36,23 @@ pub spec fn Plan.gives(self, index: Int, households: [Household], trial: Trial) 
     and trial.is_made_from(
       Subscription { method: @method, seed: @first_seed + index }.selected(0, households)
     )
+}
+
+// So its size and its estimate are the very ones that the results would give that student.
+pub proof fn trials_match_the_results(
+  plan: Plan,
+  index: Int,
+  households: [Household],
+  drawn: Trial,
+  entry: Entry,
+) {
+  spec subscription = entry.subscriber.subscription
+
+  require plan.gives(index, households, drawn)
+  require subscription.method == plan.method, subscription.seed == plan.first_seed + index
+  require entry.is_made_from(subscription.selected(0, households))
+
+  claim drawn.size == entry.sample_size and drawn.weighted == entry.estimate
 }
 
 // Draws the samples that come after the first `done`, but only as many as take about as long as one
@@ -113,6 +131,13 @@ pub fn spread(estimates: [Dollars]) -> Spread {
 fn standard_error(estimates: [Dollars]) -> Dollars {
   require 1 <= estimates.size <= max_times
 
+  // The exact root is within half a cent, and a half has gone up.
+  spec n = estimates.size
+  spec sum = estimates.sum(estimate => estimate.units)
+  spec scatter = n * estimates.sum(estimate => estimate.units * estimate.units) - sum * sum
+  claim 4 * scatter < squared(n * (2 * result.units + 1))
+  claim result.units == 0 or squared(n * (2 * result.units - 1)) <= 4 * scatter
+
   var total = i128(0), squares = i128(0)
   for estimate in estimates {
     total += estimate.units
@@ -121,15 +146,25 @@ fn standard_error(estimates: [Dollars]) -> Dollars {
 
   // Doubling the root before it's rounded down keeps the half that decides the nearest cent.
   count = estimates.size
-  Dollars.units(nearest(floor_root(4 * (count * squares - total * total)), 2 * count))
+  root = floor_root(4 * (count * squares - total * total))
+  cents = nearest(root, 2 * count)
+  prove total == sum and count * squares - total * total == scatter
+  prove cents == 0 or 0 <= n * (2 * cents - 1) <= root
+  prove cents == 0 or squared(n * (2 * cents - 1)) <= squared(root)
+  Dollars.units(cents)
 }
+
+spec fn squared(n: Int) -> Int { n * n }
 
 // The square root, rounded down. An i128 has no `isqrt`.
 fn floor_root(square: i128) -> i128 {
   require 0 <= square < 1 << 120
+  claim result >= 0 and squared(result) <= square < squared(result + 1)
 
   var low = i128(0), high = i128(1 << 60)
   while high - low > 1 {
+    invariant 0 <= low < high and squared(low) <= square < squared(high)
+
     middle = (low + high) / 2
     if middle * middle <= square { low = middle } else { high = middle }
   }
@@ -161,6 +196,13 @@ pub fn chart(estimates: [Dollars], true_average: Dollars) -> List<Band> {
 // A half goes away from zero, and the end bands take everything beyond them.
 fn band_of(estimate: Dollars, true_average: Dollars) -> Int {
   require true_average > 0
+
+  // No estimate is off the chart, or on the wrong side of it, and each is in the nearest band.
+  spec miss = 100 * (estimate.units - true_average.units) - result * true_average.units
+  claim -50 <= result <= 50 and result % 5 == 0
+  claim (result <= 0 or estimate > true_average) and (result >= 0 or estimate < true_average)
+  claim result == 50 or 2 * miss <= 5 * true_average.units
+  claim result == -50 or -2 * miss <= 5 * true_average.units
 
   error = estimate.units - true_average.units
   steps = nearest(100 * i128(error.abs()), band_width * i128(true_average.units))
