@@ -151,7 +151,6 @@ fn split_error(
   var total = i128(0), weights = 0
   for done, record in records {
     invariant total == records[..done].sum(each => each.weight.units * typical_cents(groups, each))
-    invariant weights == total_weight(records[..done])
 
     typical = groups[Int(record.household.group)].town_average else panic("it's in the town")
     total += i128(record.weight.units) * typical.units

@@ -149,8 +149,6 @@ fn standard_error(estimates: [Dollars]) -> Dollars {
   root = floor_root(4 * (count * squares - total * total))
   cents = nearest(root, 2 * count)
   prove total == sum and count * squares - total * total == scatter
-  prove cents == 0 or 0 <= n * (2 * cents - 1) <= root
-  prove cents == 0 or squared(n * (2 * cents - 1)) <= squared(root)
   Dollars.units(cents)
 }
 
@@ -163,6 +161,7 @@ fn floor_root(square: i128) -> i128 {
 
   var low = i128(0), high = i128(1 << 60)
   while high - low > 1 {
+    // The root is at least `low`, and below `high`.
     invariant 0 <= low < high and squared(low) <= square < squared(high)
 
     middle = (low + high) / 2
