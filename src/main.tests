@@ -1038,6 +1038,8 @@ type Action =
   | come_or_go(Student)
   | choose(Student, Choice)
   | ask_results(Student, rounds_back: RoundsBack)
+  | ask_explain(Student, about: Student, rounds_back: RoundsBack)
+  | ask_repeat(Student, Choice, rounds_back: RoundsBack)
   | publish_one
   | publish_many
   | publish_and_end
@@ -1048,8 +1050,9 @@ type Lesson {
   round: Int = 1,
   households: Int = 0,
   choices: Map<Student, Choice> = Map(),
-  due: Map<Student, Text> = Map(),  // what each connected student has yet to be sent
-  ended: Map<Int, Text> = Map(),    // what `end` sent, by round
+  due: Map<Student, Text> = Map(),   // what each connected student has yet to be sent
+  ended: Map<Int, Text> = Map(),     // what `end` sent, by round
+  replies: Map<Text, Text> = Map(),  // by each `explain` or `repeat` line that has an answer
 }
 
 fn Lesson.income(self, number: Int) -> Int { number * number * @round }
@@ -1058,7 +1061,10 @@ fn group_of(number: Int) -> Str { ["low", "high", "middle"][number % 3] }
 
 // The numbers of the households in a student's sample, from number `first` on.
 fn Lesson.sample(self, student: Student, first: Int) -> List<Int> {
-  choice = @choices.get(student) else return []
+  @taken(@choices.get(student) else return [], first)
+}
+
+fn Lesson.taken(self, choice: Choice, first: Int) -> List<Int> {
   List.filled_by(@households + 1 - first, i => first + i).filter(number => match choice {
     :odd => number % 2 == 1
     :even => number % 2 == 0
@@ -1082,24 +1088,58 @@ fn Lesson.mean_cents(self, numbers: [Int]) -> Int {
 
 fn dollars(cents: Int) -> Text { "{cents / 100}.{(cents % 100).zero_pad(2)}" }
 
-// This leaves out the `method` lines, which comparison.tests covers.
+fn signed(cents: Int) -> Text { ["-", "", "+"][cents.sign() + 1] + dollars(cents.abs()) }
+
+fn Lesson.truth(self) -> Int { @mean_cents(List.filled_by(@households, i => i + 1)) }
+
+fn Lesson.student_line(self, student: Student, choice: Choice) -> Text {
+  sample = @taken(choice, 1)
+  start = "  student {student.name} {choice.words} size={sample.size} estimate="
+  if sample.is_empty() { return start + "none\n" }
+  "{start}{dollars(@mean_cents(sample))} error={signed(@mean_cents(sample) - @truth())}\n"
+}
+
+// The model leaves these lines to comparison.tests and test/explain_and_repeat.py.
+const unmodeled: List<Text> = ["method ", "group ", "why ", "band "]
+
 fn Lesson.results(self) -> Text {
-  truth = @mean_cents(List.filled_by(@households, i => i + 1))
+  truth = @truth()
   var text = "results round={@round} households={@households} true_average={dollars(truth)}\n"
   for student in Student.all.sorted_by(student => @choices.get(student) == :rich) {
-    choice = @choices.get(student) else continue
-    sample = @sample(student, 1)
-    text.add("  student {student.name} {choice.words} size={sample.size} estimate=")
-    if sample.is_empty() {
-      text.add("none\n")
-    } else {
-      error = @mean_cents(sample) - truth
-      sign = ["-", "", "+"][error.sign() + 1]
-      text.add("{dollars(truth + error)} error={sign}{dollars(error.abs())}\n")
-    }
+    text.add(@student_line(student, @choices.get(student) else continue))
   }
 
   text + "done round={@round}\n"
+}
+
+// A round ends with at least three households, so none of its samples is empty.
+fn Lesson.keep_replies(edit self) {
+  truth = "true_average={dollars(@truth())}\n"
+  for student, choice in @choices {
+    @replies["explain {student.name} round={@round}\n"] = "ok explain round={@round} {truth}"
+      + @student_line(student, choice)
+      + "neighborhoods town=1 sampled=1\ndone explain\n"
+  }
+
+  for choice in Choice.all {
+    size = @taken(choice, 1).size
+    mean = @mean_cents(@taken(choice, 1))
+    spread = "mean={dollars(mean)} bias={signed(mean - @truth())} standard_error=0.00 "
+      + "p5={dollars(mean)} p95={dollars(mean)}\n"
+    @replies["repeat {choice.words} times=1 round={@round}\n"] =
+      "ok repeat round={@round} {choice.words} times=1 {truth}"
+        + "sizes lowest={size} mean={size}.00 highest={size} empty=0\n"
+        + "weighted {spread}unweighted {spread}done repeat\n"
+  }
+}
+
+fn Lesson.ask(edit self, student: Student, words: Str, rounds_back: RoundsBack) {
+  if not @due.has(student) { @come(student) }
+  round = @round - rounds_back
+  refusal = if @ended.has(round) { Refusal.not_subscribed } else { :no_results }
+  line = "{words} round={round}\n"
+  @due[student] = @replies.get(line) else refusal.line()
+  @expect_sent(student, if rounds_back == 1 { "{words}\n" } else { line })
 }
 
 // Returns the lines that the teacher sends for it.
@@ -1113,7 +1153,7 @@ fn Lesson.publish(edit self, count: Size) -> Text {
 fn Lesson.expect_sent(edit self, student: Student, lines: Str) {
   sent = send(student.name, lines)
     .lines()
-    .filter(line => not line.starts_with("method "))
+    .filter(line => not unmodeled.any(start => line.starts_with(start)))
     .map(line => "{line}\n")
     .join("")
   expect sent == @due[student]
@@ -1154,6 +1194,9 @@ fn Lesson.act(edit self, action: Action) {
 
       @expect_sent(student, if rounds_back == 1 { "results\n" } else { "results {round}\n" })
     }
+    :ask_explain(student, about, rounds_back) => @ask(student, "explain {about.name}", rounds_back)
+    :ask_repeat(student, choice, rounds_back) =>
+      @ask(student, "repeat {choice.words} times=1", rounds_back)
     :publish_one => _ = send("teacher", @publish(1))
     :publish_many => _ = send("teacher", @publish(520))  // more than one batch
     :publish_and_end => {
@@ -1161,7 +1204,8 @@ fn Lesson.act(edit self, action: Action) {
       results = @results()
       for student in @due.keys() { @due[student] += results }
       @ended[@round] = results
-      self = Lesson { round: @round + 1, due: @due, ended: @ended }
+      @keep_replies()
+      self = Lesson { round: @round + 1, due: @due, ended: @ended, replies: @replies }
     }
   }
 
@@ -1202,7 +1246,13 @@ test "a lesson with every kind of action agrees with the model" {
     :come_or_go(:bob),
     :ask_results(:bob, 1),
     :ask_results(:cat, 0),
+    :ask_explain(:cat, :bob, 1),
+    :ask_explain(:cat, :cat, 0),
+    :ask_repeat(:cat, :rich, 0),
     :publish_and_end,
     :ask_results(:ann, 2),
+    :ask_explain(:ann, :cat, 2),
+    :ask_repeat(:ann, :odd, 2),
+    :ask_repeat(:bob, :rich, 1),
   ])
 }

@@ -8,8 +8,8 @@ student's estimate is worked out again, in exact fractions, from the lines that 
 import os, random, socket, time
 from fractions import Fraction
 
-from broker import TOKEN, connect, read_round, running
-from model import decimal, fields, model_sample
+from broker import TOKEN, ask, connect, read_round, running
+from model import decimal, fields, model_explain, model_sample
 
 HOUSEHOLDS, STUDENTS = 100_000, 500
 NAMES = [f"s{i}".ljust(32, "_") for i in range(STUDENTS)]
@@ -67,6 +67,14 @@ def run():
         connection.sendall(b"results\nresults 1\n")
     for _, reader in students * 2:
         assert read_round(reader) == (["ok results round=1"], results)
+
+    # They all have their samples explained at once. A blank line asks for nothing more.
+    for connection, _ in students:
+        connection.sendall(b"explain\n")
+    for i, reply in enumerate([ask(student, "") for student in students]):
+        assert reply[1].startswith(f"  student {NAMES[i]} ") and reply[1] in results
+        if i < len(modeled):
+            assert reply == model_explain(1, town, NAMES[i], methods[i], seeds[i]), methods[i]
 
     # As with `nc -N`, a client that closes its sending side gets all its replies, and is let go.
     teacher.sendall(b"publish elm low 7\nend\n")
