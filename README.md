@@ -33,6 +33,48 @@ Ann sees her sample arrive, and then the results. Here two classmates chose othe
 
 An estimate is Σ(weight × income) / Σ weight over the lines that the student was sent. `typical_error` is the average distance of a method's estimates from the true average. An empty sample has `estimate=none`, and is left out of its method's figures.
 
+### Why did my sample miss?
+Once the round has ended, Ann types `explain`, and anyone else can type `explain ann`:
+
+    ok explain round=1 true_average=62421.57
+      student ann random 10% seed=1 size=113 estimate=54228.41 error=-8193.16
+    group low town=367 sampled=45 town_share=36.70% weighted_share=39.82% town_average=23457.53 sample_average=23081.73
+    group middle town=427 sampled=50 town_share=42.70% weighted_share=44.25% town_average=59290.31 sample_average=60983.38
+    group high town=206 sampled=18 town_share=20.60% weighted_share=15.93% town_average=138328.61 sample_average=113331.28
+    neighborhoods town=20 sampled=20
+    why mix=-4810.78 within=-3382.38 unweighted=54228.41
+    done explain
+
+The `why` line splits her error in two, and the `group` lines show where each part came from.
+- **`mix` is from drawing too many or too few of a group.** Compare `town_share` with `weighted_share`, which is the group's part of the sample's total weight. Rich households are 20.60% of the town, but only 15.93% of her sample. Had each of her households earned just its group's `town_average`, she'd still be 4,810.78 low.
+- **`within` is the rest, from who was drawn in each group.** Compare `town_average` with `sample_average`. Her rich households were poorer than most rich ones.
+- **`unweighted` is the sample's plain average.** It's the same as her estimate, since her weights are all alike. In a stratified sample, it shows what ignoring the weights would do.
+
+`neighborhoods` says how many the sample reached, which matters most for a cluster sample. A figure with no divisor is `none`, and an empty sample has no `why` line.
+
+### Was it the method, or luck?
+Eight students with `systematic 10` and seeds 1 to 8 all come out 12% to 15% low, so the method looks precise but biased. `repeat systematic 10 times=1000` draws the samples that seeds 1 to 1,000 would have been sent:
+
+    ok repeat round=1 systematic 10 seed=1 times=1000 true_average=62421.57
+    sizes lowest=100 mean=100.00 highest=100 empty=0
+    weighted mean=63789.44 bias=+1367.87 standard_error=27314.86 p5=53013.06 p95=139177.45
+    unweighted mean=63789.44 bias=+1367.87 standard_error=27314.86 p5=53013.06 p95=139177.45
+    band -50%     0
+    ...
+    band -15%   701 ####################################
+    band -10%   183 ##########
+    ...
+    band +50%   116 ######
+    done repeat
+
+It's neither. One start in ten hits every corner house, and its large miss makes up for the nine small ones.
+- **`bias` says whether the method is right on average.** It's the estimates' `mean` less the true average. Some of it is the luck of these seeds, and that shrinks as `times` grows.
+- **`standard_error` says how much samples disagree.** It's the root of the estimates' mean squared distance from their own mean. About nine in ten lie from `p5` to `p95`. `random 10%` has samples of about the same size, but a standard error of only 5,065.13.
+- **The chart counts the estimates by their error,** to the nearest 5% of the true average. The end bands take everything beyond them, and each `#` is up to 2% of the estimates. Its 21 bands are always the same, so two methods can be set side by side. A true average of 0.00 has no chart.
+- **`unweighted` sums up the plain averages.** For `stratified low=5% middle=5% high=25%`, the bias of 100 samples is +168.45 with the weights, and +33,548.94 without them.
+
+`sizes` covers all of the samples. The lines after it leave out the empty ones, and are omitted if all are empty.
+
 ## Settings
 A bad setting stops the start, with exit code 2.
 
@@ -47,7 +89,7 @@ A bad setting stops the start, with exit code 2.
 **Without a roster, anyone who can reach the port may join under any free name.** They can take the name of a student who is disconnected, read her sample, or replace her subscription before the first household. They can also collect samples under several names, or use up the round's 500 subscriptions under made-up ones.
 
 ## The protocol
-Each command is a line, and gets one line back: `ok …` or `error CODE: advice`. After `end` and `results`, the results follow it. `bye …` says why the broker is closing the connection.
+Each command is a line, and gets one line back: `ok …` or `error CODE: advice`. After `end`, `results`, `explain` and `repeat`, more lines follow an `ok`, up to one that begins with `done`. `bye …` says why the broker is closing the connection.
 
 | Who | Line | What it does |
 |-|-|-|
@@ -62,6 +104,10 @@ Each command is a line, and gets one line back: `ok …` or `error CODE: advice`
 | teacher | `end` | Sends the results, and opens the next round |
 | anyone | `status` | Counts the round's households and students |
 | anyone | `results`, `results N` | Gets the results again, of the last round that ended or of any of the last eight |
+| anyone | `explain [NAME] [round=N]` | Sets a subscriber's sample beside the town. A student who gives no name means herself |
+| anyone | `repeat METHOD [times=T] [seed=S] [round=N]` | Draws T samples (100 if left out), from seed S on (1 if left out), and sums them up |
+
+`explain` and `repeat` use the last round that ended, or with `round=N` any of the last eight. A repeat's method is written as for `subscribe`, and may be a census or above the highest rate. T is at most 10,000, and T times the round's households is at most 10,000,000. The largest repeat takes about half a second, on other threads, so the class carries on. If 500 students all ask for one at once, they wait about a minute on four cores.
 
 End a subscription with `seed=N` to choose its seed. Otherwise the broker picks one, and tells you. A subscription lasts for one round, and a student who subscribes late gets the whole sample all the same.
 
@@ -81,7 +127,7 @@ A round takes up to 100,000 households and 500 subscribers. At that size, publis
 It's only tested that the chance is the rate that the student gave, that the highest rate is the one that the teacher gave, that households are picked that often, and that the draws are the ones described above.
 
 **The hidden average** (src/privacy.stet)
-- No reply to a command or to `join`, and no refusal, depends on the open round's households, beyond how many there are.
+- No reply to a command or to `join`, and no refusal, depends on the open round's households, beyond how many there are. For `explain` and `repeat`, that's proved of all that the reply is worked out from.
 - Until the round ends, a client is handed the same records whatever the incomes outside its own sample are, and is handed none of that round's results.
 - A connection reaches the classroom only through six short functions, which src/main.stet lists.
 
@@ -95,13 +141,22 @@ It's only tested that those six pass on what the proved code gives them and noth
 
 It's only tested that each figure and each method's name is printed in its right place, with each student's `error`, and in what order the lines come.
 
+**`explain` and `repeat`** (src/commands.stet, src/study.stet, src/explanation.stet, src/repetition.stet)
+- Neither changes anything. Each is given the households and the true average of the ended round that was asked for, and nothing of the open one.
+- `repeat` is accepted for any of the last eight rounds, unless it's over 10,000,000 households in all. It sums up one sample for each seed. Each is the sample that a subscriber with that method and seed has, with the same size and estimate, and its plain average is right to the cent.
+- `explain` is given a subscriber's own entry in the results. Its `mix` and `within` add up to that entry's error, to the cent, and are there whenever she has an estimate.
+- `mix`, `unweighted`, and each group's counts, shares and averages are right for the town and her sample, with a half rounded up.
+- A standard error is √(n Σx² − (Σx)²) / n to the nearest cent, for the n values that it's given. Each estimate's band is a nearest one of the 21.
+
+It's only tested that `explain` picks the right name, and that `sizes`, `bias`, `p5`, `p95`, the counts of neighborhoods, a tie between two bands, and the chart's counts and bars are right. So is that each line is worked out from the right values, is printed in its place and reaches only the asker, in one piece.
+
 **Delivery** (src/classroom.stet, src/talk.stet)
 - Each batch that a connection is handed carries on from the one before, with no gap or repeat, whatever the class does in between. A connection always asks from where it left off.
 - A round's results are handed over only after the client's whole sample, and a student's estimate is made from exactly those batches.
 - A client is refused its next batch only if its round is no longer kept.
 - `results` answers for each of the last eight ended rounds and for no other, so never for the open one, and it changes nothing (src/commands.stet). It gives the comparison that `end` handed out, which never changes.
 
-It's only tested that the two come out as the same lines, that a waiting connection is woken, and that it writes out all that it's handed, even when it's late, slow, reconnected or racing with `end`.
+It's only tested that the two come out as the same lines, that a waiting connection is woken, and that it writes out all that it's handed, even when it's late, slow, reconnected, waiting for a repeat or racing with `end`.
 
 **Who may do what** (src/commands.stet, src/talk.stet, src/classroom.stet, src/roster.stet, src/main.stet)
 - A connection runs commands as a teacher only after Stet's token check has passed, and as a student only after it got that name.
@@ -128,7 +183,9 @@ The proofs don't rule out a panic. A few sums, conversions and preconditions are
 - That a bad setting stops the start without showing a token or a code, and that every token that the broker starts with can sign in.
 - Disconnecting a client that takes over a minute to sign in, can't be written to for a minute, sends too long a line or closes its sending side.
 - Whole lessons. src/main.tests generates them, and compares what each student is sent with a plain model.
-- The largest class. test/full_class.py runs it through the built program with a roster, compares four samples with a model in Python, and works out all 500 estimates again from what was sent.
+- The largest class. test/full_class.py runs it through the built program with a roster, compares four samples and their explanations with a model in Python, and works out all 500 estimates again from what was sent.
+- Whole replies to `explain` and `repeat`. test/explain_and_repeat.py checks them on the demo town, and against that model on 150 random towns.
+- That repeats don't hold up the class, their askers' samples or a shutdown (test/busy_repeats.py).
 - That one machine can't take every connection (test/crowding.py).
 
 The scripts in slow/ are run by hand, and each says how. They test that a vanished student's name is freed, and that the teacher gets the costliest round's results on a slow machine.
