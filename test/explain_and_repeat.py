@@ -4,7 +4,7 @@ on random towns."""
 import os, random, subprocess
 
 from broker import TOKEN, ask, connect, hold_round, running
-from model import model_explain, model_repeat
+from model import model_explain, model_repeat, model_sample
 
 STRATIFIED = "stratified low=5% middle=5% high=25%"
 
@@ -71,8 +71,9 @@ def check_random_town(teacher, number, rng):
 
     for i, method in enumerate(methods):
         student, times = f"s{number}-{i}", rng.randint(1, 45)
+        sample = model_sample(method, seed, town)
         assert (ask(teacher, f"explain {student}")
-                == model_explain(number, town, student, method, seed)), (town, method, seed)
+                == model_explain(number, town, student, method, seed, sample)), (town, method, seed)
         assert (ask(teacher, f"repeat {method} times={times} seed={seed}")
                 == model_repeat(number, town, method, seed, times)), (town, method, seed, times)
 

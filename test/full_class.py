@@ -74,7 +74,8 @@ def run():
     for i, reply in enumerate([ask(student, "") for student in students]):
         assert reply[1].startswith(f"  student {NAMES[i]} ") and reply[1] in results
         if i < len(modeled):
-            assert reply == model_explain(1, town, NAMES[i], methods[i], seeds[i]), methods[i]
+            sample, _ = received[i]
+            assert reply == model_explain(1, town, NAMES[i], methods[i], seeds[i], sample), methods[i]
 
     # As with `nc -N`, a client that closes its sending side gets all its replies, and is let go.
     teacher.sendall(b"publish elm low 7\nend\n")

@@ -76,18 +76,18 @@ def average(amounts):
     return rounded(Fraction(sum(amounts)) / len(amounts))
 
 
-def sent(method, seed, town):
-    """The sample as (neighborhood, group, income, weight), read from the lines that are sent."""
+def read_sample(lines):
+    """Reads the lines of a sample as (neighborhood, group, income, weight)."""
     return [(f["neighborhood"], f["group"], int(f["income"]), Fraction(f["weight"]))
-            for f in map(fields, model_sample(method, seed, town))]
+            for f in map(fields, lines)]
 
 
 def estimate(sample):
     return rounded(sum(w * income for _, _, income, w in sample) / sum(w for *_, w in sample))
 
 
-def model_explain(number, town, student, method, seed):
-    truth, sample = average([income for *_, income in town]), sent(method, seed, town)
+def model_explain(number, town, student, method, seed, sample_lines):
+    truth, sample = average([income for *_, income in town]), read_sample(sample_lines)
     error = estimate(sample) - truth if sample else None
     lines = [f"ok explain round={number} true_average={decimal(truth, 2)}",
              f"  student {student} {method} seed={seed} size={len(sample)} estimate="
@@ -125,7 +125,7 @@ def spread(label, values, truth):
 
 def model_repeat(number, town, method, seed, times):
     truth = average([income for *_, income in town])
-    samples = [sent(method, seed + i, town) for i in range(times)]
+    samples = [read_sample(model_sample(method, seed + i, town)) for i in range(times)]
     sizes = [len(sample) for sample in samples]
     lines = [f"ok repeat round={number} {method} seed={seed} times={times} "
              f"true_average={decimal(truth, 2)}",
