@@ -1,7 +1,7 @@
 # Notes
 
 ## Open questions about the spec
-- Should `explain` leave out an income group that the town doesn't have? For now it always gives all three, and such a group has `town=0` and `town_average=none`.
+- Should `sample NAME` show someone else's sample of the open round? The ticket for `sample` allows it, but that breaks rule 3: one student could read the whole class's samples, and work out the true average early. For now rule 3 wins, and the request gets `still_hidden` until the round ends, even from a teacher.
 
 ## Rules that must always hold
 1. My neighborhood sample has every household of a chosen neighborhood, and none from the others.
@@ -18,6 +18,8 @@
 12. `mix` and `within` add up to my error, to the cent.
 13. `explain` and `repeat` tell nothing of a round that's still open, and change nothing.
 14. Repeats don't hold up the class, and the asker still gets her whole sample of the next round.
+15. A table's rows are exactly the households of that sample, with the same weights, so they give the same estimate as the results do.
+16. Asking for a table changes nothing, and my `household` lines still arrive once each and in order.
 
 ## Other rules
 - The student's seed chooses the neighborhoods, at the rate that the student gives. So a sample can be empty, and then it has no estimate.
@@ -28,10 +30,13 @@
 - A first line that looks like HTTP closes the connection with no reply, unless there's a roster. Then it's read as any other, since a code could make it look so.
 - The start exits with 2, and shows no code, if `STUDENTS` is set but lists nobody or over 500, has a bad or repeated name, or has a code that's repeated, is a teacher's token, has a space or isn't 1 to 64 bytes. A tab or a line break counts as a space, and nothing around a comma or a colon is trimmed.
 - `results` goes to the asker alone, and doesn't disturb a sample that's arriving. Anything after it but the number of one of the last 8 ended rounds gets `no_results`, and so does `results` before any round has ended.
-- `explain` gets `no_results` before `not_subscribed`. An impossible name, or more than one, gets `not_subscribed`.
+- `explain` always gives all three income groups. One that the town doesn't have has `town=0` and `town_average=none`.
+- `explain` and `sample` get `no_results` before `not_subscribed`. An impossible name, or more than one, gets `not_subscribed`.
+- `still_hidden` comes after both of those, and even if the sample is empty so far. A student with the same method and seed doesn't get it, since the sample is hers too.
 - `repeat` checks its seed, its method, `times`, its last seed, the round and then the limit of 10,000,000, in that order.
-- An option of `explain` or `repeat` may stand anywhere after the command. If it's given twice, the first is read as part of the name or the method, and so is refused.
-- `explain` and `repeat` are about the round that was meant when the broker came to the line, even if others end before the reply. Meanwhile the asker is sent her records and any results, and her later lines wait their turn. A shutdown gives up on the reply after about a second.
+- An option of `explain`, `repeat` or `sample` may stand anywhere after the command. If it's given twice, the first is read as part of the name or the method, and so is refused.
+- `explain`, `repeat` and `sample` are about the round that was meant when the broker came to the line, as it was then, even if others end before the reply. Meanwhile the asker is sent her records and any results, and her later lines wait their turn. A shutdown gives up on the reply after about a second.
+- Once a table has begun, the asker's records and results wait for its end. So she can fall too far behind by reading it slowly, but she gets all of it first.
 - `mix`, `bias` and the chart go by the true average as it's printed, to the cent.
 - A name belongs to whoever is connected under it. A name whose connection died silently is freed within about three minutes, whether or not records were on their way. Someone who hangs up during a `repeat` may hold hers until it's worked out.
 - An address gets 30 wrong tokens and codes in all, and then one every 2 seconds, even on the teacher's own network. While it's out of tries, a right one is refused too. One of 16 bytes or more is neither counted nor held back, so it has to be random.
