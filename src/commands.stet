@@ -7,6 +7,7 @@ import ./protocol { Command }
 import ./refusal { Refusal }
 import ./repetition
 import ./sampling { Seed, Subscription }
+import ./sheet { Sheet }
 import ./study { Study }
 import ./wording
 
@@ -14,7 +15,16 @@ import ./wording
 const picked_seeds = 1_000_000
 
 // The lines to send, or what the connection has to work them out from.
-pub type Reply = ready(Text) | pending(Study)
+pub type Reply = ready(Text) | pending(Job)
+pub type Job = study(Study) | sheet(Sheet)
+
+// Returns none if it's canceled.
+pub fn Job.reply(self) -> Text? {
+  match self {
+    :study(study) => study.reply()
+    :sheet(sheet) => sheet.reply()
+  }
+}
 
 // Keep the logic in `apply`, which is what privacy.stet is about.
 pub fn run(client: Client, command: Command) -> Reply {
@@ -84,7 +94,7 @@ pub fn apply(
   claim if command is :explain(_, asked) | :repeat(_, asked) {
     identical(room, old room)
       and if succeeds {
-        result is :pending(study)
+        result is :pending(:study(study))
           and study.round == (asked else room.open.number - 1)
           and study.round < room.open.number
           and room.round(study.round) is some(round)
@@ -97,7 +107,8 @@ pub fn apply(
   claim if command is :explain(named, asked) {
     match (room.results_of(asked else room.open.number - 1), subject(client, named)) {
       (some(kept), some(student)) => match kept.entry_of(student) {
-        some(entry) => succeeds and result is :pending(study) and study.question == :explain(entry)
+        some(entry) =>
+          succeeds and result is :pending(:study(study)) and study.question == :explain(entry)
         none => fails
       }
       else => fails
@@ -110,7 +121,7 @@ pub fn apply(
         == (room.results_of(asked else room.open.number - 1) is some(kept)
           and plan.times * kept.households <= 10_000_000)
       and if succeeds {
-        result is :pending(study) and study.question == :repeat(plan)
+        result is :pending(:study(study)) and study.question == :repeat(plan)
       }
   }
 
@@ -142,29 +153,39 @@ pub fn apply(
       comparison = room.results_of(round) else fail Refusal.no_results
       student = subject(client, named) else fail Refusal.not_subscribed
       entry = comparison.entry_of(student) else fail Refusal.not_subscribed
-      :pending(Study {
+      :pending(:study(Study {
         round,
         households: room.households_of(round) else panic("the round is kept"),
         true_average: comparison.true_average,
         question: :explain(entry),
-      })
+      }))
     }
     :repeat(plan, asked) => {
       round = asked else room.open.number - 1
       comparison = room.results_of(round) else fail Refusal.no_results
       most = repetition.most_times(comparison.households)
       if plan.times > most { fail Refusal.too_many_times(most) }
-      :pending(Study {
+      :pending(:study(Study {
         round,
         households: room.households_of(round) else panic("the round is kept"),
         true_average: comparison.true_average,
         question: :repeat(plan),
-      })
+      }))
     }
+    :sample(named, asked) => :pending(:sheet(find_sheet(room, client, named, asked)))
   }
 }
 
-// Whose sample `explain` is about. A student who gives no name means herself.
+fn find_sheet(room: Classroom, client: Client, named: Text?, asked: Int?) -> Sheet {
+  round = asked else room.open.number - 1
+  comparison = room.results_of(round) else fail Refusal.no_results
+  student = subject(client, named) else fail Refusal.not_subscribed
+  entry = comparison.entry_of(student) else fail Refusal.not_subscribed
+  households = room.households_of(round) else panic("the round is kept")
+  Sheet { round, subscriber: entry.subscriber, households }
+}
+
+// Whose sample `explain` or `sample` is about. A student who gives no name means herself.
 fn subject(client: Client, named: Text?) -> Text? {
   if named is none and client is :student(student) { student } else { named }
 }

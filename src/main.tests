@@ -842,6 +842,73 @@ test "a repeat of over 10,000,000 households in all is told the most times allow
   })
 }
 
+const ann_table = """
+  ok sample round=1 student=ann systematic 2 seed=1 size=2
+  number,neighborhood,group,income,weight
+  2,elm,low,20,2
+  4,oak,high,110,2
+  done sample
+
+  """
+
+fn table_of(words: Str, rows: Str) -> Text {
+  "ok sample {words}\nnumber,neighborhood,group,income,weight\n{rows}done sample\n"
+}
+
+// Ann and Bob have subscribed to a round of the small town, and read all that it sent them.
+fn after_small_round(scenario: fn()) {
+  with_settings([], () => {
+    teach("teacher")
+    subscribe("ann", "systematic 2 seed=1")
+    subscribe("bob", "random 0.01% seed=1")
+    end_round_of(small_town)
+    _ = receive("ann") + receive("bob")
+    scenario()
+  })
+}
+
+test "anyone can get an ended round's sample as a table, and nobody else is sent it" {
+  after_small_round(() => {
+    for (who, words) in [("ann", ""), ("bob", " ANN"), ("teacher", " round=1 ann")] {
+      expect send(who, "sample{words}\n") == ann_table
+      expect receive("ann") + receive("bob") + receive("teacher") == ""
+    }
+
+    expect send("bob", "sample\n") == table_of("round=1 student=bob random 0.01% seed=1 size=0", "")
+  })
+}
+
+test "a table's round is checked before its name, and a refusal is one line" {
+  after_small_round(() => {
+    for words in ["eve", "ann bob", "ann=1", "round=1 round=1"] {
+      expect send("ann", "sample {words}\n") == Refusal.not_subscribed.line()
+    }
+
+    expect send("teacher", "sample\n") == Refusal.not_subscribed.line()
+    for words in ["round=0", "round=2", "round=x", "eve round=3"] {
+      expect send("ann", "sample {words}\n") == Refusal.no_results.line()
+    }
+
+    expect send("ann", "table\n").contains(" sample, ")
+  })
+}
+
+test "the last eight rounds have tables, which keep their place among the replies" {
+  after_small_round(() => {
+    for _ in 2..=9 {
+      expect try_method("ann", "systematic 2 seed=1") == "ok"
+      end_round_of(small_town)
+      _ = receive("ann")
+    }
+
+    expect send("ann", "sample round=2\nsample round=1\nsample\nstatus\n")
+      == ann_table.replace("round=1", "round=2")
+        + Refusal.no_results.line()
+        + ann_table.replace("round=1", "round=9")
+        + "ok status round=10 households=0 connected=2 subscribed=0\n"
+  })
+}
+
 // Runs a round of 1,200 households but doesn't end it, and returns all that's sent to Ann, to a
 // student who hasn't subscribed, and to the teacher. Each tries every command along the way.
 fn sent_before_the_end(method: Str, income_of: fn(Int) -> Int) -> Text {

@@ -22,6 +22,7 @@ pub type Command =
   // The name is in lower case, but may be an impossible one.
   | explain(student: Text?, round: Int?)
   | repeat(Plan, round: Int?)
+  | sample(student: Text?, round: Int?)  // read as `explain` is
 
 pub fn parse_sign_in(line: [u8]) -> SignIn {
   match line.words().list() {
@@ -45,8 +46,15 @@ pub fn parse_command(line: Str) -> Command {
     ["results"] => :results(none)
     ["results", round] => :results(parse_round(round) else fail Refusal.no_results)
     ["results", ..] => fail Refusal.no_results
-    ["explain", ..] => parse_explain(words[1..])
+    ["explain", ..] => {
+      (student, round) = parse_name_and_round(words[1..])
+      :explain(student, round)
+    }
     ["repeat", ..] => parse_repeat(words[1..])
+    ["sample", ..] => {
+      (student, round) = parse_name_and_round(words[1..])
+      :sample(student, round)
+    }
     else => fail Refusal.unknown_command
   }
 }
@@ -63,10 +71,10 @@ fn parse_round_option(option: Text?) -> Int? {
   parse_round(try option) else fail Refusal.no_results
 }
 
-fn parse_explain(arguments: [Str]) -> Command {
+fn parse_name_and_round(arguments: [Str]) -> (Text?, Int?) {
   var words = arguments.map(word => copy word)
   round = parse_round_option(take_option(edit words, "round="))
-  :explain(if words.is_empty() { none } else { words.join(" ").lower_ascii() }, round)
+  (if words.is_empty() { none } else { words.join(" ").lower_ascii() }, round)
 }
 
 fn parse_repeat(arguments: [Str]) -> Command {

@@ -43,6 +43,10 @@ expect parse_command("explain round=3") == :explain(none, 3)
 expect parse_command("explain {each("Ann round=3", "round=3 ann")}") == :explain("ann", 3)
 expect parse_command("explain ann round={each("", "x", "-1", "9".repeat(30))}") fails :no_results
 
+expect parse_command("sample") == :sample(none, none)
+expect parse_command("sample {each("Ann round=3", "round=3 ann")}") == :sample("ann", 3)
+expect parse_command("sample ann round={each("", "x", "-1", "9".repeat(30))}") fails :no_results
+
 expect parse_command("repeat cluster 100%")
   == :repeat(Plan { method: :cluster(100), first_seed: 1, times: 100 }, none)
 

@@ -9,7 +9,7 @@ pub table Refusal               | advice: Str {
   bad_code                      | "write: join NAME CODE, with the name and the code that your teacher gave you"
   bad_token                     | "that isn't a teacher's token"
   try_later                     | "too many wrong tokens or codes"
-  unknown_command               | "the commands are subscribe, status, results, explain, repeat, publish and end"
+  unknown_command               | "the commands are subscribe, status, results, explain, repeat, sample, publish and end"
   teacher_only                  | "only a teacher can do that"
   bad_household                 | "write: publish NEIGHBORHOOD low|middle|high INCOME"
   bad_income                    | "an income is a whole number from 0 to 1000000000"
@@ -25,7 +25,7 @@ pub table Refusal               | advice: Str {
   class_full                    | "a round has at most 500 subscribers"
   empty_round                   | "a round with no households has no average"
   no_results                    | "ask about one of the last 8 rounds that have ended, as in results N or explain round=N"
-  not_subscribed                | "write: explain NAME, for a student who subscribed in that round"
+  not_subscribed                | "write: explain NAME or sample NAME, for a student who subscribed in that round"
   bad_times                     | "times is a whole number from 1 to 10000"
   too_many_times(most: Int)     | "for a round with that many households, times is at most"
 }

@@ -8,14 +8,13 @@ import server/auth_throttle
 import server/config
 import server/listener
 import ./classroom { Client, Cursor, Delivery, FellBehind, Shared }
-import ./commands
+import ./commands { Job }
 import ./household { max_households }
 import ./name { Name }
 import ./protocol { max_line_size }
 import ./refusal { Refusal }
 import ./roster { Roster }
 import ./round { max_subscribers }
-import ./study { Study }
 import ./wording
 
 const max_burst_reply_size = 16 << 10
@@ -215,8 +214,8 @@ fn serve(edit connection: listener.Connection, client: Client, welcome: Str) {
     }
 
     send(edit connection, client, replies)
-    if pending is some(study) {
-      reply = work_out(edit connection, client, edit cursor, study)
+    if pending is some(job) {
+      reply = work_out(edit connection, client, edit cursor, job)
       send(edit connection, client, reply)
     }
   }
@@ -240,14 +239,14 @@ fn work_out(
   edit connection: listener.Connection,
   client: Client,
   edit cursor: Cursor,
-  study: Study,
+  job: Job,
 ) -> Text {
   connection.mark_idle()  // Otherwise a shutdown would reset the connection, with no goodbye.
   with Progress = Work {} {
     (_, reply) = tasks.all(
       () => keep_up(edit connection, client, edit cursor),
       () => {
-        lines = study.reply()
+        lines = job.reply()
         Progress.finish()
         lines
       },
@@ -289,8 +288,8 @@ fn take_buffered_line(edit connection: listener.Connection) -> Text? {
   line
 }
 
-// Adds the line's reply to `replies`, or returns the study that it has to be worked out from.
-fn answer(client: Client, line: Str, edit replies: Text) -> Study? {
+// Adds the line's reply to `replies`, or returns the job that it has to be worked out from.
+fn answer(client: Client, line: Str, edit replies: Text) -> Job? {
   if line.is_blank() { return none }
   reply = commands.run(client, protocol.parse_command(line)) catch refusal {
     :ready(refusal.line())
@@ -298,7 +297,7 @@ fn answer(client: Client, line: Str, edit replies: Text) -> Study? {
 
   match reply {
     :ready(text) => replies.add(text)
-    :pending(study) => return study
+    :pending(job) => return job
   }
 
   none

@@ -1,8 +1,8 @@
 // Writes the lines that the broker sends.
 import ./average { Dollars }
-import ./comparison { Comparison, Entry, Section }
+import ./comparison { Comparison, Entry, Section, Subscriber }
 import ./explanation { Explanation, GroupFigures }
-import ./method { Method, Percent, Rate }
+import ./method { Method, Percent, Rate, Weight }
 import ./repetition { Band, Plan, Trial }
 import ./sampling { Record, Subscription }
 
@@ -26,7 +26,25 @@ pub fn record_line(record: Record) -> Text {
   household = record.household
   "household number={record.number} neighborhood={household.neighborhood} "
     + "group={household.group.name} income={household.income} "
-    + "weight={record.weight.text().without_trailing_zeros()}\n"
+    + "weight={weight_text(record.weight)}\n"
+}
+
+fn weight_text(weight: Weight) -> Text { "{weight.text().without_trailing_zeros()}" }
+
+pub fn table_lines(round: Int, who: Subscriber, records: [Record]) -> Text {
+  var text = "ok sample round={round} student={who.student} {subscription_text(who.subscription)} "
+    + "size={records.size}\n"
+    + "number,neighborhood,group,income,weight\n"
+
+  for record in records { text.add(row_line(record)) }
+  text + "done sample\n"
+}
+
+// No value needs quotes, since a name can't have a comma or a space.
+fn row_line(record: Record) -> Text {
+  household = record.household
+  "{record.number},{household.neighborhood},{household.group.name},{household.income},"
+    + "{weight_text(record.weight)}\n"
 }
 
 pub fn comparison_lines(round: Int, comparison: Comparison) -> Text {
