@@ -6,6 +6,7 @@ import ./name { Name }
 import ./protocol { Command }
 import ./refusal { Refusal }
 import ./repetition
+import ./round { Round }
 import ./sampling { Seed, Subscription }
 import ./sheet { Sheet }
 import ./study { Study }
@@ -177,12 +178,28 @@ pub fn apply(
 }
 
 fn find_sheet(room: Classroom, client: Client, named: Text?, asked: Int?) -> Sheet {
-  round = asked else room.open.number - 1
+  latest = if room.open.household_count() > 0 { room.open.number } else { room.open.number - 1 }
+  round = asked else latest
+  if round == latest and latest == room.open.number { return open_sheet(room.open, client, named) }
+
   comparison = room.results_of(round) else fail Refusal.no_results
   student = subject(client, named) else fail Refusal.not_subscribed
   entry = comparison.entry_of(student) else fail Refusal.not_subscribed
   households = room.households_of(round) else panic("the round is kept")
-  Sheet { round, subscriber: entry.subscriber, households }
+  Sheet { round, subscriber: entry.subscriber, source: :ended(households) }
+}
+
+// Until a round ends, nobody is told an income outside her own sample. So the rows are the asker's
+// own, and they can only stand for a classmate's if the two have the same method and seed.
+fn open_sheet(open: Round, client: Client, named: Text?) -> Sheet {
+  student = subject(client, named) else fail Refusal.not_subscribed
+  subscriber = open.find_subscriber(student) else fail Refusal.not_subscribed
+  :student(asker) = client else fail Refusal.still_hidden
+  if open.find_subscriber(asker)?.subscription != subscriber.subscription {
+    fail Refusal.still_hidden
+  }
+
+  Sheet { round: open.number, subscriber, source: :open(Frozen.of(open.sample_so_far(asker))) }
 }
 
 // Whose sample `explain` or `sample` is about. A student who gives no name means herself.

@@ -909,6 +909,71 @@ test "the last eight rounds have tables, which keep their place among the replie
   })
 }
 
+test "in the open round, a table has the households so far, and doesn't disturb their lines" {
+  with_settings([], () => {
+    teach("teacher")
+    subscribe("ann", "systematic 2 seed=1")
+    expect send("ann", "sample\nsample round=1\n") == Refusal.no_results.line().repeat(2)
+
+    _ = send("teacher", "publish elm low 10\n")
+    expect send("ann", "sample\n") == table_of("round=1 student=ann systematic 2 seed=1 size=0", "")
+
+    _ = send("teacher", "publish elm low 20\n")
+    expect send("ann", "sample\n")
+      == "household number=2 neighborhood=elm group=low income=20 weight=2\n"
+        + table_of("round=1 student=ann systematic 2 seed=1 size=1", "2,elm,low,20,2\n")
+
+    _ = send("teacher", "publish oak middle 60\npublish oak high 110\n")
+    expect send("ann", "sample\n")
+      == "household number=4 neighborhood=oak group=high income=110 weight=2\n" + ann_table
+
+    _ = send("teacher", "end\n")
+    results = receive("ann")
+    expect results.starts_with("results round=1 ") and results.contains(" estimate=65.00 ")
+  })
+}
+
+test "a table is of the latest round that has a household" {
+  after_small_round(() => {
+    expect try_method("ann", "systematic 2 seed=2") == "ok"
+    expect send("ann", "sample\n") == ann_table
+
+    _ = send("teacher", "publish ash low 5\npublish ash low 7\n") + receive("ann")
+    expect send("ann", "sample\nsample round=2\n")
+      == table_of("round=2 student=ann systematic 2 seed=2 size=1", "1,ash,low,5,2\n").repeat(2)
+
+    expect send("ann", "sample round=1\nsample round=3\n") == ann_table + Refusal.no_results.line()
+    expect send("bob", "sample\nsample ann round=1\n") == Refusal.not_subscribed.line() + ann_table
+  })
+}
+
+test "until its round ends, a table is only for those whose own sample it is" {
+  with_settings([], () => {
+    teach("teacher")
+    join("idle")
+    subscribe("ann", "systematic 2 seed=1")
+    subscribe("twin", "systematic 2 seed=1")
+    subscribe("bob", "systematic 2 seed=2")
+    subscribe("cat", "random 0.01% seed=1")
+    _ = send("teacher", small_town)
+    for who in ["bob", "cat", "idle", "teacher"] {
+      _ = receive(who)
+      expect send(who, "sample ann\nsample round=1 ann\n") == Refusal.still_hidden.line().repeat(2)
+      expect send(who, "sample idle\nsample ann bob\n") == Refusal.not_subscribed.line().repeat(2)
+    }
+
+    expect send("teacher", "sample\n") == Refusal.not_subscribed.line()
+    expect send("bob", "sample cat\n") == Refusal.still_hidden.line()
+    for who in ["ann", "twin"] {
+      _ = receive(who)
+      expect send(who, "sample ANN\n") == ann_table
+    }
+
+    _ = send("teacher", "end\n") + receive("bob")
+    expect send("bob", "sample ann\n") == ann_table
+  })
+}
+
 // Runs a round of 1,200 households but doesn't end it, and returns all that's sent to Ann, to a
 // student who hasn't subscribed, and to the teacher. Each tries every command along the way.
 fn sent_before_the_end(method: Str, income_of: fn(Int) -> Int) -> Text {
@@ -924,8 +989,10 @@ fn sent_before_the_end(method: Str, income_of: fn(Int) -> Int) -> Text {
       })
 
       sent.add(send("teacher", lines.join("") + "status\nsubscribe random 5%\npublish elm\n"))
+      sent.add(send("teacher", "sample ann\nsample bob\n"))
       tries = "status\nend\npublish elm low 1\nsubscribe random 100%\nhelp\nresults\nresults 1\n"
         + "explain\nexplain bob round=1\nrepeat random 50%\nrepeat systematic 1 times=10000 round=1\n"
+        + "sample\nsample ann\nsample bob\nsample bob round=1\n"
       sent.add(send("ann", tries + "subscribe random 5%\n"))
       sent.add(send("idle{start}", "join idle{start}\n" + tries))
       sent.add(send("twin{start}", "join ann\n"))

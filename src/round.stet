@@ -80,6 +80,12 @@ pub fn Round.household_count(self) -> Size { @households.size() }
 
 pub fn Round.subscriber_count(self) -> Size { @subscriptions.size() }
 
+// `student` may be an impossible name.
+pub fn Round.find_subscriber(self, student: Str) -> Subscriber? {
+  name = try Name.of(copy student)
+  Subscriber { student: name, subscription: try @subscriptions.get(name) }
+}
+
 pub fn Round.publish(edit self, household: Household) -> Number {
   claim fails == (old @population.size == max_households)
   claim @population == if succeeds { old @population + [household] } else { old @population }
@@ -156,6 +162,17 @@ pub fn Round.batch_for(self, student: Name, skipped: Size) -> Batch {
     @population[skipped..through],
   )
   Batch { records, through }
+}
+
+pub fn Round.sample_so_far(self, student: Name) -> List<Record> {
+  var records = List<Record>(), skipped: Size = 0
+  while @has_more_for(student, skipped) {
+    Batch { records: more, through } = take @batch_for(student, skipped)
+    records.append(more)
+    skipped = through
+  }
+
+  records
 }
 
 // Whether this is the round's comparison: it has each subscriber once and nobody else, under the

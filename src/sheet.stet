@@ -3,17 +3,19 @@
 import cores
 import ./comparison { Subscriber }
 import ./household { Household }
+import ./sampling { Record }
 import ./wording
 
-pub data Sheet { round: Int, subscriber: Subscriber, households: Frozen<List<Household>> }
+// An ended round's households are shared, but the open round's never leave the classroom.
+pub type Source = ended(households: Frozen<List<Household>>) | open(records: Frozen<List<Record>>)
+
+pub data Sheet { round: Int, subscriber: Subscriber, source: Source }
 
 // Works on another thread, so that the class carries on. Returns none if it's canceled.
 pub fn Sheet.reply(self) -> Text? {
-  cores.compute(
-    () => wording.table_lines(
-      @round,
-      @subscriber,
-      @subscriber.subscription.sample(0, @households.value),
-    )
-  )
+  cores.compute(() => match @source {
+    :ended(households) =>
+      wording.table_lines(@round, @subscriber, @subscriber.subscription.sample(0, households.value))
+    :open(records) => wording.table_lines(@round, @subscriber, records.value)
+  })
 }
