@@ -292,6 +292,12 @@ pub fn Classroom.delivery(self, client: Client, cursor: Cursor) -> Delivery? {
     else Delivery { content: :results(ended.comparison), next: Cursor { round: cursor.round + 1 } }
 }
 
+// A subscriber's sample of a round's first `count` households, unless the round is no longer kept.
+pub fn Classroom.copy_sample(self, student: Name, round: Int, count: Size) -> List<Record>? {
+  if round == @open.number { return @open.copy_sample(student, count) }
+  (try @ended.get(round)).round.copy_sample(student, count)
+}
+
 fn next_records(round: Round, client: Client, cursor: Cursor) -> Delivery? {
   :student(student) = client else return none
   if not round.has_more_for(student, cursor.skipped) { return none }

@@ -199,7 +199,7 @@ fn open_sheet(open: Round, client: Client, named: Text?) -> Sheet {
     fail Refusal.still_hidden
   }
 
-  Sheet { round: open.number, subscriber, source: :open(Frozen.of(open.sample_so_far(asker))) }
+  Sheet { round: open.number, subscriber, source: :open(asker, open.household_count()) }
 }
 
 // Whose sample `explain` or `sample` is about. A student who gives no name means herself.

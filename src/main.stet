@@ -13,6 +13,7 @@ import ./commands
 import ./privacy
 import ./protocol
 import ./roster
+import ./sheet
 import ./talk
 import ./teachers
 
@@ -36,6 +37,7 @@ claim before talk.handle_connection(students: given) {
 // The classroom is only reached in the ways that privacy.stet covers.
 claim never uses Shared except [
   commands.run,
+  sheet.own_records,
   talk.join,
   talk.leave,
   talk.first_cursor,

@@ -974,6 +974,28 @@ test "until its round ends, a table is only for those whose own sample it is" {
   })
 }
 
+test "tables that race with a round come whole, and leave each asker's sample whole" {
+  after_small_round(() => {
+    askers = ["ann", "bob", "cat", "dan", "eve", "fay"]
+    for student in askers[2..] { join(student) }
+    for student in askers { expect try_method(student, "systematic 2 seed=1") == "ok" }
+    subscribe("quiet", "systematic 2 seed=1")
+    _ = send("teacher", "publish elm low 10\npublish elm low 20\n")
+    lines = askers.map(student => (copy student, "sample ann round=2\nsample ann round=1\n"))
+      + [("teacher", "publish oak middle 60\npublish oak high 110\nend\n")]
+    replies = simulate(only: [], () => tasks.map(lines, ((who, text)) => send(who, text)))
+
+    news = receive("quiet")
+    expect households_in(news).size == 2 and news.ends_with("done round=2\n")
+    early = table_of("round=2 student=ann systematic 2 seed=1 size=1", "2,elm,low,20,2\n")
+    late = ann_table.replace("round=1", "round=2")
+    for reply in replies[..askers.size] {
+      expect reply.count(early) + reply.count(late) == 1 and reply.count(ann_table) == 1
+      expect reply.replace(early, "").replace(late, "").replace(ann_table, "") == news
+    }
+  })
+}
+
 // Runs a round of 1,200 households but doesn't end it, and returns all that's sent to Ann, to a
 // student who hasn't subscribed, and to the teacher. Each tries every command along the way.
 fn sent_before_the_end(method: Str, income_of: fn(Int) -> Int) -> Text {

@@ -164,15 +164,11 @@ pub fn Round.batch_for(self, student: Name, skipped: Size) -> Batch {
   Batch { records, through }
 }
 
-pub fn Round.sample_so_far(self, student: Name) -> List<Record> {
-  var records = List<Record>(), skipped: Size = 0
-  while @has_more_for(student, skipped) {
-    Batch { records: more, through } = take @batch_for(student, skipped)
-    records.append(more)
-    skipped = through
-  }
+// A subscriber's sample of the first `count` households, in one piece.
+pub fn Round.copy_sample(self, student: Name, count: Size) -> List<Record> {
+  require @subscriptions.has(student), count <= @households.size()
 
-  records
+  @subscriptions.at(student).sample(0, @households_between(0, count))
 }
 
 // Whether this is the round's comparison: it has each subscriber once and nobody else, under the

@@ -36,8 +36,8 @@ pub const options: listener.Options = listener.Options {
 // A student's hold on a name, which is released however the connection ends.
 unique type Seat { student: Name } cleanup leave(student)
 
-// These five and `commands.run` are a connection's only ways to the classroom. privacy.stet proves
-// what each may show, so keep them to the one call.
+// These five, `commands.run` and `sheet.own_records` are a connection's only ways to the classroom.
+// privacy.stet proves what each may show, so keep them to the one call.
 fn join(student: Name) { shared_state.change(Shared, (room, _) => room.join(student)) }
 
 fn leave(student: Name) {
