@@ -1196,6 +1196,7 @@ type Action =
   | ask_results(Student, rounds_back: RoundsBack)
   | ask_explain(Student, about: Student, rounds_back: RoundsBack)
   | ask_repeat(Student, Choice, rounds_back: RoundsBack)
+  | ask_sample(Student, about: Student, rounds_back: RoundsBack)
   | publish_one
   | publish_many
   | publish_and_end
@@ -1208,7 +1209,7 @@ type Lesson {
   choices: Map<Student, Choice> = Map(),
   due: Map<Student, Text> = Map(),   // what each connected student has yet to be sent
   ended: Map<Int, Text> = Map(),     // what `end` sent, by round
-  replies: Map<Text, Text> = Map(),  // by each `explain` or `repeat` line that has an answer
+  replies: Map<Text, Text> = Map(),  // by each line that has an answer about an ended round
 }
 
 fn Lesson.income(self, number: Int) -> Int { number * number * @round }
@@ -1268,6 +1269,11 @@ fn Lesson.results(self) -> Text {
   text + "done round={@round}\n"
 }
 
+fn Lesson.table_for(self, student: Student, choice: Choice) -> Text {
+  rows = @taken(choice, 1).map(n => "{n},elm,{group_of(n)},{@income(n)},{choice.weight}\n")
+  table_of("round={@round} student={student.name} {choice.words} size={rows.size}", rows.join(""))
+}
+
 // A round ends with at least three households, so none of its samples is empty.
 fn Lesson.keep_replies(edit self) {
   truth = "true_average={dollars(@truth())}\n"
@@ -1275,6 +1281,8 @@ fn Lesson.keep_replies(edit self) {
     @replies["explain {student.name} round={@round}\n"] = "ok explain round={@round} {truth}"
       + @student_line(student, choice)
       + "neighborhoods town=1 sampled=1\ndone explain\n"
+
+    @replies["sample {student.name} round={@round}\n"] = @table_for(student, choice)
   }
 
   for choice in Choice.all {
@@ -1296,6 +1304,28 @@ fn Lesson.ask(edit self, student: Student, words: Str, rounds_back: RoundsBack) 
   line = "{words} round={round}\n"
   @due[student] = @replies.get(line) else refusal.line()
   @expect_sent(student, if rounds_back == 1 { "{words}\n" } else { line })
+}
+
+fn Lesson.ask_sample(edit self, student: Student, about: Student, rounds_back: RoundsBack) {
+  if not @due.has(student) { @come(student) }
+  round = @round - rounds_back
+  line = "sample {about.name} round={round}\n"
+  @due[student] = if @ended.has(round) {
+    @replies.get(line) else Refusal.not_subscribed.line()
+  } else if round != @round or @households == 0 {
+    Refusal.no_results.line()
+  } else if @choices.get(about) is some(choice) {
+    if @choices.get(student) == choice {
+      @table_for(about, choice)
+    } else {
+      Refusal.still_hidden.line()
+    }
+  } else {
+    Refusal.not_subscribed.line()
+  }
+
+  is_latest = rounds_back == Int(@households == 0)
+  @expect_sent(student, if is_latest { "sample {about.name}\n" } else { line })
 }
 
 // Returns the lines that the teacher sends for it.
@@ -1353,6 +1383,7 @@ fn Lesson.act(edit self, action: Action) {
     :ask_explain(student, about, rounds_back) => @ask(student, "explain {about.name}", rounds_back)
     :ask_repeat(student, choice, rounds_back) =>
       @ask(student, "repeat {choice.words} times=1", rounds_back)
+    :ask_sample(student, about, rounds_back) => @ask_sample(student, about, rounds_back)
     :publish_one => _ = send("teacher", @publish(1))
     :publish_many => _ = send("teacher", @publish(520))  // more than one batch
     :publish_and_end => {
@@ -1392,6 +1423,9 @@ test "a lesson with every kind of action agrees with the model" {
     :publish_many,
     :choose(:bob, :even),
     :choose(:ann, :even),
+    :ask_sample(:bob, :bob, 0),
+    :ask_sample(:bob, :ann, 0),
+    :ask_sample(:bob, :cat, 0),
     :come_or_go(:ann),
     :publish_many,
     :come_or_go(:ann),
@@ -1405,10 +1439,13 @@ test "a lesson with every kind of action agrees with the model" {
     :ask_explain(:cat, :bob, 1),
     :ask_explain(:cat, :cat, 0),
     :ask_repeat(:cat, :rich, 0),
+    :ask_sample(:cat, :bob, 1),
     :publish_and_end,
     :ask_results(:ann, 2),
     :ask_explain(:ann, :cat, 2),
     :ask_repeat(:ann, :odd, 2),
     :ask_repeat(:bob, :rich, 1),
+    :ask_sample(:ann, :cat, 0),
+    :ask_sample(:ann, :cat, 1),
   ])
 }

@@ -1,10 +1,11 @@
 #!/usr/bin/env python3
-"""`explain` and `repeat` give the lesson's figures for the demo town, and agree with a plain model
-on random towns."""
+"""`explain`, `repeat` and `sample` give the lesson's figures for the demo town, and agree with a
+plain model on random towns."""
 import os, random, subprocess
+from fractions import Fraction
 
 from broker import TOKEN, ask, connect, hold_round, running
-from model import model_explain, model_repeat, model_sample
+from model import decimal, estimate, model_explain, model_repeat, model_sample, model_table
 
 STRATIFIED = "stratified low=5% middle=5% high=25%"
 
@@ -23,6 +24,7 @@ def check_demo_town(teacher):
     script = os.path.join(os.path.dirname(os.path.abspath(__file__)), "..", "demo", "town.sh")
     town = [line.split()[1:] for line in subprocess.check_output([script], text=True).splitlines()]
     subscribe_and_leave("ann", STRATIFIED, 1)
+    subscribe_and_leave("bob", "stratified low=3% middle=5% high=30%", 1)
     hold_round(teacher, town)
 
     assert ask(teacher, "explain ann") == """\
@@ -51,6 +53,21 @@ unweighted mean=95970.51 bias=+33548.94 standard_error=6296.06 p5=84912.04 p95=1
     # This is exactly the limit of 10,000,000 households in all.
     assert sum(bands(ask(teacher, "repeat systematic 10 times=10000")).values()) == 10_000
 
+    # Bob was offline for the whole round.
+    bob = connect("join bob")
+    reply = ask(bob, "sample")
+    assert reply[:4] + reply[-2:] == """\
+ok sample round=1 student=bob stratified low=3% middle=5% high=30% seed=1 size=90
+number,neighborhood,group,income,weight
+10,mill,middle,54513,20
+17,mill,low,23748,33.3333
+999,manor,high,142978,3.3333
+done sample""".splitlines()
+    rows = [(n, g, int(i), Fraction(w)) for _, n, g, i, w in (row.split(",") for row in reply[2:-1])]
+    assert len(rows) == 90 and decimal(estimate(rows), 2) == "56752.22"
+    assert any(line.startswith("  student bob ") and " estimate=56752.22 " in line
+               for line in ask(bob, "results"))
+
 
 def check_random_town(teacher, number, rng):
     """Small incomes make for ties and halves, and large ones for long sums."""
@@ -74,6 +91,8 @@ def check_random_town(teacher, number, rng):
         sample = model_sample(method, seed, town)
         assert (ask(teacher, f"explain {student}")
                 == model_explain(number, town, student, method, seed, sample)), (town, method, seed)
+        assert (ask(teacher, f"sample {student}")
+                == model_table(number, student, method, seed, sample)), (town, method, seed)
         assert (ask(teacher, f"repeat {method} times={times} seed={seed}")
                 == model_repeat(number, town, method, seed, times)), (town, method, seed, times)
 

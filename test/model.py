@@ -60,6 +60,14 @@ def fields(line):
     return dict(word.split("=") for word in line.split() if "=" in word)
 
 
+def model_table(number, student, method, seed, sample_lines):
+    return [f"ok sample round={number} student={student} {method} seed={seed} "
+            f"size={len(sample_lines)}",
+            "number,neighborhood,group,income,weight",
+            *(",".join(fields(line).values()) for line in sample_lines),
+            "done sample"]
+
+
 def rounded(value):
     return Fraction(decimal(value, 2))
 
