@@ -294,6 +294,11 @@ pub fn Classroom.delivery(self, client: Client, cursor: Cursor) -> Delivery? {
 
 // A subscriber's sample of a round's first `count` households, unless the round is no longer kept.
 pub fn Classroom.copy_sample(self, student: Name, round: Int, count: Size) -> List<Record>? {
+  claim match @round(round) {
+    some(kept) => result is some(records) and records == kept.sample_through(student, count)
+    none => result is none
+  }
+
   if round == @open.number { return @open.copy_sample(student, count) }
   (try @ended.get(round)).round.copy_sample(student, count)
 }

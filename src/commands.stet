@@ -126,6 +126,33 @@ pub fn apply(
       }
   }
 
+  // `sample` changes nothing. It's granted for any subscriber of a kept round, and in the open one
+  // for the asker's own sample.
+  claim if command is :sample(named, asked) {
+    identical(room, old room) and every student: Name {
+      if subject(client, named) == student {
+        succeeds == may_have_table(room, client, table_round(room, asked), student)
+      }
+    }
+  }
+
+  // It's about the round and the subscriber that were asked for.
+  claim if command is :sample(named, asked) and succeeds {
+    result is :pending(:sheet(sheet))
+      and sheet.round == table_round(room, asked)
+      and subject(client, named) == sheet.subscriber.student
+      and room.round(sheet.round) is some(round)
+      and sheet.is_from(round)
+  }
+
+  // No reply takes the open round's households out, or leads to someone else's records of it.
+  claim if succeeds and result is :pending(:sheet(sheet)) {
+    match sheet.source {
+      :ended(_) => sheet.round < room.open.number
+      :open(asker, _) => client == :student(asker)
+    }
+  }
+
   claim room.continues(old room)
 
   match command {
@@ -175,6 +202,19 @@ pub fn apply(
     }
     :sample(named, asked) => :pending(:sheet(find_sheet(room, client, named, asked)))
   }
+}
+
+spec fn table_round(room: Classroom, asked: Int?) -> Int {
+  asked else room.open.number - Int(room.open.population.size == 0)
+}
+
+spec fn may_have_table(room: Classroom, client: Client, number: Int, student: Name) -> Bool {
+  round = room.round(number) else return false
+  subscription = round.subscription_of(student) else return false
+  number < room.open.number
+    or (round.population.size > 0
+      and client is :student(asker)
+      and round.subscription_of(asker) == subscription)
 }
 
 fn find_sheet(room: Classroom, client: Client, named: Text?, asked: Int?) -> Sheet {

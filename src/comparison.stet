@@ -73,6 +73,10 @@ pub fn Comparison.entry_of(self, student: Str) -> Entry? {
     }
   }
 
+  claim every name: Name {
+    if name == student and result is none { times_listed(@sections, name) == 0 }
+  }
+
   for section in @sections {
     for entry in section.entries {
       if entry.subscriber.student == student { return entry }

@@ -29,6 +29,7 @@ claim never uses commands.run except [talk.handle_connection]
 // Nor is there a way around the roster, to a name or to its sample.
 claim never uses talk.join except [talk.handle_connection]
 claim never uses talk.next_delivery except [talk.handle_connection]
+claim never uses sheet.own_records except [sheet.Sheet.reply]
 
 claim before talk.handle_connection(students: given) {
   last roster.from_env returned listed and identical(given, listed)

@@ -109,6 +109,26 @@ pub fn deliveries_hide_incomes(
   )
 }
 
+// Nor do they change the rows of her table, which are all that it reads of the open round.
+pub fn tables_hide_incomes(
+  one: Classroom,
+  other: Classroom,
+  asker: Name,
+  round: Int,
+  published: Size,
+) -> ProofOnly<Bool> fails nothing {
+  proved require look_alike_to(:student(asker), one, other)
+  claim result
+
+  proof if one.open.subscription_of(asker) is some(subscription) {
+    samples_agree(subscription, one.open.population, other.open.population, 0, published)
+  }
+
+  rows = one.copy_sample(asker, round, published)
+  other_rows = other.copy_sample(asker, round, published)
+  proof_only(rows == other_rows)
+}
+
 proof fn samples_agree(
   subscription: Subscription,
   one: [Household],

@@ -167,6 +167,7 @@ pub fn Round.batch_for(self, student: Name, skipped: Size) -> Batch {
 // A subscriber's sample of the first `count` households, in one piece.
 pub fn Round.copy_sample(self, student: Name, count: Size) -> List<Record> {
   require @subscriptions.has(student), count <= @households.size()
+  claim result == @sample_through(student, count)
 
   @subscriptions.at(student).sample(0, @households_between(0, count))
 }
