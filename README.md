@@ -33,6 +33,25 @@ Ann sees her sample arrive, and then the results. Here two classmates chose othe
 
 An estimate is Σ(weight × income) / Σ weight over the lines that the student was sent. `typical_error` is the average distance of a method's estimates from the true average. An empty sample has `estimate=none`, and is left out of its method's figures.
 
+### Doing the sums in a spreadsheet
+Ann types `sample` to get her households as a table, even if she was offline when the round ended:
+
+    ok sample round=1 student=ann random 10% seed=1 size=113
+    number,neighborhood,group,income,weight
+    1,mill,low,10950,10
+    3,mill,low,19729,10
+    ...
+    979,manor,middle,76836,10
+    done sample
+
+To save it to a file, she closes her first connection, which frees her name and keeps her subscription. The heading and the rows are the only lines with no space in them, so she runs:
+
+    printf 'join ann\nsample\n' | nc -N 127.0.0.1 7000 | grep -v ' ' > ann.csv
+
+If the file is empty, leaving off `grep` and what follows it shows the error. In the spreadsheet, `=SUMPRODUCT(D2:D114,E2:E114)/SUM(E2:E114)` gives her estimate of 54228.41.
+
+She can start before the round ends, with her households so far. Once it has ended, `sample eve round=1` gets her partner's table, to set beside her own. Until then that gets `still_hidden`, since nobody is told an income outside her own sample.
+
 ### Why did my sample miss?
 Once the round has ended, Ann types `explain`, and anyone else can type `explain ann`:
 
@@ -89,7 +108,7 @@ A bad setting stops the start, with exit code 2.
 **Without a roster, anyone who can reach the port may join under any free name.** They can take the name of a student who is disconnected, read her sample, or replace her subscription before the first household. They can also collect samples under several names, or use up the round's 500 subscriptions under made-up ones.
 
 ## The protocol
-Each command is a line, and gets one line back: `ok …` or `error CODE: advice`. After `end`, `results`, `explain` and `repeat`, more lines follow an `ok`, up to one that begins with `done`. `bye …` says why the broker is closing the connection.
+Each command is a line, and gets one line back: `ok …` or `error CODE: advice`. After `end`, `results`, `explain`, `repeat` and `sample`, more lines follow an `ok`, up to one that begins with `done`. `bye …` says why the broker is closing the connection.
 
 | Who | Line | What it does |
 |-|-|-|
@@ -106,8 +125,11 @@ Each command is a line, and gets one line back: `ok …` or `error CODE: advice`
 | anyone | `results`, `results N` | Gets the results again, of the last round that ended or of any of the last eight |
 | anyone | `explain [NAME] [round=N]` | Sets a subscriber's sample beside the town. A student who gives no name means herself |
 | anyone | `repeat METHOD [times=T] [seed=S] [round=N]` | Draws T samples (100 if left out), from seed S on (1 if left out), and sums them up |
+| anyone | `sample [NAME] [round=N]` | Gets a subscriber's sample as a table. A student who gives no name means herself |
 
 `explain` and `repeat` use the last round that ended, or with `round=N` any of the last eight. A repeat's method is written as for `subscribe`, and may be a census or above the highest rate. T is at most 10,000, and T times the round's households is at most 10,000,000. The largest repeat takes about half a second, on other threads, so the class carries on. If 500 students all ask for one at once, they wait about a minute on four cores.
+
+`sample` uses the latest round that has a household. With `round=N` it uses any of the last eight that ended, or the open one once it has a household. In the open round it gives only the asker's own sample, so a classmate's is refused unless they have the same method and seed. A table comes in one piece, and the broker holds it in memory until it's sent. The largest is about 6 MB. If 500 students all ask for one that size at once, they wait up to about 12 seconds while the class carries on, and the broker can take about 3 GB.
 
 End a subscription with `seed=N` to choose its seed. Otherwise the broker picks one, and tells you. A subscription lasts for one round, and a student who subscribes late gets the whole sample all the same.
 
@@ -128,10 +150,11 @@ It's only tested that the chance is the rate that the student gave, that the hig
 
 **The hidden average** (src/privacy.stet)
 - No reply to a command or to `join`, and no refusal, depends on the open round's households, beyond how many there are. For `explain` and `repeat`, that's proved of all that the reply is worked out from.
+- The one exception is a table of the open round. Its rows are the asker's own records, and they're the same whatever the incomes outside her sample are.
 - Until the round ends, a client is handed the same records whatever the incomes outside its own sample are, and is handed none of that round's results.
-- A connection reaches the classroom only through six short functions, which src/main.stet lists.
+- A connection reaches the classroom only through seven short functions, which src/main.stet lists.
 
-It's only tested that those six pass on what the proved code gives them and nothing more: a scene runs a lesson twice with different incomes, and compares every byte. Nothing checks how long a reply takes. None of this limits the size of a sample, so students who try can still work the average out, as Settings describes.
+It's only tested that those seven pass on what the proved code gives them and nothing more: a scene runs a lesson twice with different incomes, and compares every byte. Nothing checks how long a reply takes. None of this limits the size of a sample, so students who try can still work the average out, as Settings describes.
 
 **The comparison** (src/comparison.stet, src/round.stet, src/average.stet)
 - An ended round's comparison lists each of its subscribers once and nobody else, with the subscription that they made. Each is under their own method, and no method has two sections.
@@ -150,17 +173,25 @@ It's only tested that each figure and each method's name is printed in its right
 
 It's only tested that `explain` picks the right name, and that `sizes`, `bias`, `p5`, `p95`, the counts of neighborhoods, a tie between two bands, and the chart's counts and bars are right. So is that each line is worked out from the right values, is printed in its place and reaches only the asker, in one piece.
 
+**`sample`** (src/commands.stet, src/sheet.stet, src/classroom.stet)
+- It changes nothing, and is about the round and the subscriber that were asked for.
+- It's accepted for any subscriber of the last eight rounds. In the open round, it's accepted once there's a household, if the asker has that subscriber's method and seed. Otherwise it's refused.
+- The records that a table is written from are that subscriber's whole sample as it was when the line was read, in order and with the same weights, whatever the class does meanwhile.
+- Once the round has all of its households, those records give the size and the estimate that she has in the results.
+
+It's only tested that a student who gives no name means herself, which refusal is given, and that each record is printed as its row. So is that the table reaches only the asker, in one piece.
+
 **Delivery** (src/classroom.stet, src/talk.stet)
 - Each batch that a connection is handed carries on from the one before, with no gap or repeat, whatever the class does in between. A connection always asks from where it left off.
 - A round's results are handed over only after the client's whole sample, and a student's estimate is made from exactly those batches.
 - A client is refused its next batch only if its round is no longer kept.
 - `results` answers for each of the last eight ended rounds and for no other, so never for the open one, and it changes nothing (src/commands.stet). It gives the comparison that `end` handed out, which never changes.
 
-It's only tested that the two come out as the same lines, that a waiting connection is woken, and that it writes out all that it's handed, even when it's late, slow, reconnected, waiting for a repeat or racing with `end`.
+It's only tested that the two come out as the same lines, that a waiting connection is woken, and that it writes out all that it's handed, even when it's late, slow, reconnected, waiting for a repeat or a table, or racing with `end`.
 
 **Who may do what** (src/commands.stet, src/talk.stet, src/classroom.stet, src/roster.stet, src/main.stet)
 - A connection runs commands as a teacher only after Stet's token check has passed, and as a student only after it got that name.
-- With a roster, a connection gets a name, or is sent that name's sample, only if it gave the code that the roster has for that student. No code is good for two students.
+- With a roster, a connection gets a name, or is sent that name's `household` lines, only if it gave the code that the roster has for that student. No code is good for two students.
 - The classroom gives out a name if it's free, and not otherwise. Nobody else's joining or leaving frees it.
 - A student's command can't publish or end a round. Only a teacher's `end` ends one, and it does whenever the round has a household.
 - A teacher's household is added as it was given, unless the round is full.
@@ -184,11 +215,12 @@ The proofs don't rule out a panic. A few sums, conversions and preconditions are
 - Disconnecting a client that takes over a minute to sign in, can't be written to for a minute, sends too long a line or closes its sending side.
 - Whole lessons. src/main.tests generates them, and compares what each student is sent with a plain model.
 - The largest class. test/full_class.py runs it through the built program with a roster, compares four samples and their explanations with a model in Python, and works out all 500 estimates again from what was sent.
-- Whole replies to `explain` and `repeat`. test/explain_and_repeat.py checks them on the demo town, and against that model on 150 random towns.
+- Whole replies to `explain`, `repeat` and `sample`. test/explain_and_repeat.py checks them on the demo town, and against that model on 150 random towns.
 - That repeats don't hold up the class, their askers' samples or a shutdown (test/busy_repeats.py).
+- That the largest tables come whole, and don't hold up the class or disturb their askers' samples, and that `grep` picks one out as in the lesson (test/large_tables.py).
 - That one machine can't take every connection (test/crowding.py).
 
-The scripts in slow/ are run by hand, and each says how. They test that a vanished student's name is freed, and that the teacher gets the costliest round's results on a slow machine.
+The scripts in slow/ are run by hand, and each says how. They test that a vanished student's name is freed, that a full class can ask for the largest tables at once, and that the teacher gets the costliest round's results on a slow machine.
 
 ### Neither proved nor tested
 Dropping a client that is still there, but takes nothing for 90 seconds, is left to the system. So is noticing a vanished client on a system other than Linux, which may take much longer.
