@@ -139,6 +139,10 @@ A round takes up to 100,000 households and 500 subscribers. At that size, publis
 
 ## What's proved, and what's tested
 ### Proved, and where each proof stops
+Two gaps apply to all of the rules below.
+- The proofs begin once a line has been read as a command. Reading its words, such as a name, a rate or `round=N`, is only tested.
+- A connection reaches the class's shared data through seven short functions, which src/main.stet lists. It's proved that there's no other way in. It's only tested that those seven do just what they're asked, and pass the answer back unchanged.
+
 **Samples** (src/sampling.stet, src/method.stet)
 - A sample has each household that its subscription selects, once, in order and unchanged, and no others.
 - A cluster sample never splits a neighborhood, and a systematic sample starts within its first step and goes on exactly a step at a time.
@@ -152,9 +156,8 @@ It's only tested that the chance is the rate that the student gave, that the hig
 - No reply to a command or to `join`, and no refusal, depends on the open round's households, beyond how many there are. For `explain` and `repeat`, that's proved of all that the reply is worked out from.
 - The one exception is a table of the open round. Its rows are the asker's own records, and they're the same whatever the incomes outside her sample are.
 - Until the round ends, a client is handed the same records whatever the incomes outside its own sample are, and is handed none of that round's results.
-- A connection reaches the classroom only through seven short functions, which src/main.stet lists.
 
-It's only tested that those seven pass on what the proved code gives them and nothing more: a scene runs a lesson twice with different incomes, and compares every byte. Nothing checks how long a reply takes. None of this limits the size of a sample, so students who try can still work the average out, as Settings describes.
+A test also runs a lesson twice with different incomes, and compares every byte that's sent. Nothing checks how long a reply takes. None of this limits the size of a sample, so students who try can still work the average out, as Settings describes.
 
 **The comparison** (src/comparison.stet, src/round.stet, src/average.stet)
 - An ended round's comparison lists each of its subscribers once and nobody else, with the subscription that they made. Each is under their own method, and no method has two sections.
@@ -174,12 +177,12 @@ It's only tested that each figure and each method's name is printed in its right
 It's only tested that `explain` picks the right name, and that `sizes`, `bias`, `p5`, `p95`, the counts of neighborhoods, a tie between two bands, and the chart's counts and bars are right. So is that each line is worked out from the right values, is printed in its place and reaches only the asker, in one piece.
 
 **`sample`** (src/commands.stet, src/sheet.stet, src/classroom.stet)
-- It changes nothing, and is about the round and the subscriber that were asked for.
+- It changes nothing, and is about the round that was asked for.
 - It's accepted for any subscriber of the last eight rounds. In the open round, it's accepted once there's a household, if the asker has that subscriber's method and seed. Otherwise it's refused.
-- The records that a table is written from are that subscriber's whole sample as it was when the line was read, in order and with the same weights, whatever the class does meanwhile.
-- Once the round has all of its households, those records give the size and the estimate that she has in the results.
+- A table is written from one subscriber's whole sample, in order and with the same weights. It's her sample as it was when the request was accepted, whatever the class does afterward.
+- If the round had all of its households by then, that sample gives the size and the estimate that she has in the results.
 
-It's only tested that a student who gives no name means herself, which refusal is given, and that each record is printed as its row. So is that the table reaches only the asker, in one piece.
+It's only tested that `sample` picks the right subscriber, whether or not a name is given, and which refusal it gives. It's also only tested that each household is printed as its row, and that the table is then sent, in one piece and to the asker alone.
 
 **Delivery** (src/classroom.stet, src/talk.stet)
 - Each batch that a connection is handed carries on from the one before, with no gap or repeat, whatever the class does in between. A connection always asks from where it left off.
@@ -197,7 +200,7 @@ It's only tested that the two come out as the same lines, that a waiting connect
 - A teacher's household is added as it was given, unless the round is full.
 - A subscription is accepted with the method and seed that were asked for, unless its method gives every household a chance of 100%, it's above the highest rate, the student's sample has begun, or the class is full. Then it's refused.
 
-These begin at a parsed command, and take the limits from the code. Parsing, the size of each limit, which refusal comes first, reading the roster from `STUDENTS`, that a right code or token is let in, and that the token check is given the right tokens are only tested.
+It's only tested that each limit has the right size, which refusal comes first, that the roster and the tokens are the ones in the settings, and that a right code or token is let in.
 
 **Two time limits** (src/talk.stet, src/main.stet)
 - Before a client is sent any record, the broker asks the system for keepalive within a minute of silence, and for a user timeout of at most 90 seconds.
@@ -224,3 +227,5 @@ The scripts in slow/ are run by hand, and each says how. They test that a vanish
 
 ### Neither proved nor tested
 Dropping a client that is still there, but takes nothing for 90 seconds, is left to the system. So is noticing a vanished client on a system other than Linux, which may take much longer.
+
+Nothing checks what happens when memory runs short, as it can if hundreds ask for large tables at once. The broker then drops connections without saying why, and the teacher's can be one of them.
