@@ -6,7 +6,7 @@
 ### What I tried, on the built broker
 - Odd names, rounds, rates, seeds and bytes in commands, and 21 odd values of `TEACHERS`.
 - Eight lessons of 14 rounds, in which 12 students subscribed, asked and reconnected at random while the teacher published. Every command got one reply. The estimates, the finished samples, the explanations and about 6,500 tables matched test/model.py. Over 2,000 of those tables were of part of an open round.
-- Over 200 of the largest tables and 21 of the largest rounds on the same two connections, a teacher who sends three such rounds before she reads, and 12 rounds in a burst after one.
+- 200 of the largest tables and 21 of the largest rounds on the same two connections, a teacher who sends three such rounds before she reads, and 12 rounds in a burst after one.
 - Tables read slowly, with a closed sending side, or after a stall. Hanging up during `sample` and `repeat`, a shutdown during a table, and too little memory.
 
 There's no `nc` or spreadsheet here, so I ran the lesson's save command with a half-closed socket.
