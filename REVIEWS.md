@@ -21,3 +21,29 @@ There's no `nc` or spreadsheet here, so I ran the lesson's save command with a h
 4. **One student can keep her classmates from signing in, if they share an address and have short codes.** After 30 wrong codes for Ann, Bob's right code of 3 bytes got `try_later`. NOTES.md has this rule, but README.md's Settings don't say that a code of 16 bytes or more avoids it.
 
 The gaps that you've already accepted are as README.md describes them. `cluster 50% seed=305945` gets the whole demo town early, now as a table too. Without a roster, I read an absent student's open table by joining as her, and filled a round with made-up names.
+
+## 2027-01-07, a second look at the same code (4b8d0f3)
+**One bug, of speed. No wrong answer found.** The four points above still stand.
+
+### Bug: publishing a large round takes minutes if the teacher waits for each reply
+- **Input.** 500 students join, subscribe `random 50%` with seeds 0 to 499, and read all that they're sent. The teacher's script publishes 100,000 households, and reads each `ok published` before it sends the next line, as one that checks for errors would.
+- **Right answer.** Seconds. The protocol gives each command one reply and doesn't ask for lines to be sent ahead, and README.md says that at this size "publishing takes 3 to 15 seconds".
+- **What it did.** It took 149 seconds, with the broker using a whole core throughout. It takes over a minute even at `random 0.01%`, where the whole class is due only about 5,000 lines. A small class hardly notices.
+
+| Class | Waiting for each reply | The same lines sent at once |
+|-|-|-|
+| 500 at `random 50%` | 149 s | 6.6 s |
+| 500 at `random 10%` | 91 s | 3.9 s |
+| 500 at `random 0.01%` | 68 s | 2.1 s |
+| 30 at `random 10%` | 4.5 s | 0.3 s |
+
+### What else I tried, on the built broker
+- Every line of output in README.md's lesson, and 56 replies to `explain` and `repeat` against test/model.py, on extreme towns with the largest seeds. All matched.
+- The three scripts in slow/, which passed, and 21 students who read at 0 to 100 lines a second for up to four minutes.
+- One student flooding the broker with each of eight kinds of line, a student's `status` during publishing, 300 joins during a costly `end`, and a whole population sent behind a `repeat`. Nobody was starved or turned away.
+- 1,500 silent strangers at a broker with a roster and 1,024 open files. All 500 students and the teacher got in. Padding a short token or code to 16 bytes with junk didn't get it accepted.
+- A second broker on the same port, restarts after four kinds of signal, IPv6, and 20,000 reconnections, which leaked nothing. One of those got `name_taken` just after the last connection had closed. So did one of 80 rejoins during a large round, and I couldn't make that happen at will.
+
+### For the owner to decide
+1. **A teacher who sends a town and hangs up without reading loses most of it, with no warning.** With the demo town in a file, bash's `{ echo "teach $TOKEN"; cat town.txt; } > /dev/tcp/127.0.0.1/7000` exited with 0, and the broker logged nothing. In all eight tries, `end` then gave `households=169 true_average=22362.73`, and not 1,000 and 62421.57. She never read an `ok` for the rest, so I don't count it as a bug, but neither README.md nor NOTES.md says that she has to read the replies. Closing only the sending side, as the lesson does, loses nothing.
+2. **A student who reads steadily but slowly can be cut off, with no `bye`.** With `random 10%` of 100,000 households, a script that took 20 lines a second got 3,509 of its 10,021 and then a reset. At 50 lines a second it got them all, and a sample of 1,002 survived four minutes unread. Rule 4 allows this, but the limit of a minute in NOTES.md reads as if it only caught a client that has stopped.
