@@ -1,7 +1,7 @@
 # Notes
 
 ## Open questions about the spec
-- Should `sample NAME` show someone else's sample of the open round? The ticket for `sample` allows it, but that breaks rule 3: one student could read the whole class's samples, and work out the true average early. For now rule 3 wins, and the request gets `still_hidden` until the round ends, even from a teacher.
+None.
 
 ## Rules that must always hold
 1. My neighborhood sample has every household of a chosen neighborhood, and none from the others.
@@ -20,6 +20,7 @@
 14. Repeats don't hold up the class, and the asker still gets her whole sample of the next round.
 15. A table's rows are exactly the households of that sample, with the same weights, so they give the same estimate as the results do.
 16. Asking for a table changes nothing, and my `household` lines still arrive once each and in order.
+17. Until a round ends, my table goes only to me and to a student with my method and seed. Anyone else gets `still_hidden`, even a teacher.
 
 ## Other rules
 - The student's seed chooses the neighborhoods, at the rate that the student gives. So a sample can be empty, and then it has no estimate.
@@ -32,7 +33,7 @@
 - `results` goes to the asker alone, and doesn't disturb a sample that's arriving. Anything after it but the number of one of the last 8 ended rounds gets `no_results`, and so does `results` before any round has ended.
 - `explain` always gives all three income groups. One that the town doesn't have has `town=0` and `town_average=none`.
 - `explain` and `sample` get `no_results` before `not_subscribed`. An impossible name, or more than one, gets `not_subscribed`.
-- `still_hidden` comes after both of those, and even if the sample is empty so far. A student with the same method and seed doesn't get it, since the sample is hers too.
+- `still_hidden` comes after both of those, and even if the sample is empty so far.
 - `repeat` checks its seed, its method, `times`, its last seed, the round and then the limit of 10,000,000, in that order.
 - An option of `explain`, `repeat` or `sample` may stand anywhere after the command. If it's given twice, the first is read as part of the name or the method, and so is refused.
 - `explain`, `repeat` and `sample` are about the round that was meant when the broker came to the line, as it was then, even if others end before the reply. Meanwhile the asker is sent her records and any results, and her later lines wait their turn. A shutdown gives up on the reply after about a second.
