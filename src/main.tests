@@ -818,6 +818,17 @@ test "a repeat's own words are checked first, and then that its round has ended"
   })
 }
 
+test "a mistyped method is told how to write the command that it was in" {
+  after_rounds([small_town], () => {
+    methods = "random 10%, systematic 10, cluster 25%, or stratified low=5% middle=10% high=50%\n"
+    for line in ["repeat", "repeat randm 10%", "repeat stratified low=5%"] {
+      expect send("ann", "{line}\n") == "error bad_method: write: repeat {methods}"
+    }
+
+    expect send("ann", "subscribe randm 10%\n") == "error bad_method: write: subscribe {methods}"
+  })
+}
+
 test "repeats that race with a round come whole, and leave each asker's sample whole" {
   after_rounds([small_town], () => {
     line = "repeat systematic 2 times=10 round=1\n"
