@@ -79,3 +79,22 @@ test "no line crashes a parser" (line: Text) {
   _ = parse_sign_in(line) catch _ {}
   _ = parse_command(line) catch _ {}
 }
+
+type Verb = status | publish | end | subscribe | results | explain | repeat | sample
+
+const arguments: List<Text> = [
+  "random", "randm", "systematic", "cluster", "stratified", "10", "10%", "low=5%", "middle=5%",
+  "high=5", "seed=1", "times=2", "round=1", "elm", "low",
+]
+
+type ArgumentIndex = Int where 0 <= it < arguments.size
+type Arguments = List<ArgumentIndex> where it.size <= 5
+
+// Someone who obeys the advice mustn't end up doing something that she never meant to.
+test "advice on what to write names the command that was typed" (verb: Verb, drawn: Arguments) {
+  _ = parse_command("{verb.name} {drawn.map(index => arguments[index]).join(" ")}") catch refusal {
+    if refusal.line().cut_text("write: ").1 is some(advice) {
+      expect advice.starts_with("{verb.name} ")
+    }
+  }
+}
