@@ -803,7 +803,7 @@ test "a repeat's own words are checked first, and then that its round has ended"
       (" random 10% times=0", :bad_times),
       (" random 10% times=10001", :bad_times),
       (" random 0%", :bad_rate),
-      ("", :bad_method),
+      ("", :bad_method("repeat")),
       (" random 10% seed=9223372036854775807 times=2", :bad_seed),
     ] {
       expect send("ann", "repeat{words}\n") == refusal.line()

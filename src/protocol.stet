@@ -84,7 +84,7 @@ fn parse_repeat(arguments: [Str]) -> Command {
   round_digits = take_option(edit words, "round=")
 
   first_seed = parse_seed(seed_digits) else fail Refusal.bad_seed
-  method = parse_method(words.map(word => word[..]))
+  method = parse_method(words.map(word => word[..])) else fail Refusal.bad_method("repeat")
   times = parse_times(times_digits) else fail Refusal.bad_times
   if first_seed.checked_add(times - 1) is none { fail Refusal.bad_seed }
   :repeat(Plan { method, first_seed, times }, parse_round_option(round_digits))
@@ -103,22 +103,30 @@ fn parse_household(words: [Str]) -> Household {
 
 fn parse_income(word: Str) -> Income? { Income.of(try word.parse_digits(10)) }
 
-fn parse_subscribe(words: [Str]) -> Command {
-  digits = words.last()?.strip_prefix("seed=") else return :subscribe(parse_method(words), none)
-  seed = parse_seed(digits) else fail Refusal.bad_seed
-  :subscribe(parse_method(words[..words.size - 1]), seed)
+fn parse_subscribe(arguments: [Str]) -> Command {
+  var words = arguments, seed: Seed? = none
+  if words.last()?.strip_prefix("seed=") is some(digits) {
+    seed = some(parse_seed(digits) else fail Refusal.bad_seed)
+    words = words[..words.size - 1]
+  }
+
+  :subscribe(parse_method(words) else fail Refusal.bad_method("subscribe"), seed)
 }
 
 fn parse_seed(word: Str) -> Seed? { Seed.of(try word.parse_digits(10)) }
 
-fn parse_method(words: [Str]) -> Method {
+// Returns none if the words don't have a method's form, since that advice depends on the command.
+fn parse_method(words: [Str]) -> Method? {
   match words {
     ["random", rate] => :random(parse_rate(rate))
     ["systematic", step] => :systematic(parse_step(step) else fail Refusal.bad_step)
     ["cluster", rate] => :cluster(parse_rate(rate))
-    ["stratified", _, _, _] =>
-      :stratified(group_rate(words, :low), group_rate(words, :middle), group_rate(words, :high))
-    else => fail Refusal.bad_method
+    ["stratified", _, _, _] => :stratified(
+      try group_rate(words, :low),
+      try group_rate(words, :middle),
+      try group_rate(words, :high),
+    )
+    else => none
   }
 }
 
@@ -131,10 +139,10 @@ pub fn parse_rate(word: Str) -> Rate {
   Rate.of(percent) else fail Refusal.bad_rate
 }
 
-fn group_rate(words: [Str], group: Group) -> Rate {
+fn group_rate(words: [Str], group: Group) -> Rate? {
   for word in words {
     if word.strip_prefix("{group.name}=") is some(rate) { return parse_rate(rate) }
   }
 
-  fail Refusal.bad_method
+  none
 }

@@ -32,7 +32,7 @@ expect parse_command(
 
 expect parse_command(
   "subscribe {each("", "seed=1", "lucky 5%", "stratified low=1%", "stratified low=1% low=2% high=3%")}"
-) fails :bad_method
+) fails :bad_method("subscribe")
 
 expect parse_command(
   "results {each("x", "-1", "+1", "1.0", "2 3", "9223372036854775808", "9".repeat(30))}"
@@ -68,7 +68,7 @@ expect parse_command("repeat systematic 0 times=0 round=x") fails :bad_step
 
 expect parse_command(
   "repeat random 5% {each("seed=1 seed=2", "times=1 times=2", "time=3")}"
-) fails :bad_method
+) fails :bad_method("repeat")
 
 test "a subscription reads back as the broker words it" (subscription: Subscription) {
   expect parse_command("subscribe {wording.subscription_text(subscription)}")

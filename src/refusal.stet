@@ -15,7 +15,7 @@ pub table Refusal               | advice: Str {
   bad_income                    | "an income is a whole number from 0 to 1000000000"
   round_full                    | "a round has at most 100000 households"
   student_only                  | "only a student can do that"
-  bad_method                    | "write: subscribe random 10%, systematic 10, cluster 25%, or stratified low=5% middle=10% high=50%"
+  bad_method(command: Text)     | "random 10%, systematic 10, cluster 25%, or stratified low=5% middle=10% high=50%"
   bad_rate                      | "a rate is from 0.01% to 100%, with at most two decimals"
   bad_step                      | "a step is a whole number from 2 to 10000"
   bad_seed                      | "a seed is a whole number from 0 to 9223372036854775807"
@@ -32,11 +32,12 @@ pub table Refusal               | advice: Str {
 }
 
 pub fn Refusal.line(self) -> Text {
-  limit = match self {
-    :rate_too_high(max_rate) => " {wording.percent(max_rate)}"
-    :too_many_times(most) => " {most}"
-    else => ""
+  advice: Text = match self {
+    :bad_method(command) => "write: {command} {@advice}"
+    :rate_too_high(max_rate) => "{@advice} {wording.percent(max_rate)}"
+    :too_many_times(most) => "{@advice} {most}"
+    else => @advice
   }
 
-  "error {@name}: {@advice}{limit}\n"
+  "error {@name}: {advice}\n"
 }
