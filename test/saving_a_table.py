@@ -30,5 +30,29 @@ def check_during_the_next_round():
     assert not is_saved and "bad_code" in shown and files == EARLIER
 
 
+def check_every_ending():
+    """Wherever a reply stops, and whatever is around the table, it's saved only if it's whole."""
+    news = "household number=2 neighborhood=ash group=low income=7 weight=2\n"
+    rows = "number,neighborhood,group,income,weight\n2,error,low,20,2\n4,done,high,110,2\n"
+    whole = (f"ok joined name=ann\n{news}results round=2 households=2 true_average=6.00\n"
+             f"done round=2\nok sample round=1 student=ann systematic 2 seed=1 size=2\n{rows}done sample")
+
+    def save(reply, files):
+        return save_table(CODE, files, nc=f"#!/bin/sh\ncat > /dev/null\nprintf %s '{reply}'\n")
+
+    for before in {}, EARLIER:
+        for size in range(len(whole)):
+            is_saved, shown, files = save(whole[:size], before)
+            assert not is_saved and shown and files == before, whole[:size]
+
+        for reason in "error no_results: ask about another\n", "bye the broker is shutting down\n":
+            is_saved, shown, files = save(f"ok joined name=ann\n{news}{reason}", before)
+            assert not is_saved and reason in shown and files == before, reason
+
+        for size in range(len(news) + 2):
+            assert save(whole + f"\n{news}"[:size], before) == (True, "", {"ann.csv": rows})
+
+
+check_every_ending()
 with running(STUDENTS=f"ann:{CODE}"):
     check_during_the_next_round()
