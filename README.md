@@ -44,11 +44,17 @@ Ann types `sample` to get her households as a table, even if she was offline whe
     979,manor,middle,76836,10
     done sample
 
-To save it to a file, she closes her first connection, which frees her name and keeps her subscription. The heading and the rows are the only lines with no space in them, so she runs:
+To save it to a file, she closes her first connection, which frees her name and keeps her subscription. Then she runs this, with the number of the round that she wants. If the class has a roster, her code goes in place of `CODE`, and otherwise she leaves that word out.
 
-    printf 'join ann\nsample\n' | nc -N 127.0.0.1 7000 | grep -v ' ' > ann.csv
+    printf '%s\n' 'join ann CODE' 'sample round=1' | nc -N 127.0.0.1 7000 | awk '
+      /^(error|bye) / { print }
+      NF == 1 { row[++n] = $0 }
+      /^done sample$/ { for (i = 1; i <= n; i++) print row[i] > "ann.csv"; saved = 1 }
+      END { if (saved == 0) { print "Not saved: the whole table did not arrive."; exit 1 } }'
 
-If the file is empty, leaving off `grep` and what follows it shows the error. In the spreadsheet, `=SUMPRODUCT(D2:D114,E2:E114)/SUM(E2:E114)` gives her estimate of 54228.41.
+It keeps the heading and the rows, which are the only lines with no space in them. Unless the whole table arrives, it shows any error, fails, and doesn't make or change the file.
+
+In the spreadsheet, `=SUMPRODUCT(D2:D114,E2:E114)/SUM(E2:E114)` gives her estimate of 54228.41.
 
 She can start before the round ends, with her households so far. Once it has ended, `sample eve round=1` gets her partner's table, to set beside her own. Until then that gets `still_hidden`, since nobody is told an income outside her own sample.
 
@@ -220,7 +226,8 @@ The proofs don't rule out a panic. A few sums, conversions and preconditions are
 - The largest class. test/full_class.py runs it through the built program with a roster, compares four samples and their explanations with a model in Python, and works out all 500 estimates again from what was sent.
 - Whole replies to `explain`, `repeat` and `sample`. test/explain_and_repeat.py checks them on the demo town, and against that model on 150 random towns.
 - That repeats don't hold up the class, their askers' samples or a shutdown (test/busy_repeats.py).
-- That the largest tables come whole, and don't hold up the class or disturb their askers' samples, and that `grep` picks one out as in the lesson (test/large_tables.py).
+- That the largest tables come whole, and don't hold up the class or disturb their askers' samples (test/large_tables.py).
+- That the lesson's command saves the right table, and nothing if the reply stops at any byte before its end (test/saving_a_table.py). A few lines of Python stand in for `nc`.
 - That one machine can't take every connection (test/crowding.py).
 
 The scripts in slow/ are run by hand, and each says how. They test that a vanished student's name is freed, that a full class can ask for the largest tables at once, and that the teacher gets the costliest round's results on a slow machine.

@@ -1,10 +1,11 @@
 #!/usr/bin/env python3
 """`explain`, `repeat` and `sample` give the lesson's figures for the demo town, and agree with a
 plain model on random towns."""
-import os, random, subprocess
+import random
 from fractions import Fraction
 
 from broker import TOKEN, ask, connect, hold_round, running
+from lesson import demo_town
 from model import decimal, estimate, model_explain, model_repeat, model_sample, model_table
 
 STRATIFIED = "stratified low=5% middle=5% high=25%"
@@ -21,8 +22,7 @@ def bands(reply):
 
 
 def check_demo_town(teacher):
-    script = os.path.join(os.path.dirname(os.path.abspath(__file__)), "..", "demo", "town.sh")
-    town = [line.split()[1:] for line in subprocess.check_output([script], text=True).splitlines()]
+    town = [line.split()[1:] for line in demo_town()]
     subscribe_and_leave("ann", STRATIFIED, 1)
     subscribe_and_leave("bob", "stratified low=3% middle=5% high=30%", 1)
     hold_round(teacher, town)

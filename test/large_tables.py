@@ -3,9 +3,10 @@
 
 Work takes no time in Stet's scenes, so this needs the built broker.
 """
-import random, socket, subprocess, time
+import random, socket, time
 
 from broker import TOKEN, ask, connect, hold_round, read_round, running
+from lesson import save_table
 from model import model_sample, model_table
 
 SMALL_TOWN = ["elm low 10", "elm low 20", "oak middle 60", "oak high 110"]
@@ -78,20 +79,16 @@ def check_next_round_goes_on(teacher, students):
 
 
 def check_saving_to_a_file():
-    """As in README.md, where `nc -N` closes its sending side and grep picks out the table."""
-    connection, reader = connect()
-    connection.sendall(b"join away\nsample round=1\n")
-    connection.shutdown(socket.SHUT_WR)
-    saved = subprocess.check_output(["grep", "-v", " "], input=reader.read(), text=True)
-    assert saved.splitlines() == ROWS[NEARLY_ALL][:-1]
+    """The lesson's command, in which `nc -N` closes its sending side."""
+    assert save_table(code="") == (True, "", {"ann.csv": "\n".join(ROWS[NEARLY_ALL][:-1]) + "\n"})
 
 
 def start_reading(name):
     """Returns the reader of a table that has begun, and is too large for the system's buffers."""
     connection, reader = connect(f"join {name}")
     connection.setsockopt(socket.SOL_SOCKET, socket.SO_RCVBUF, 1 << 16)
-    connection.sendall(b"sample away round=1\n")
-    assert reader.readline() == table("away", NEARLY_ALL)[0] + "\n"
+    connection.sendall(b"sample ann round=1\n")
+    assert reader.readline() == table("ann", NEARLY_ALL)[0] + "\n"
     return reader
 
 
@@ -100,13 +97,13 @@ def check_rounds_pass_by(teacher):
     reader = start_reading("slow")
     for _ in range(9):
         hold_round(teacher, TOWN[:1])
-    assert ask(teacher, "sample away round=1")[0].startswith("error no_results:")
+    assert ask(teacher, "sample ann round=1")[0].startswith("error no_results:")
     assert read_lines(reader, len(ROWS[NEARLY_ALL])) == ROWS[NEARLY_ALL]
     assert reader.read() == "bye you fell too far behind\n"
 
 
 def subscribe_and_leave():
-    for end in connect("join away", f"subscribe {NEARLY_ALL} seed=1"):
+    for end in connect("join ann", f"subscribe {NEARLY_ALL} seed=1"):
         end.close()
 
 
@@ -116,7 +113,7 @@ with running("--max-rate", "100%"):
     students = {f"s{i}": connect(f"join s{i}", f"subscribe {HALF} seed=1") for i in range(30)}
     check_open_round(teacher, students)
     check_next_round_goes_on(teacher, students)
-    assert ask(teacher, "sample away round=1") == table("away", NEARLY_ALL)
+    assert ask(teacher, "sample ann round=1") == table("ann", NEARLY_ALL)
     check_saving_to_a_file()
     check_rounds_pass_by(teacher)
 
