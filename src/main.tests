@@ -1,6 +1,7 @@
 // These tests run the real main on a simulated network and clock, so a wait takes no time and a
 // race can be repeated.
 import json
+import net
 import shlex
 import tasks
 import server/scenarios { checkpoint, close, send_sigterm, wait, write_bytes, write_bytes_until }
@@ -614,6 +615,56 @@ const small_town =
 
 fn end_round_of(town: Str) {
   expect send("teacher", town + "end\n").contains("\nok ended round=")
+}
+
+// A scene's named connections can only be closed in order, so a test that resets one dials its own.
+fn dial(lines: Str) -> net.Conn {
+  :ok(socket) = Net.connect("127.0.0.1", 8090) else panic("the broker is listening")
+  expect Net.write(socket, lines) is :sent
+  socket
+}
+
+fn read_lines(socket: net.Conn, count: Size) -> Text {
+  var bytes = List<u8>()
+  while bytes.count(byte => byte == '\n') < count {
+    expect Net.read(socket, edit bytes, 4096) is :ok(_)
+  }
+
+  bytes.utf8_lossy()
+}
+
+// Sends the lines and reads a reply to each. Then it resets the connection, and waits a second.
+fn send_and_reset(lines: Str) {
+  socket = dial(lines)
+  _ = read_lines(socket, lines.count("\n"))
+  Net.reset_on_close(socket)
+  Net.close(socket)
+  wait(1s)
+}
+
+fn cut_short_at(households: Int) -> Text {
+  "error cut_short: a teacher's connection broke, and the round has households={households}, "
+    + "so publish the rest or send end again\n"
+}
+
+test "after her connection is reset, the teacher is warned, and can publish the rest" {
+  with_settings([], () => {
+    subscribe("ann", "systematic 2 seed=1")
+    send_and_reset("teach {token}\npublish elm low 10\npublish elm low 20\n")
+    teach("teacher")
+    expect send("teacher", "end\n") == cut_short_at(2)
+    expect receive("ann") == "household number=2 neighborhood=elm group=low income=20 weight=2\n"
+    expect send("ann", "results\n") == Refusal.no_results.line()
+
+    expect send("teacher", "publish oak middle 60\npublish oak high 110\n")
+      == "ok published number=3\nok published number=4\n"
+    results = send("teacher", "end\n")
+    expect results.starts_with(
+      "ok ended round=1\nresults round=1 households=4 true_average=50.00\n"
+    )
+    expect results.contains("  student ann systematic 2 seed=1 size=2 estimate=65.00 ")
+    expect send("teacher", small_town + "end\n").contains("\nok ended round=2\n")
+  })
 }
 
 const ann_explained = """
