@@ -21,6 +21,7 @@ None.
 15. A table's rows are exactly the households of that sample, with the same weights, so they give the same estimate as the results do.
 16. Asking for a table changes nothing, and my `household` lines still arrive once each and in order.
 17. Until a round ends, my table goes only to me and to a student with my method and seed. Anyone else gets `still_hidden`, even a teacher.
+18. If the broker saw a teacher's connection break while a round had households, a teacher is warned before that round ends.
 
 ## Other rules
 - The student's seed chooses the neighborhoods, at the rate that the student gives. So a sample can be empty, and then it has no estimate.
@@ -49,6 +50,7 @@ None.
 - A subscriber who disconnects stays in the comparison. Joining again during the round sends the sample again from its start. `end` sends the results only to those who are connected, and the others can ask for them.
 - Two students with the same method and seed get the same sample, and so does one student in two rounds with the same population.
 - A round with no households can't be ended. A round stays open if its teacher disconnects, and any teacher can carry on with it.
+- A teacher's connection breaks if it ends in any way but her own orderly close, of all of it or its sending side. So it counts if the broker gives up on her, even with a `bye` for too long a line or for falling behind. However many broke, just the next `end` from any teacher gets `cut_short`, and students are sent nothing.
 - A refused first line closes the connection. A later one doesn't, and a later blank line is ignored. A last line with no ending is ignored. A refused household isn't in the population.
 - A client is disconnected if it doesn't sign in within a minute, closes its sending side, leaves the broker unable to write to it for a minute, takes none of what has been written for 90 seconds, or is still reading a round when 8 more have ended.
 - One address can't take the last quarter of the broker's connections, if it already has 500 or half of them. How many there are depends on the limit on open files: 1,024 is enough for a full class at one address.

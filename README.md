@@ -18,6 +18,10 @@ The teacher publishes a town of 1,000 households, and ends the round when she's 
     { echo "teach $TOKEN"; demo/town.sh; } | nc -N 127.0.0.1 7000
     printf 'teach %s\nend\n' "$TOKEN" | nc -N 127.0.0.1 7000
 
+**A teacher has to read her replies,** as `nc -N` does. Hanging up with some unread resets the connection, and the rest of the town is lost. If a teacher's connection breaks while the open round has households, the next `end` is refused, once, and the round stays open:
+
+    error cut_short: a teacher's connection broke, and the round has households=169, so publish the rest or send end again
+
 Ann sees her sample arrive, and then the results. Here two classmates chose other methods:
 
     household number=1 neighborhood=mill group=low income=10950 weight=10
@@ -126,7 +130,7 @@ Each command is a line, and gets one line back: `ok …` or `error CODE: advice`
 | student | `subscribe stratified low=5% middle=10% high=50%` | Takes each household by its income group's chance |
 | teacher | `teach TOKEN` | Signs in, as the first line |
 | teacher | `publish NEIGHBORHOOD GROUP INCOME` | Adds a household. The group is `low`, `middle` or `high` |
-| teacher | `end` | Sends the results, and opens the next round |
+| teacher | `end` | Sends the results, and opens the next round, unless it gets `cut_short` |
 | anyone | `status` | Counts the round's households and students |
 | anyone | `results`, `results N` | Gets the results again, of the last round that ended or of any of the last eight |
 | anyone | `explain [NAME] [round=N]` | Sets a subscriber's sample beside the town. A student who gives no name means herself |
@@ -147,7 +151,7 @@ A round takes up to 100,000 households and 500 subscribers. At that size, publis
 ### Proved, and where each proof stops
 Two gaps apply to all of the rules below.
 - The proofs begin once a line has been read as a command. Reading its words, such as a name, a rate or `round=N`, is only tested.
-- A connection reaches the class's shared data through seven short functions, which src/main.stet lists. It's proved that there's no other way in. It's only tested that those seven do just what they're asked, and pass the answer back unchanged.
+- A connection reaches the class's shared data through eight short functions, which src/main.stet lists. It's proved that there's no other way in. It's only tested that those eight do just what they're asked, and pass the answer back unchanged.
 
 **Samples** (src/sampling.stet, src/method.stet)
 - A sample has each household that its subscription selects, once, in order and unchanged, and no others.
@@ -202,7 +206,7 @@ It's only tested that the two come out as the same lines, that a waiting connect
 - A connection runs commands as a teacher only after Stet's token check has passed, and as a student only after it got that name.
 - With a roster, a connection gets a name, or is sent that name's `household` lines, only if it gave the code that the roster has for that student. No code is good for two students.
 - The classroom gives out a name if it's free, and not otherwise. Nobody else's joining or leaving frees it.
-- A student's command can't publish or end a round. Only a teacher's `end` ends one, and it does whenever the round has a household.
+- A student's command can't publish or end a round. Only a teacher's `end` ends one, and it does whenever the round has a household and no `cut_short` is owed.
 - A teacher's household is added as it was given, unless the round is full.
 - A subscription is accepted with the method and seed that were asked for, unless its method gives every household a chance of 100%, it's above the highest rate, the student's sample has begun, or the class is full. Then it's refused.
 

@@ -1,8 +1,9 @@
 #!/usr/bin/env python3
 """A student whose laptop drops off the network gets her name back in about three minutes.
 
-That has to hold whether or not the broker has something on its way to her. Stet's simulated network
-ignores the socket options that decide it, so this uses the built broker, on Linux:
+That has to hold whether or not the broker has something on its way to her. If it's a teacher's
+laptop, the next `end` is warned. Stet's simulated network ignores the socket options that decide
+it, so this uses the built broker, on Linux:
 
     stet build && PROGRAM=tmp/main PORT=7000 slow/vanished_student.py
 """
@@ -29,7 +30,7 @@ def is_free(name):
 
 
 with running("--max-rate", "100%"):
-    teacher, _ = connect(f"teach {TOKEN}")
+    teacher, replies = connect(f"teach {TOKEN}")
     listener, heard = connect("join listener")
     gone = {
         "sent-nothing": connect("join sent-nothing"),
@@ -38,8 +39,9 @@ with running("--max-rate", "100%"):
         "sent-later": connect("join sent-later",
                               "subscribe stratified low=0.01% middle=0.01% high=100% seed=1"),
     }
+    assistant = connect(f"teach {TOKEN}")
     time.sleep(1)
-    for connection, _ in gone.values():
+    for connection, _ in [assistant, *gone.values()]:
         vanish(connection)
     started = time.monotonic()
 
@@ -54,6 +56,9 @@ with running("--max-rate", "100%"):
             print(f"{name} was freed after {time.monotonic() - started:.0f} s")
             held.remove(name)
     assert not held, f"still taken after {DEADLINE} s: {sorted(held)}"
+
+    teacher.sendall(b"end\n")
+    assert [replies.readline() for _ in range(3)][-1].startswith("error cut_short: ")
 
     # A student who was only silent for all that time is still there.
     teacher.sendall(b"end\n")

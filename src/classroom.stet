@@ -35,6 +35,8 @@ type EndedRound {
 pub type Classroom {
   connected: Table<Name, Bool> = Table(),  // the students who have a connection, as a set
   pub readonly open: Round,
+  // A teacher's connection broke while the open round had households, and no `end` has been told.
+  pub readonly owes_warning: Bool = false,
   // the rounds just before the open one, by number
   ended: Table<Int, Frozen<EndedRound>> = Table(),
 }
@@ -53,6 +55,12 @@ pub type Classroom {
         identical(now, was)
       }
     }
+  }
+
+  // A warning is about the open round, which can't end while it's owed.
+  claim if @owes_warning { @open.population.size > 0 }
+  claim every method {
+    if old @owes_warning { @open.number == old @open.number }
   }
 
   // Every round has the highest rate that the broker started with.
@@ -87,6 +95,7 @@ pub spec fn Classroom.continues(self, earlier: Classroom) -> Bool {
 pub spec fn Classroom.differs_only_in_households(self, other: Classroom) -> Bool {
   identical(@connected, other.connected)
     and identical(@ended, other.ended)
+    and @owes_warning == other.owes_warning
     and @open.differs_only_in_households(other.open)
 }
 
@@ -133,8 +142,20 @@ pub fn Classroom.subscribe(edit self, student: Name, subscription: Subscription)
   @open.number
 }
 
+// A teacher's connection has broken, so some of what she sent may never have arrived.
+pub fn Classroom.note_break(edit self) {
+  claim identical(self, Classroom { ..old self, owes_warning: @open.population.size > 0 })
+
+  @owes_warning = @open.household_count() > 0
+}
+
+// Returns whether a warning was owed, which the caller then has to give.
+pub fn Classroom.take_warning(edit self) -> Bool { replace(edit @owes_warning, false) }
+
 // Ends the open round, opens the next, and returns the number of the one that ended.
 pub fn Classroom.end_round(edit self, edit tx: Tx) -> Int {
+  proved require not @owes_warning
+
   claim fails == (old @open.population.size == 0)
 
   // The round is kept just as it was, and so EndedRound's claim ties its comparison to it.

@@ -58,9 +58,23 @@ pub fn apply(
       }
   }
 
-  // Only `end` ends a round, and a teacher's does if there's anything to average.
+  // Only `end` ends a round, and a teacher's does if there's anything to average and no warning.
   claim (room.open.number != old room.open.number)
-    == (client is :teacher and command is :end and old room.open.population.size > 0)
+    == (client is :teacher
+      and command is :end
+      and old room.open.population.size > 0
+      and not old room.owes_warning)
+
+  // A warning is owed until a teacher's `end` is given it, and that changes nothing else.
+  claim if client is :teacher and command is :end and old room.owes_warning {
+    succeeds
+      and result is :ready(text)
+      and text == Refusal.cut_short(room.open.population.size).line()
+      and not room.owes_warning
+      and identical(room.open, old room.open)
+  } else {
+    room.owes_warning == old room.owes_warning
+  }
 
   // A teacher's household is added as it was given, if there's room.
   claim if client is :teacher and command is :publish(household) {
@@ -163,6 +177,12 @@ pub fn apply(
     }
     :end => {
       if client is not :teacher { fail Refusal.teacher_only }
+
+      // Failing would undo the change, and then every `end` would be refused.
+      if room.take_warning() {
+        return :ready(Refusal.cut_short(room.open.household_count()).line())
+      }
+
       :ready("ok ended round={room.end_round(edit tx)}\n")
     }
     :subscribe(method, seed) => {

@@ -26,7 +26,11 @@ claim never uses classroom.Classroom.end_round except [commands.apply]
 claim never uses commands.apply except [commands.run]
 claim never uses commands.run except [talk.handle_connection]
 
-// Nor is there a way around the roster, to a name or to its sample.
+// Only a teacher's connection can leave a warning, and only a command can use one up.
+claim never uses talk.note_break except [talk.serve_teacher]
+claim never uses classroom.Classroom.take_warning except [commands.apply]
+
+// There's no way around the roster, to a name or to its sample.
 claim never uses talk.join except [talk.handle_connection]
 claim never uses talk.next_delivery except [talk.handle_connection]
 claim never uses sheet.own_records except [sheet.Sheet.reply]
@@ -41,6 +45,7 @@ claim never uses Shared except [
   sheet.own_records,
   talk.join,
   talk.leave,
+  talk.note_break,
   talk.first_cursor,
   talk.has_news,
   talk.next_delivery,

@@ -38,18 +38,24 @@ pub fn replies_hide_households(
   )
 }
 
-// Nor does joining or leaving.
+// Nor does joining, leaving or a broken connection.
 pub fn joining_hides_households(
   edit one: Classroom,
   edit other: Classroom,
   joiner: Name,
   leaver: Name,
+  has_broken: Bool,
 ) -> ProofOnly<Bool> fails nothing {
   proved require one.differs_only_in_households(other)
   claim result
 
   one.leave(leaver)
   other.leave(leaver)
+  if has_broken {
+    one.note_break()
+    other.note_break()
+  }
+
   is_same = outcome(() => one.join(joiner)) == outcome(() => other.join(joiner))
   proof_only(is_same and one.differs_only_in_households(other))
 }

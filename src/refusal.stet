@@ -24,6 +24,7 @@ pub table Refusal               | advice: Str {
   already_sampling              | "your sample has begun, so wait for the next round"
   class_full                    | "a round has at most 500 subscribers"
   empty_round                   | "a round with no households has no average"
+  cut_short(households: Size)   | "so publish the rest or send end again"
   no_results                    | "ask about one of the last 8 rounds that have ended, as in results N or explain round=N"
   not_subscribed                | "write: explain NAME or sample NAME, for a student who subscribed in that round"
   still_hidden                  | "someone else's sample is hidden until its round ends, so wait or give an earlier round=N"
@@ -36,6 +37,8 @@ pub fn Refusal.line(self) -> Text {
     :bad_method(command) => "write: {command} {@advice}"
     :rate_too_high(max_rate) => "{@advice} {wording.percent(max_rate)}"
     :too_many_times(most) => "{@advice} {most}"
+    :cut_short(households) =>
+      "a teacher's connection broke, and the round has households={households}, {@advice}"
     else => @advice
   }
 

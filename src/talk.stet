@@ -36,13 +36,18 @@ pub const options: listener.Options = listener.Options {
 // A student's hold on a name, which is released however the connection ends.
 unique type Seat { student: Name } cleanup leave(student)
 
-// These five, `commands.run` and `sheet.own_records` are a connection's only ways to the classroom.
+// However a teacher's connection ends, even in a panic, it has broken unless this is canceled.
+unique type BreakAlarm {} cleanup note_break()
+
+// These six, `commands.run` and `sheet.own_records` are a connection's only ways to the classroom.
 // privacy.stet proves what each may show, so keep them to the one call.
 fn join(student: Name) { shared_state.change(Shared, (room, _) => room.join(student)) }
 
 fn leave(student: Name) {
   shared_state.change(Shared, (room, _) => room.leave(student))
 }
+
+fn note_break() { shared_state.change(Shared, (room, _) => room.note_break()) }
 
 fn first_cursor() -> Cursor { shared_state.read(Shared, room => room.first_cursor()) }
 
@@ -111,8 +116,16 @@ fn sign_in(
     :teach(token) => match check_token(connection, token, teachers) {
       :invalid => fail Refusal.bad_token
       :try_later => fail Refusal.try_later
-      :valid(_) => serve(edit connection, :teacher, "ok teaching\n")
+      :valid(_) => serve_teacher(edit connection)
     }
+  }
+}
+
+fn serve_teacher(edit connection: listener.Connection) {
+  alarm = BreakAlarm {}
+  serve(edit connection, :teacher, "ok teaching\n") catch listener.EndReason(:closed) {
+    alarm.cancel_cleanup()
+    fail listener.EndReason.closed
   }
 }
 
