@@ -1,0 +1,59 @@
+"""Times a full round that a teacher publishes at some pace, for the scripts in test/ and slow/."""
+import multiprocessing, random, selectors, time, zlib
+
+from broker import TOKEN, connect, read_round, running
+
+rng = random.Random(1)
+LINES = [f"publish n{rng.randrange(400)} {rng.choice(['low', 'middle', 'high'])} "
+         f"{rng.randrange(200_000)}\n".encode() for _ in range(100_000)]
+
+
+def listen(connections, results):
+    """Reads all that each student is sent in the round, and sends back a checksum for each."""
+    selector = selectors.DefaultSelector()
+    checksums, tails = [0] * len(connections), [b""] * len(connections)
+    for i, connection in enumerate(connections):
+        selector.register(connection, selectors.EVENT_READ, i)
+    while selector.get_map():
+        for key, _ in selector.select():
+            piece, i = key.fileobj.recv(1 << 18), key.data
+            checksums[i], tails[i] = zlib.crc32(piece, checksums[i]), (tails[i] + piece)[-20:]
+            if not piece or tails[i].endswith(b"done round=1\n"):
+                selector.unregister(key.fileobj)
+    results.send(checksums)
+
+
+def hold_round(methods, lines_at_a_time):
+    """Each student has a method, or None if she only joins. The teacher reads the replies to some
+    lines before she sends more. Returns the seconds that it took, and each student's checksum."""
+    with running():
+        students = [connect(f"join s{i}", *([f"subscribe {method} seed={i}"] if method else []))
+                    for i, method in enumerate(methods)]
+        checksums, results = multiprocessing.Pipe()
+        multiprocessing.get_context("fork").Process(
+            target=listen, args=([connection for connection, _ in students], results), daemon=True
+        ).start()
+
+        teacher, replies = connect(f"teach {TOKEN}")
+        started = time.monotonic()
+        for start in range(0, len(LINES), lines_at_a_time):
+            lines = LINES[start:start + lines_at_a_time]
+            teacher.sendall(b"".join(lines))
+            for number in range(start + 1, start + len(lines) + 1):
+                assert replies.readline() == f"ok published number={number}\n"
+        teacher.sendall(b"end\n")
+        read_round(replies)
+        assert checksums.poll(120), "a student never got her results"
+        return time.monotonic() - started, checksums.recv()
+
+
+def check_pace(methods, lines_at_a_time):
+    """Waiting takes at most twice as long as sending at once, plus the time with no students, and
+    each student is sent the same lines."""
+    alone, _ = hold_round([], lines_at_a_time)
+    waiting, checksums = hold_round(methods, lines_at_a_time)
+    at_once, expected = hold_round(methods, len(LINES))
+    print(f"{methods[0]}, {lines_at_a_time} at a time: {waiting:.1f} s, against {at_once:.1f} s "
+          f"at once and {alone:.1f} s with no students", flush=True)
+    assert checksums == expected
+    assert waiting <= 2 * at_once + alone
