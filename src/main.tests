@@ -765,6 +765,75 @@ test "of teachers who end a round at once after two breaks, just one is warned" 
   })
 }
 
+type PauseMs = Int where 0 <= it <= 150
+type Pauses = List<PauseMs> where 1 <= it.size <= 30
+
+// What happens as soon as the last household has been accepted.
+type Afterward = nothing_more | teacher_hangs_up | ann_stops_sending | shutdown
+
+// The teacher waits for each reply and then pauses. Ann takes every household, and notes its time.
+fn check_pace(pauses: [PauseMs], afterward: Afterward) {
+  with_server(() => {
+    ann = dial("join ann\nsubscribe stratified low=100% middle=1% high=1%\n")
+    teacher = dial("teach {token}\n")
+    _ = read_lines(ann, 2) + read_lines(teacher, 1)
+    (sent_at, received_at) = tasks.all(
+      () => {
+        times = pauses.map(pause => {
+          _ = tasks.sleep(Duration.from_ms(pause))
+          now = Clock.monotonic()
+          expect Net.write(teacher, "publish elm low 7\n") is :sent
+          _ = read_lines(teacher, 1)
+          now
+        })
+
+        match afterward {
+          :nothing_more => {}
+          :teacher_hangs_up => Net.close(teacher)
+          :ann_stops_sending => Net.shutdown(ann)
+          :shutdown => send_sigterm()
+        }
+
+        times
+      },
+      () => List.filled_by(pauses.size, i => {
+        line = "household number={i + 1} neighborhood=elm group=low income=7 weight=1\n"
+        var bytes = List<u8>()
+        while bytes.size < line.size {
+          expect Net.read(ann, edit bytes, line.size - bytes.size) is :ok(_)
+        }
+
+        expect bytes == line
+        Clock.monotonic()
+      }),
+    )
+
+    for i, time in received_at { expect time - sent_at[i] <= 100ms }
+  })
+}
+
+test "at any pace, each household reaches its student once, in order and within 0.1 s" (
+  pauses: Pauses,
+  afterward: Afterward,
+) {
+  check_pace(pauses, afterward)
+}
+
+test "neither a steady stream nor whatever follows it holds a household back" {
+  check_pace(each([0, 0], List.filled(100, 3)), each(Afterward.all))
+}
+
+test "a household that comes straight after another is sent, though nothing follows it" {
+  with_settings([], () => {
+    subscribe("ann", "systematic 2 seed=1")
+    teacher = dial("teach {token}\npublish elm low 10\n")
+    _ = read_lines(teacher, 2)
+    expect Net.write(teacher, "publish elm low 20\n") is :sent
+    expect write_bytes_until("ann", [], 100ms, _ => false).bytes()
+      == "household number=2 neighborhood=elm group=low income=20 weight=2\n"
+  })
+}
+
 const ann_explained = """
   ok explain round=1 true_average=50.00
     student ann systematic 2 seed=1 size=2 estimate=65.00 error=+15.00
