@@ -22,6 +22,7 @@ None.
 16. Asking for a table changes nothing, and my `household` lines still arrive once each and in order.
 17. Until a round ends, my table goes only to me and to a student with my method and seed. Anyone else gets `still_hidden`, even a teacher.
 18. If the broker saw a teacher's connection break while a round had households, a teacher is warned before that round ends.
+19. However the teacher paces her publishing, I get my whole sample with no further line from her or me.
 
 ## Other rules
 - The student's seed chooses the neighborhoods, at the rate that the student gives. So a sample can be empty, and then it has no estimate.
@@ -46,6 +47,7 @@ None.
 - A token with a space in it, or of over 250 bytes, could never sign in, so it stops the start with exit code 2.
 - Names of students and neighborhoods are 1 to 32 of a-z, 0-9, `-` and `_`. Capitals are read as lower case.
 - An income is a whole number from 0 to 1,000,000,000, a rate is from 0.01% to 100%, a step is from 2 to 10,000, and a line is at most 256 bytes, not counting its ending.
+- Households are gathered for 20 ms before they're sent, so one that's typed by hand arrives within a tenth of a second. A student's next line, her closing her sending side, an `end` or a shutdown brings them at once.
 - A subscription can be replaced until the round's first household, and not after.
 - A subscriber who disconnects stays in the comparison. Joining again during the round sends the sample again from its start. `end` sends the results only to those who are connected, and the others can ask for them.
 - Two students with the same method and seed get the same sample, and so does one student in two rounds with the same population.

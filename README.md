@@ -145,7 +145,7 @@ End a subscription with `seed=N` to choose its seed. Otherwise the broker picks 
 
 A draw is the SipHash-1-3, with a key of zeros, of the seed and then the household's number (eight little-endian bytes each). A household is taken if that, modulo 10,000, is below its rate in hundredths of a percent. A cluster sample hashes the neighborhood's name in place of the number. A systematic sample skips as many households at first as the hash of the seed alone, modulo the step.
 
-A round takes up to 100,000 households and 500 subscribers. At that size, publishing takes 3 to 15 seconds, and `end` pauses the broker for one second if the rates are low, or up to five if they're all high. Nothing is saved across a restart, and nothing is encrypted, including the teacher's token and the students' codes.
+A round takes up to 100,000 households and 500 subscribers. At that size, publishing takes 3 to 15 seconds, whether or not the teacher waits for each reply, and `end` pauses the broker for one second if the rates are low, or up to five if they're all high. Nothing is saved across a restart, and nothing is encrypted, including the teacher's token and the students' codes.
 
 ## What's proved, and what's tested
 ### Proved, and where each proof stops
@@ -232,9 +232,10 @@ The proofs don't rule out a panic. A few sums, conversions and preconditions are
 - That repeats don't hold up the class, their askers' samples or a shutdown (test/busy_repeats.py).
 - That the largest tables come whole, and don't hold up the class or disturb their askers' samples (test/large_tables.py).
 - That the lesson's command saves the right table, and nothing if the reply stops at any byte before its end (test/saving_a_table.py). A few lines of Python stand in for `nc`.
+- That each household reaches its student within a tenth of a second at any pace of publishing, and that waiting for each reply costs little (test/paced_publishing.py).
 - That one machine can't take every connection (test/crowding.py).
 
-The scripts in slow/ are run by hand, and each says how. They test that a vanished student's name is freed, that a full class can ask for the largest tables at once, and that the teacher gets the costliest round's results on a slow machine.
+The scripts in slow/ are run by hand, and each says how. They test that a vanished student's name is freed and a vanished teacher leaves a warning, that publishing is quick for other classes and paces, that a full class can ask for the largest tables at once, and that the teacher gets the costliest round's results on a slow machine.
 
 ### Neither proved nor tested
 Dropping a client that is still there, but takes nothing for 90 seconds, is left to the system. So is noticing a vanished client on a system other than Linux, which may take much longer.

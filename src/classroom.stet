@@ -19,6 +19,16 @@ const kept_rounds = 8
 // Woken when a client may have something new to be sent.
 pub const news = tasks.Notify.new()
 
+// Waking a full class costs as much as publishing many households, so it's woken just once for all
+// that come within this time. That has to leave most of a tenth of a second for sending them.
+const gathering_time = 20ms
+const household_added = tasks.Notify.new()
+
+// Runs beside the connections, so the class is woken whatever becomes of the teacher's.
+pub fn announce_households() {
+  while household_added.wait() is :woke and tasks.sleep(gathering_time) is :woke { news.wake_all() }
+}
+
 pub type Client = teacher | student(Name)
 
 pub shared port Shared = SharedState<Classroom>
@@ -132,7 +142,7 @@ pub fn Classroom.leave(edit self, student: Name) {
 }
 
 pub fn Classroom.publish(edit self, edit tx: Tx, household: Household) -> Number {
-  tx.wake_all(news)
+  tx.wake_all(household_added)
   @open.publish(household)
 }
 

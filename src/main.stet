@@ -83,6 +83,7 @@ fn main() {
       port => Console.line("listening on {address.line_with_port(port)}"),
       connection => talk.handle_connection(edit connection, tokens, students),
       talk.send_goodbye,
+      background: classroom.announce_households,
     )
     if not has_listened { tasks.quit(1) }
   }

@@ -212,16 +212,14 @@ fn serve(edit connection: listener.Connection, client: Client, welcome: Str) {
   loop {
     catch_up(edit connection, client, edit cursor)
     connection.mark_idle()
-    line = connection.read_line_or(max_line_size, classroom.news, () => has_news(client, cursor))
-      else continue
+    line = next_line(edit connection, client, edit cursor) else continue
 
     // News may have come with the line, and it has to be sent before the reply that follows it.
     catch_up(edit connection, client, edit cursor)
     var replies = ""
     var pending = answer(client, line.utf8_lossy(), edit replies)
 
-    // Every student is woken when this task next waits. So it first answers the other lines that
-    // have arrived, and the students take a burst of households in batches, not one at a time.
+    // The other lines that have arrived are answered too, so that a burst takes just one write.
     while pending is none and replies.size < max_burst_reply_size and not has_news(client, cursor) {
       pending = answer(client, take_buffered_line(edit connection) else break, edit replies)
     }
@@ -231,6 +229,26 @@ fn serve(edit connection: listener.Connection, client: Client, welcome: Str) {
       reply = work_out(edit connection, client, edit cursor, job)
       send(edit connection, client, reply)
     }
+  }
+}
+
+// Returns none if there's news first.
+fn next_line(
+  edit connection: listener.Connection,
+  client: Client,
+  edit cursor: Cursor,
+) -> List<u8>? {
+  connection.read_line_or(
+    max_line_size,
+    classroom.news,
+    () => has_news(client, cursor),
+  ) catch reason {
+    // The last few households may not have been announced yet, and she's still owed them.
+    if client is :student(_) and reason is not :aborted {
+      catch_up(edit connection, client, edit cursor)
+    }
+
+    fail reason
   }
 }
 
