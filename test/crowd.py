@@ -1,0 +1,76 @@
+"""A full class that asks for large tables at once, for the scripts in test/ and slow/."""
+import selectors, time, zlib
+
+from broker import TOKEN, connect, hold_round, read_round, running
+from model import model_sample, model_table
+
+METHOD, STUDENTS = "systematic 2", 500
+TOWN = [(f"{n % 400:032}", "middle", 10**9 - n) for n in range(100_000)]
+SAMPLE = model_sample(METHOD, 1, TOWN)
+
+
+def as_bytes(lines):
+    return "".join(f"{line}\n" for line in lines).encode()
+
+
+def publish(teacher, town):
+    connection, reader = teacher
+    connection.sendall(as_bytes(f"publish {n} {g} {i}" for n, g, i in town))
+    for _ in town:
+        assert reader.readline().startswith("ok published ")
+
+
+def end(teacher, round):
+    """Returns the results."""
+    teacher[0].sendall(b"end\n")
+    before, results = read_round(teacher[1])
+    assert before == [f"ok ended round={round}"]
+    return as_bytes(results)
+
+
+def read_from_all(students, size):
+    """Everyone reads that many bytes at once. Returns a checksum for each."""
+    selector = selectors.DefaultSelector()
+    checksums, left = [0] * len(students), [size] * len(students)
+    for i, (connection, _) in enumerate(students):
+        selector.register(connection, selectors.EVENT_READ, i)
+    while selector.get_map():
+        ready = selector.select(120)
+        assert ready, "a student was left waiting"
+        for key, _ in ready:
+            i = key.data
+            piece = key.fileobj.recv(min(left[i], 1 << 18))
+            assert piece, "a student's connection ended"
+            checksums[i], left[i] = zlib.crc32(piece, checksums[i]), left[i] - len(piece)
+            if not left[i]:
+                selector.unregister(key.fileobj)
+    return checksums
+
+
+def expect_tables(students, news):
+    """Each gets the whole table in one piece, on either side of the news, and stays connected."""
+    table = as_bytes(model_table(1, "s0", METHOD, 1, SAMPLE))
+    checksums = read_from_all(students, len(table + news))
+    assert set(checksums) <= {zlib.crc32(table + news), zlib.crc32(news + table)}
+    for connection, reader in students:
+        connection.sendall(b"status\n")
+        assert reader.readline().startswith("ok status ")
+
+
+def check_ended_round(memory):
+    """They begin reading 15 seconds later, and meanwhile the teacher ends another full round."""
+    with running(STET_MEMORY=memory):
+        for i in range(STUDENTS):
+            for half in connect(f"join s{i}", f"subscribe {METHOD} seed=1"):
+                half.close()
+        teacher = connect(f"teach {TOKEN}")
+        hold_round(teacher, TOWN)
+        publish(teacher, TOWN)
+
+        students = [connect(f"join s{i}") for i in range(STUDENTS)]
+        for connection, _ in students:
+            connection.sendall(b"sample s0 round=1\n")
+        time.sleep(8)
+        results = end(teacher, 2)
+        time.sleep(7)
+        expect_tables(students, results)

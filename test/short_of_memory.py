@@ -1,0 +1,8 @@
+#!/usr/bin/env python3
+"""Tables cost nobody her connection when memory is short.
+
+A scene has no memory limit, so this needs the built broker.
+"""
+from crowd import check_ended_round
+
+check_ended_round("512M")
