@@ -1,5 +1,5 @@
 """A full class that asks for large tables at once, for the scripts in test/ and slow/."""
-import selectors, time, zlib
+import selectors, socket, time, zlib
 
 from broker import TOKEN, connect, hold_round, read_round, running
 from model import model_sample, model_table
@@ -74,3 +74,50 @@ def check_ended_round(memory):
         results = end(teacher, 2)
         time.sleep(7)
         expect_tables(students, results)
+
+
+def check_open_round(memory):
+    """They begin reading once the round has ended."""
+    with running(STET_MEMORY=memory):
+        students = [connect(f"join s{i}", f"subscribe {METHOD} seed=1") for i in range(STUDENTS)]
+        teacher = connect(f"teach {TOKEN}")
+        publish(teacher, TOWN)
+        lines = as_bytes(SAMPLE)
+        assert set(read_from_all(students, len(lines))) == {zlib.crc32(lines)}
+
+        for connection, _ in students:
+            connection.sendall(b"sample s0\n")
+        time.sleep(8)
+        expect_tables(students, end(teacher, 1))
+
+
+def check_many_rounds(memory):
+    """In each full round one more student asks, before or after its end, and then stops reading.
+
+    She gets her whole table, though its round has long gone, or else one error line. Returns how
+    many got the error.
+    """
+    rows, begun, refused = as_bytes(model_table(1, "", METHOD, 1, SAMPLE)[1:]).decode(), [], 0
+    with running(STET_MEMORY=memory):
+        teacher = connect(f"teach {TOKEN}")
+        for round in range(1, 31):
+            student = connection, reader = connect(f"join s{round}", f"subscribe {METHOD} seed=1")
+            connection.setsockopt(socket.SOL_SOCKET, socket.SO_RCVBUF, 1 << 16)
+            publish(teacher, TOWN)
+            news = as_bytes(SAMPLE) + (end(teacher, round) if round % 2 else b"")
+            assert reader.read(len(news)) == news.decode()
+
+            connection.sendall(b"sample\n")
+            if (reply := reader.readline()).startswith("error no_memory: "):
+                refused += 1
+                connection.sendall(b"status\n")
+                assert reader.readline().startswith("ok status ")
+            else:
+                assert reply.startswith(f"ok sample round={round} "), reply
+                begun.append(student)
+            if round % 2 == 0:
+                end(teacher, round)
+
+        for _, reader in begun:
+            assert reader.read(len(rows)) == rows
+    return refused

@@ -3,6 +3,7 @@
 
 A scene has no memory limit, so this needs the built broker.
 """
-from crowd import check_ended_round
+from crowd import check_ended_round, check_many_rounds
 
 check_ended_round("512M")
+assert check_many_rounds("320M") < 30

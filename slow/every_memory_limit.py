@@ -1,0 +1,14 @@
+#!/usr/bin/env python3
+"""Tables cost nobody her connection, whichever rounds they're of and however little memory is left.
+
+    stet build && PROGRAM=tmp/main PORT=7000 slow/every_memory_limit.py
+"""
+import os, sys
+
+sys.path.insert(0, os.path.join(os.path.dirname(__file__), "..", "test"))
+from crowd import check_ended_round, check_many_rounds, check_open_round
+
+for memory in "384M", "512M", "1G", "4G":
+    check_open_round(memory)
+    check_ended_round(memory)
+    print(f"with {memory}, {check_many_rounds(memory)} of 30 stalled readers were refused", flush=True)
