@@ -1,9 +1,10 @@
 // One round: the households that have been published in it, and who is sampling them.
-import shared_state { Queue, Table, Visitor }
+import shared_state { Table, Visitor }
 import ./comparison { Comparison, Subscriber, times_listed }
 import ./household { Household, Number, max_households }
 import ./method { Method, Rate }
 import ./name { Name }
+import ./pages { Pages }
 import ./refusal { Refusal }
 import ./sampling { Record, Subscription, pieces_join_up }
 
@@ -13,13 +14,12 @@ const batch_size = 512  // how many households one read of the shared state look
 pub type Round {
   pub readonly number: Int,
   pub readonly max_rate: Rate,  // the greatest chance that a subscription may give a household
-  households: Queue<Household> = Queue(),
+  households: Pages = Pages(),
   subscriptions: Table<Name, Subscription> = Table(),
   // The households as a plain list, for claims. It takes no memory.
   pub readonly population: ProofOnly<List<Household>> = proof_only([]),
 }
-  claim @households.size() == @population.size <= max_households
-  claim every index: Int { identical(@households.get(index), @population.get(index)) }
+  claim @households.all == @population and @population.size <= max_households
 
   // No subscription gives a household a greater chance than the teacher allows.
   claim every student: Name {
@@ -93,7 +93,7 @@ pub fn Round.publish(edit self, household: Household) -> Number {
   claim @number == old @number and identical(@subscriptions, old @subscriptions)
 
   if @households.size() >= max_households { fail Refusal.round_full }
-  @households.push_back(household)
+  @households.push(household)
   @population = proof_only(@population + [household])
   @households.size()
 }
@@ -232,5 +232,5 @@ fn Round.households_between(self, start: Size, end: Size) -> List<Household> {
   require start <= end <= @households.size()
   claim result == @population[start..end]
 
-  List.filled_by(end - start, i => @households.get(start + i) else panic("it was published"))
+  List.filled_by(end - start, i => @households.at(start + i))
 }
