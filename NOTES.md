@@ -38,9 +38,8 @@ None.
 - `still_hidden` comes after both of those, and even if the sample is empty so far.
 - `repeat` checks its seed, its method, `times`, its last seed, the round and then the limit of 10,000,000, in that order.
 - An option of `explain`, `repeat` or `sample` may stand anywhere after the command. If it's given twice, the first is read as part of the name or the method, and so is refused.
-- `explain`, `repeat` and `sample` are about the round that was meant when the broker came to the line, as it was then, even if others end before the reply. Meanwhile the asker is sent her records and any results, and her later lines wait their turn. A shutdown gives up on the reply after about a second.
-- If a crowd asks for tables of the open round, they take turns. One whose round is no longer kept by its turn gets `no_results`.
-- Once a table has begun, the asker's records and results wait for its end. So she can fall too far behind by reading it slowly, but she gets all of it first.
+- `explain`, `repeat` and `sample` are about the round that was meant when the broker came to the line, as it was then, even if others end before the reply. The asker's later lines wait their turn. While an `explain` or a `repeat` is worked out she's sent her records and any results, and a shutdown gives up on it after about a second.
+- A table begins at once, and the asker's records and results wait for its end. So she can fall too far behind by reading it slowly, but she gets all of it first. A shutdown cuts it off after about two seconds, with no `bye`.
 - `mix`, `bias` and the chart go by the true average as it's printed, to the cent.
 - A name belongs to whoever is connected under it. A name whose connection died silently is freed within about three minutes, whether or not records were on their way. Someone who hangs up during a `repeat` may hold hers until it's worked out.
 - An address gets 30 wrong tokens and codes in all, and then one every 2 seconds, even on the teacher's own network. While it's out of tries, a right one is refused too. One of 16 bytes or more is neither counted nor held back, so it has to be random.

@@ -139,7 +139,7 @@ Each command is a line, and gets one line back: `ok …` or `error CODE: advice`
 
 `explain` and `repeat` use the last round that ended, or with `round=N` any of the last eight. A repeat's method is written as for `subscribe`, and may be a census or above the highest rate. T is at most 10,000, and T times the round's households is at most 10,000,000. The largest repeat takes about half a second, on other threads, so the class carries on. If 500 students all ask for one at once, they wait about a minute on four cores.
 
-`sample` uses the latest round that has a household. With `round=N` it uses any of the last eight that ended, or the open one once it has a household. In the open round it gives only the asker's own sample, so a classmate's is refused unless they have the same method and seed. A table comes in one piece, and the broker holds it in memory until it's sent. The largest is about 6 MB. If 500 students all ask for one that size at once, they wait up to about 12 seconds while the class carries on, and the broker can take about 3 GB.
+`sample` uses the latest round that has a household. With `round=N` it uses any of the last eight that ended, or the open one once it has a household. In the open round it gives only the asker's own sample, so a classmate's is refused unless they have the same method and seed. A table comes in one piece, and the broker writes it as she reads it. The largest is about 6 MB. If 500 students all ask for one that size at once, they wait up to about 12 seconds while the class carries on.
 
 End a subscription with `seed=N` to choose its seed. Otherwise the broker picks one, and tells you. A subscription lasts for one round, and a student who subscribes late gets the whole sample all the same.
 
@@ -151,7 +151,7 @@ A round takes up to 100,000 households and 500 subscribers. At that size, publis
 ### Proved, and where each proof stops
 Two gaps apply to all of the rules below.
 - The proofs begin once a line has been read as a command. Reading its words, such as a name, a rate or `round=N`, is only tested.
-- A connection reaches the class's shared data through eight short functions, which src/main.stet lists. It's proved that there's no other way in. It's only tested that those eight do just what they're asked, and pass the answer back unchanged.
+- A connection reaches the class's shared data through seven short functions, which src/main.stet lists. It's proved that there's no other way in. It's only tested that those seven do just what they're asked, and pass the answer back unchanged.
 
 **Samples** (src/sampling.stet, src/method.stet)
 - A sample has each household that its subscription selects, once, in order and unchanged, and no others.

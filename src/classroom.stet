@@ -94,6 +94,9 @@ pub fn Classroom.households_of(self, number: Int) -> Frozen<List<Household>>? {
   @ended.get(number)?.households
 }
 
+// The round with this number, if it has ended and is still kept.
+pub fn Classroom.ended_round(self, number: Int) -> read Round? { @ended.get(number)?.round }
+
 pub spec fn Classroom.continues(self, earlier: Classroom) -> Bool {
   @open.number >= earlier.open.number and every number: Int {
     if earlier.round(number) is some(was) and @round(number) is some(now) { now.continues(was) }
@@ -321,17 +324,6 @@ pub fn Classroom.delivery(self, client: Client, cursor: Cursor) -> Delivery? {
   ended = @ended.get(cursor.round) else fail FellBehind {}
   next_records(ended.round, client, cursor)
     else Delivery { content: :results(ended.comparison), next: Cursor { round: cursor.round + 1 } }
-}
-
-// A subscriber's sample of a round's first `count` households, unless the round is no longer kept.
-pub fn Classroom.copy_sample(self, student: Name, round: Int, count: Size) -> List<Record>? {
-  claim match @round(round) {
-    some(kept) => result is some(records) and records == kept.sample_through(student, count)
-    none => result is none
-  }
-
-  if round == @open.number { return @open.copy_sample(student, count) }
-  (try @ended.get(round)).round.copy_sample(student, count)
 }
 
 fn next_records(round: Round, client: Client, cursor: Cursor) -> Delivery? {

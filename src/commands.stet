@@ -19,14 +19,6 @@ const picked_seeds = 1_000_000
 pub type Reply = ready(Text) | pending(Job)
 pub type Job = study(Study) | sheet(Sheet)
 
-// Returns none if it's canceled.
-pub fn Job.reply(self) -> Text? {
-  match self {
-    :study(study) => study.reply()
-    :sheet(sheet) => sheet.reply()
-  }
-}
-
 // Keep the logic in `apply`, which is what privacy.stet is about.
 pub fn run(client: Client, command: Command) -> Reply {
   claim before apply(client: actor, command: action) { actor == client and action == command }
@@ -159,12 +151,9 @@ pub fn apply(
       and sheet.is_from(round)
   }
 
-  // No reply takes the open round's households out, or leads to someone else's records of it.
-  claim if succeeds and result is :pending(:sheet(sheet)) {
-    match sheet.source {
-      :ended(_) => sheet.round < room.open.number
-      :open(asker, _) => client == :student(asker)
-    }
+  // A table of the open round has the asker's own method and seed.
+  claim if succeeds and result is :pending(:sheet(sheet)) and sheet.round >= room.open.number {
+    client is :student(asker) and room.open.subscription_of(asker) == sheet.subscriber.subscription
   }
 
   claim room.continues(old room)
@@ -245,12 +234,11 @@ fn find_sheet(room: Classroom, client: Client, named: Text?, asked: Int?) -> She
   comparison = room.results_of(round) else fail Refusal.no_results
   student = subject(client, named) else fail Refusal.not_subscribed
   entry = comparison.entry_of(student) else fail Refusal.not_subscribed
-  households = room.households_of(round) else panic("the round is kept")
-  Sheet { round, subscriber: entry.subscriber, source: :ended(households) }
+  Sheet(room.ended_round(round) else panic("the round is kept"), entry.subscriber)
 }
 
-// Until a round ends, nobody is told an income outside her own sample. So the rows are the asker's
-// own, and they can only stand for a classmate's if the two have the same method and seed.
+// Until a round ends, nobody is told an income outside her own sample. So she only gets a
+// classmate's table if the two have the same method and seed.
 fn open_sheet(open: Round, client: Client, named: Text?) -> Sheet {
   student = subject(client, named) else fail Refusal.not_subscribed
   subscriber = open.find_subscriber(student) else fail Refusal.not_subscribed
@@ -259,7 +247,7 @@ fn open_sheet(open: Round, client: Client, named: Text?) -> Sheet {
     fail Refusal.still_hidden
   }
 
-  Sheet { round: open.number, subscriber, source: :open(asker, open.household_count()) }
+  Sheet(open, subscriber)
 }
 
 // Whose sample `explain` or `sample` is about. A student who gives no name means herself.

@@ -10,6 +10,7 @@ import server/listener
 import ./average
 import ./classroom { Shared }
 import ./commands
+import ./pages
 import ./privacy
 import ./protocol
 import ./roster
@@ -33,16 +34,17 @@ claim never uses classroom.Classroom.take_warning except [commands.apply]
 // There's no way around the roster, to a name or to its sample.
 claim never uses talk.join except [talk.handle_connection]
 claim never uses talk.next_delivery except [talk.handle_connection]
-claim never uses sheet.own_records except [sheet.Sheet.reply]
 
 claim before talk.handle_connection(students: given) {
   last roster.from_env returned listed and identical(given, listed)
 }
 
+// A table's households are only read to pick out its rows.
+claim never uses pages.Snapshot.page except [sheet.Sheet.size, sheet.Sheet.rows_of]
+
 // The classroom is only reached in the ways that privacy.stet covers.
 claim never uses Shared except [
   commands.run,
-  sheet.own_records,
   talk.join,
   talk.leave,
   talk.note_break,

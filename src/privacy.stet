@@ -2,10 +2,11 @@
 // own sample. Each proof compares two classrooms that differ in those. Nothing calls this code.
 import shared_state { Tx }
 import ./classroom { Classroom, Client, Cursor, Delivery, FellBehind }
-import ./commands
+import ./commands { Reply }
 import ./household { Household, max_households }
 import ./name { Name }
 import ./protocol { Command }
+import ./refusal { Refusal }
 import ./sampling { Seed, Subscription }
 
 type Outcome<T, E> = replied(T) | refused(E)
@@ -13,6 +14,15 @@ type Outcome<T, E> = replied(T) | refused(E)
 // A refusal can give a secret away too, so those are compared as well.
 fn outcome<T, E>(f: fn() -> T fails E) -> Outcome<T, E> {
   :replied(f() catch failure { return :refused(failure) })
+}
+
+// Whether the two are the same, apart from a table's rows, which `tables_hide_incomes` covers.
+spec fn are_alike(one: Outcome<Reply, Refusal>, other: Outcome<Reply, Refusal>) -> Bool {
+  :replied(:pending(:sheet(sheet))) = one else return identical(one, other)
+  other is :replied(:pending(:sheet(other_sheet)))
+    and sheet.round == other_sheet.round
+    and sheet.subscriber == other_sheet.subscriber
+    and sheet.population().size == other_sheet.population().size
 }
 
 // No command's reply depends on any household of the open round, but only on how many there are.
@@ -33,7 +43,7 @@ pub fn replies_hide_households(
   reply = outcome(() => commands.apply(edit one, edit tx, client, command, seed))
   other_reply = outcome(() => commands.apply(edit other, edit tx, client, other_command, seed))
   proof_only(
-    identical(reply, other_reply)
+    are_alike(reply, other_reply)
       and (one.differs_only_in_households(other) or (client is :teacher and command is :end))
   )
 }
@@ -115,24 +125,29 @@ pub fn deliveries_hide_incomes(
   )
 }
 
-// Nor do they change the rows of her table, which are all that it reads of the open round.
+// Nor do they change the rows of a table that she asks for.
 pub fn tables_hide_incomes(
-  one: Classroom,
-  other: Classroom,
-  asker: Name,
-  round: Int,
-  published: Size,
+  edit one: Classroom,
+  edit other: Classroom,
+  edit tx: Tx,
+  client: Client,
+  command: Command,
 ) -> ProofOnly<Bool> fails nothing {
-  proved require look_alike_to(:student(asker), one, other)
+  proved require look_alike_to(client, one, other), command is :sample(_, _)
   claim result
 
-  proof if one.open.subscription_of(asker) is some(subscription) {
-    samples_agree(subscription, one.open.population, other.open.population, 0, published)
+  proof if client is :student(student) and one.open.subscription_of(student) is some(subscription) {
+    spec households = one.open.population
+    samples_agree(subscription, households, other.open.population, 0, households.size)
   }
 
-  rows = one.copy_sample(asker, round, published)
-  other_rows = other.copy_sample(asker, round, published)
-  proof_only(rows == other_rows)
+  reply = outcome(() => commands.apply(edit one, edit tx, client, command, 0))
+  other_reply = outcome(() => commands.apply(edit other, edit tx, client, command, 0))
+  proof_only(
+    if reply is :replied(:pending(:sheet(sheet))) {
+      other_reply is :replied(:pending(:sheet(other_sheet))) and sheet.rows() == other_sheet.rows()
+    }
+  )
 }
 
 proof fn samples_agree(

@@ -4,7 +4,7 @@ import ./comparison { Comparison, Subscriber, times_listed }
 import ./household { Household, Number, max_households }
 import ./method { Method, Rate }
 import ./name { Name }
-import ./pages { Pages }
+import ./pages { Pages, Snapshot }
 import ./refusal { Refusal }
 import ./sampling { Record, Subscription, pieces_join_up }
 
@@ -164,12 +164,10 @@ pub fn Round.batch_for(self, student: Name, skipped: Size) -> Batch {
   Batch { records, through }
 }
 
-// A subscriber's sample of the first `count` households, in one piece.
-pub fn Round.copy_sample(self, student: Name, count: Size) -> List<Record> {
-  require @subscriptions.has(student), count <= @households.size()
-  claim result == @sample_through(student, count)
+pub fn Round.snapshot(self) -> Snapshot {
+  claim result.all == @population
 
-  @subscriptions.at(student).sample(0, @households_between(0, count))
+  @households.snapshot()
 }
 
 // Whether this is the round's comparison: it has each subscriber once and nobody else, under the

@@ -60,6 +60,19 @@ pub fn Subscription.sample(self, skipped: Size, households: [Household]) -> List
   records
 }
 
+// How many records `sample` would return, which takes a fraction of the time.
+pub fn Subscription.sample_size(self, skipped: Size, households: [Household]) -> Size uses nothing {
+  require skipped + households.size <= max_households
+  claim result == @selected(skipped, households).size
+
+  var size = 0
+  for index, household in households {
+    if @selects(skipped + index + 1, household) { size += 1 }
+  }
+
+  size
+}
+
 // What `sample` returns, in a form that other modules' claims can build on.
 pub spec fn Subscription.selected(self, skipped: Int, households: [Household]) -> [Record] {
   household = households.last() else return []

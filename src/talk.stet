@@ -15,6 +15,7 @@ import ./protocol { max_line_size }
 import ./refusal { Refusal }
 import ./roster { Roster }
 import ./round { max_subscribers }
+import ./study { Study }
 import ./wording
 
 const max_burst_reply_size = 16 << 10
@@ -39,7 +40,7 @@ unique type Seat { student: Name } cleanup leave(student)
 // However a teacher's connection ends, even in a panic, it has broken unless this is canceled.
 unique type BreakAlarm {} cleanup note_break()
 
-// These six, `commands.run` and `sheet.own_records` are a connection's only ways to the classroom.
+// These six and `commands.run` are a connection's only ways to the classroom.
 // privacy.stet proves what each may show, so keep them to the one call.
 fn join(student: Name) { shared_state.change(Shared, (room, _) => room.join(student)) }
 
@@ -225,9 +226,13 @@ fn serve(edit connection: listener.Connection, client: Client, welcome: Str) {
     }
 
     send(edit connection, client, replies)
-    if pending is some(job) {
-      reply = work_out(edit connection, client, edit cursor, job)
-      send(edit connection, client, reply)
+    match pending {
+      some(:study(study)) => {
+        reply = work_out(edit connection, client, edit cursor, study)
+        send(edit connection, client, reply)
+      }
+      some(:sheet(sheet)) => sheet.send(piece => send(edit connection, client, piece))
+      none => {}
     }
   }
 }
@@ -270,14 +275,14 @@ fn work_out(
   edit connection: listener.Connection,
   client: Client,
   edit cursor: Cursor,
-  job: Job,
+  study: Study,
 ) -> Text {
   connection.mark_idle()  // Otherwise a shutdown would reset the connection, with no goodbye.
   with Progress = Work {} {
     (_, reply) = tasks.all(
       () => keep_up(edit connection, client, edit cursor),
       () => {
-        lines = job.reply()
+        lines = study.reply()
         Progress.finish()
         lines
       },

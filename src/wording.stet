@@ -31,20 +31,25 @@ pub fn record_line(record: Record) -> Text {
 
 fn weight_text(weight: Weight) -> Text { "{weight.text().without_trailing_zeros()}" }
 
-pub fn table_lines(round: Int, who: Subscriber, records: [Record]) -> Text {
-  var text = "ok sample round={round} student={who.student} {subscription_text(who.subscription)} "
-    + "size={records.size}\n"
+pub fn table_heading(round: Int, who: Subscriber, size: Size) -> Text {
+  "ok sample round={round} student={who.student} {subscription_text(who.subscription)} "
+    + "size={size}\n"
     + "number,neighborhood,group,income,weight\n"
-
-  for record in records { text.add(row_line(record)) }
-  text + "done sample\n"
 }
 
 // No value needs quotes, since a name can't have a comma or a space.
-fn row_line(record: Record) -> Text {
-  household = record.household
-  "{record.number},{household.neighborhood},{household.group.name},{household.income},"
-    + "{weight_text(record.weight)}\n"
+pub fn row_lines(records: [Record]) -> Text {
+  // Wording a weight takes longer than the rest of a row, and a group's are all the same.
+  var text = "", weights = Map<Weight, Text>()
+  for record in records {
+    household = record.household
+    weight = weights.get_or_insert_by(record.weight, () => weight_text(record.weight))
+    text.add(
+      "{record.number},{household.neighborhood},{household.group.name},{household.income},{weight}\n"
+    )
+  }
+
+  text
 }
 
 pub fn comparison_lines(round: Int, comparison: Comparison) -> Text {
