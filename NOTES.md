@@ -23,6 +23,7 @@ None.
 17. Until a round ends, my table goes only to me and to a student with my method and seed. Anyone else gets `still_hidden`, even a teacher.
 18. If the broker saw a teacher's connection break while a round had households, a teacher is warned before that round ends.
 19. However the teacher paces her publishing, I get my whole sample with no further line from her or me.
+20. Asking for a table never costs anyone a connection for lack of memory. I get all of it, or one error line and no rows.
 
 ## Other rules
 - The student's seed chooses the neighborhoods, at the rate that the student gives. So a sample can be empty, and then it has no estimate.
@@ -39,6 +40,7 @@ None.
 - `repeat` checks its seed, its method, `times`, its last seed, the round and then the limit of 10,000,000, in that order.
 - An option of `explain`, `repeat` or `sample` may stand anywhere after the command. If it's given twice, the first is read as part of the name or the method, and so is refused.
 - `explain`, `repeat` and `sample` are about the round that was meant when the broker came to the line, as it was then, even if others end before the reply. The asker's later lines wait their turn. While an `explain` or a `repeat` is worked out she's sent her records and any results, and a shutdown gives up on it after about a second.
+- `no_memory` comes after `sample`'s other refusals. It's given unless 70% of the memory limit has room for the tables in progress, and for the teacher to hold another round like theirs. Tables of several rounds at once also have to leave room for 8 such rounds to be kept.
 - A table begins at once, and the asker's records and results wait for its end. So she can fall too far behind by reading it slowly, but she gets all of it first. A shutdown cuts it off after about two seconds, with no `bye`.
 - `mix`, `bias` and the chart go by the true average as it's printed, to the cent.
 - A name belongs to whoever is connected under it. A name whose connection died silently is freed within about three minutes, whether or not records were on their way. Someone who hangs up during a `repeat` may hold hers until it's worked out.

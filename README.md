@@ -141,6 +141,8 @@ Each command is a line, and gets one line back: `ok …` or `error CODE: advice`
 
 `sample` uses the latest round that has a household. With `round=N` it uses any of the last eight that ended, or the open one once it has a household. In the open round it gives only the asker's own sample, so a classmate's is refused unless they have the same method and seed. A table comes in one piece, and the broker writes it as she reads it. The largest is about 6 MB. If 500 students all ask for one that size at once, they wait up to about 12 seconds while the class carries on.
 
+With `STET_MEMORY=512M`, a full class still gets the largest tables. If there isn't memory for one more, its asker gets `error no_memory` and no rows, and can ask again. Leave the broker at least 256 MB for rounds of the largest size, since it keeps eight.
+
 End a subscription with `seed=N` to choose its seed. Otherwise the broker picks one, and tells you. A subscription lasts for one round, and a student who subscribes late gets the whole sample all the same.
 
 A draw is the SipHash-1-3, with a key of zeros, of the seed and then the household's number (eight little-endian bytes each). A household is taken if that, modulo 10,000, is below its rate in hundredths of a percent. A cluster sample hashes the neighborhood's name in place of the number. A systematic sample skips as many households at first as the hash of the seed alone, modulo the step.
@@ -231,13 +233,14 @@ The proofs don't rule out a panic. A few sums, conversions and preconditions are
 - Whole replies to `explain`, `repeat` and `sample`. test/explain_and_repeat.py checks them on the demo town, and against that model on 150 random towns.
 - That repeats don't hold up the class, their askers' samples or a shutdown (test/busy_repeats.py).
 - That the largest tables come whole, and don't hold up the class or disturb their askers' samples (test/large_tables.py).
+- That tables cost nobody her connection when memory is short, even if a reader stalls in every round (test/short_of_memory.py).
 - That the lesson's command saves the right table, and nothing if the reply stops at any byte before its end (test/saving_a_table.py). A few lines of Python stand in for `nc`.
 - That each household reaches its student within a tenth of a second at any pace of publishing, and that waiting for each reply costs little (test/paced_publishing.py).
 - That one machine can't take every connection (test/crowding.py).
 
-The scripts in slow/ are run by hand, and each says how. They test that a vanished student's name is freed and a vanished teacher leaves a warning, that publishing is quick for other classes and paces, that a full class can ask for the largest tables at once, and that the teacher gets the costliest round's results on a slow machine.
+The scripts in slow/ are run by hand, and each says how. They test that a vanished student's name is freed and a vanished teacher leaves a warning, that publishing is quick for other classes and paces, that a full class can ask for the largest tables at once and at several memory limits, and that the teacher gets the costliest round's results on a slow machine.
 
 ### Neither proved nor tested
 Dropping a client that is still there, but takes nothing for 90 seconds, is left to the system. So is noticing a vanished client on a system other than Linux, which may take much longer.
 
-Nothing checks what happens when memory runs short, as it can if hundreds ask for large tables at once. The broker then drops connections without saying why, and the teacher's can be one of them.
+Nothing checks what happens if the rounds themselves don't fit in memory. The broker then drops connections without saying why, and the teacher's can be one of them.

@@ -11,4 +11,7 @@ from crowd import check_ended_round, check_many_rounds, check_open_round
 for memory in "384M", "512M", "1G", "4G":
     check_open_round(memory)
     check_ended_round(memory)
+
+# With no tables, 192 MB is just enough for these rounds.
+for memory in "208M", "224M", "256M", "320M", "512M", "1G":
     print(f"with {memory}, {check_many_rounds(memory)} of 30 stalled readers were refused", flush=True)

@@ -14,7 +14,7 @@ import ./round { Round }
 import ./sampling { Record, Subscription }
 
 // How many ended rounds are kept, for clients that are still reading them or ask about them.
-const kept_rounds = 8
+pub const kept_rounds = 8
 
 // Woken when a client may have something new to be sent.
 pub const news = tasks.Notify.new()

@@ -2,6 +2,7 @@
 // race can be repeated.
 import json
 import net
+import runtime
 import shlex
 import tasks
 import server/scenarios { checkpoint, close, send_sigterm, wait, write_bytes, write_bytes_until }
@@ -1104,6 +1105,19 @@ test "anyone can get an ended round's sample as a table, and nobody else is sent
     }
 
     expect send("bob", "sample\n") == table_of("round=1 student=bob random 0.01% seed=1 size=0", "")
+  })
+}
+
+test "a table that there's no memory for gets one error line, and can be asked for again" {
+  after_small_round(() => {
+    runtime.simulate_memory_shortage(true)
+    expect send("ann", "sample\nsample eve\nstatus\n")
+      == Refusal.no_memory.line()
+        + Refusal.not_subscribed.line()
+        + "ok status round=2 households=0 connected=2 subscribed=0\n"
+
+    runtime.simulate_memory_shortage(false)
+    expect send("ann", "sample\n") == ann_table
   })
 }
 

@@ -28,6 +28,7 @@ pub table Refusal               | advice: Str {
   no_results                    | "ask about one of the last 8 rounds that have ended, as in results N or explain round=N"
   not_subscribed                | "write: explain NAME or sample NAME, for a student who subscribed in that round"
   still_hidden                  | "someone else's sample is hidden until its round ends, so wait or give an earlier round=N"
+  no_memory                     | "the broker has no memory to spare for a table, so ask again later"
   bad_times                     | "times is a whole number from 1 to 10000"
   too_many_times(most: Int)     | "for a round with that many households, times is at most"
 }

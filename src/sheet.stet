@@ -52,13 +52,13 @@ pub proof fn rows_match_the_results(sheet: Sheet, round: Round, comparison: Comp
   }
 }
 
+pub fn Sheet.page_count(self) -> Size { @households.page_count() }
+
 // Passes the table to `write` a piece at a time.
 pub fn Sheet.send(self, write: fn(Str) fails listener.EndReason) {
   size = compute(() => @size())
   write(wording.table_heading(@round, @subscriber, size))
-  for page in 0..@households.page_count() {
-    write(compute(() => wording.row_lines(@rows_of(page))))
-  }
+  for page in 0..@page_count() { write(compute(() => wording.row_lines(@rows_of(page)))) }
 
   write("done sample\n")
 }
@@ -70,7 +70,7 @@ fn compute<T: Copy + Owned>(work: pure fn() -> T) -> T {
 
 fn Sheet.size(self) -> Size {
   var size = 0
-  for page in 0..@households.page_count() {
+  for page in 0..@page_count() {
     size += @subscriber.subscription.sample_size(page_size * page, @households.page(page))
   }
 
@@ -78,7 +78,7 @@ fn Sheet.size(self) -> Size {
 }
 
 fn Sheet.rows_of(self, page: Size) -> List<Record> {
-  require page < @households.page_count()
+  require page < @page_count()
 
   @subscriber.subscription.sample(page_size * page, @households.page(page))
 }

@@ -7,14 +7,16 @@ import server/auth
 import server/auth_throttle
 import server/config
 import server/listener
+import ./allowance { Allowance }
 import ./classroom { Client, Cursor, Delivery, FellBehind, Shared }
-import ./commands { Job }
+import ./commands
 import ./household { max_households }
 import ./name { Name }
 import ./protocol { max_line_size }
 import ./refusal { Refusal }
 import ./roster { Roster }
 import ./round { max_subscribers }
+import ./sheet { Sheet }
 import ./study { Study }
 import ./wording
 
@@ -231,7 +233,7 @@ fn serve(edit connection: listener.Connection, client: Client, welcome: Str) {
         reply = work_out(edit connection, client, edit cursor, study)
         send(edit connection, client, reply)
       }
-      some(:sheet(sheet)) => sheet.send(piece => send(edit connection, client, piece))
+      some(:sheet(sheet, _)) => sheet.send(piece => send(edit connection, client, piece))
       none => {}
     }
   }
@@ -324,16 +326,22 @@ fn take_buffered_line(edit connection: listener.Connection) -> Text? {
   line
 }
 
-// Adds the line's reply to `replies`, or returns the job that it has to be worked out from.
-fn answer(client: Client, line: Str, edit replies: Text) -> Job? {
+type Pending = study(Study) | sheet(Sheet, Allowance)
+
+// Adds the line's reply to `replies`, or returns what it has to be worked out from.
+fn answer(client: Client, line: Str, edit replies: Text) -> Pending? {
   if line.is_blank() { return none }
   reply = commands.run(client, protocol.parse_command(line)) catch refusal {
     :ready(refusal.line())
   }
 
-  match reply {
+  match take reply {
     :ready(text) => replies.add(text)
-    :pending(job) => return job
+    :pending(:study(study)) => return :study(study)
+    :pending(:sheet(sheet)) => match allowance.request(sheet.round, sheet.page_count()) {
+      some(granted) => return :sheet(sheet, granted)
+      none => replies.add(Refusal.no_memory.line())
+    }
   }
 
   none

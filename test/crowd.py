@@ -1,7 +1,7 @@
 """A full class that asks for large tables at once, for the scripts in test/ and slow/."""
 import selectors, socket, time, zlib
 
-from broker import TOKEN, connect, hold_round, read_round, running
+from broker import TOKEN, ask, connect, hold_round, read_round, running
 from model import model_sample, model_table
 
 METHOD, STUDENTS = "systematic 2", 500
@@ -120,4 +120,7 @@ def check_many_rounds(memory):
 
         for _, reader in begun:
             assert reader.read(len(rows)) == rows
+
+        # Now that they have finished, there's room again.
+        assert ask(teacher, "sample s30")[1:] == rows.splitlines()
     return refused

@@ -6,4 +6,5 @@ A scene has no memory limit, so this needs the built broker.
 from crowd import check_ended_round, check_many_rounds
 
 check_ended_round("512M")
-assert check_many_rounds("320M") < 30
+for memory in "224M", "320M":
+    assert check_many_rounds(memory) < 30

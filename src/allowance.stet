@@ -1,0 +1,59 @@
+// Decides whether there's memory for one more table. Tables of one round share its pages, but a
+// slow reader keeps them in memory after the classroom has let the round go.
+import runtime
+import server/config
+import ./classroom { kept_rounds }
+import ./pages { page_size }
+
+// Enough for a page of households with the longest names, or for its rows.
+const page_bytes = 80 * page_size
+
+const own_pages = 2       // a table's copy of the last page, and the rows that are on their way
+const working_copies = 3  // of a round, which it takes to publish and end one
+const kept_copies = 2     // of each round that has ended
+
+data Need { round: Int, pages: Size }
+type InProgress { needs: List<Need> = [] }
+
+shared port Tables = InProgress { add, remove }
+default Tables = InProgress {}
+
+// How many tables are on their way, and how many pages they hold of each of their rounds.
+data Load { tables: Size, rounds: List<Size> }
+
+fn InProgress.add(edit self, need: Need) -> Load {
+  @needs.push(need)
+  var rounds = Map<Int, Size>()
+  for each in @needs {
+    rounds[each.round] = max(rounds.get(each.round) else 0, each.pages)
+  }
+
+  Load { tables: @needs.size, rounds: rounds.values() }
+}
+
+fn InProgress.remove(edit self, need: Need) {
+  if @needs.find(need) is some(at) { @needs.swap_remove(at) }
+}
+
+// The teacher has to be able to go on holding rounds like these, for as long as the readers stall.
+fn Load.fits(self) -> Bool {
+  largest = @rounds.max() else return true
+  pages = @rounds.sum() + own_pages * @tables + working_copies * largest
+  if not config.has_memory_for_growth(pages * page_bytes) { return false }
+
+  // The classroom may have yet to fill up. One round is let off, or a broker that's too small for a
+  // full classroom could never give a table. Stet begins to stop tasks just above 70% of the limit.
+  limit = runtime.read(:memory_limit) else return true
+  @rounds.size == 1
+    or (pages + kept_rounds * kept_copies * largest) * page_bytes <= limit / 100 * 70
+}
+
+// A table is counted until this is dropped, however its connection ends.
+pub unique type Allowance { need: Need } cleanup Tables.remove(need)
+
+pub fn request(round: Int, pages: Size) -> Allowance? {
+  need = Need { round, pages }
+  load = Tables.add(need)
+  allowance = Allowance { need }
+  if load.fits() { allowance } else { none }
+}
