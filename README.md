@@ -165,7 +165,7 @@ Two gaps apply to all of the rules below.
 It's only tested that the chance is the rate that the student gave, that the highest rate is the one that the teacher gave, that households are picked that often, and that the draws are the ones described above.
 
 **The hidden average** (src/privacy.stet)
-- No reply to a command or to `join`, and no refusal, depends on the open round's households, beyond how many there are. For `explain` and `repeat`, that's proved of all that the reply is worked out from.
+- No reply to a command or to `join`, and no refusal, depends on the open round's households, beyond how many there are. For `explain`, `repeat` and `sample`, that's proved of all that the reply is worked out from. It leaves out `no_memory`, which goes by the broker's free memory.
 - The one exception is a table of the open round. Its rows are the asker's own records, and they're the same whatever the incomes outside her sample are.
 - Until the round ends, a client is handed the same records whatever the incomes outside its own sample are, and is handed none of that round's results.
 
@@ -188,13 +188,13 @@ It's only tested that each figure and each method's name is printed in its right
 
 It's only tested that `explain` picks the right name, and that `sizes`, `bias`, `p5`, `p95`, the counts of neighborhoods, a tie between two bands, and the chart's counts and bars are right. So is that each line is worked out from the right values, is printed in its place and reaches only the asker, in one piece.
 
-**`sample`** (src/commands.stet, src/sheet.stet, src/classroom.stet)
+**`sample`** (src/commands.stet, src/sheet.stet, src/pages.stet)
 - It changes nothing, and is about the round that was asked for.
-- It's accepted for any subscriber of the last eight rounds. In the open round, it's accepted once there's a household, if the asker has that subscriber's method and seed. Otherwise it's refused.
-- A table is written from one subscriber's whole sample, in order and with the same weights. It's her sample as it was when the request was accepted, whatever the class does afterward.
+- Memory permitting, it's accepted for any subscriber of the last eight rounds. In the open round, it's accepted once there's a household, if the asker has that subscriber's method and seed. Otherwise it's refused.
+- A table is written from one subscriber's whole sample, in order and with the same weights, and its `size` is that sample's. It's her sample as it was when the request was accepted, whatever the class does afterward.
 - If the round had all of its households by then, that sample gives the size and the estimate that she has in the results.
 
-It's only tested that `sample` picks the right subscriber, whether or not a name is given, and which refusal it gives. It's also only tested that each household is printed as its row, and that the table is then sent, in one piece and to the asker alone.
+It's only tested that `sample` picks the right subscriber, whether or not a name is given, which refusal it gives, and when an accepted request gets `no_memory` instead. It's also only tested that each household is printed as its row, and that the table is then sent, in one piece and to the asker alone.
 
 **Delivery** (src/classroom.stet, src/talk.stet)
 - Each batch that a connection is handed carries on from the one before, with no gap or repeat, whatever the class does in between. A connection always asks from where it left off.
@@ -213,6 +213,12 @@ It's only tested that the two come out as the same lines, that a waiting connect
 - A subscription is accepted with the method and seed that were asked for, unless its method gives every household a chance of 100%, it's above the highest rate, the student's sample has begun, or the class is full. Then it's refused.
 
 It's only tested that each limit has the right size, which refusal comes first, that the roster and the tokens are the ones in the settings, and that a right code or token is let in.
+
+**A town that's cut short** (src/classroom.stet, src/commands.stet, src/talk.stet)
+- Once a break has been noted in a round that has households, the round can't end until a teacher's `end` has been answered with `cut_short` and the round's count. That `end` leaves the round as it was, and uses the warning up.
+- No command leaves a warning, and nor does a student's connection. A teacher's is only let off if the listener says that she closed it.
+
+It's only tested that a break is then noted, and that the listener tells a reset from an orderly close (test/cut_short.py).
 
 **Two time limits** (src/talk.stet, src/main.stet)
 - Before a client is sent any record, the broker asks the system for keepalive within a minute of silence, and for a user timeout of at most 90 seconds.

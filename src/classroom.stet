@@ -55,6 +55,10 @@ pub type Classroom {
     @ended.has(number) == (max(1, @open.number - kept_rounds) <= number < @open.number)
   }
 
+  claim every number: Int {
+    if @ended.get(number) is some(ended) { ended.round.number == number }
+  }
+
   // No change, now or added later, takes back what a client may already have been sent.
   claim every method { @continues(old self) }
 
@@ -72,6 +76,8 @@ pub type Classroom {
   claim every method {
     if old @owes_warning { @open.number == old @open.number }
   }
+
+  claim every method except [take_warning] { @owes_warning or not old @owes_warning }
 
   // Every round has the highest rate that the broker started with.
   claim every method { @open.max_rate == old @open.max_rate }

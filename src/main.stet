@@ -40,7 +40,7 @@ claim before talk.handle_connection(students: given) {
 }
 
 // A table's households are only read to pick out its rows.
-claim never uses pages.Snapshot.page except [sheet.Sheet.size, sheet.Sheet.rows_of]
+claim never uses pages.Snapshot.page except [sheet.Sheet.size, sheet.Sheet.piece]
 
 // The classroom is only reached in the ways that privacy.stet covers.
 claim never uses Shared except [

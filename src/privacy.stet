@@ -16,13 +16,15 @@ fn outcome<T, E>(f: fn() -> T fails E) -> Outcome<T, E> {
   :replied(f() catch failure { return :refused(failure) })
 }
 
-// Whether the two are the same, apart from a table's rows, which `tables_hide_incomes` covers.
-spec fn are_alike(one: Outcome<Reply, Refusal>, other: Outcome<Reply, Refusal>) -> Bool {
+// Whether the two are the same, apart from the rows of a table of the open round, which
+// `tables_hide_incomes` covers.
+spec fn are_alike(one: Outcome<Reply, Refusal>, other: Outcome<Reply, Refusal>, open: Int) -> Bool {
   :replied(:pending(:sheet(sheet))) = one else return identical(one, other)
   other is :replied(:pending(:sheet(other_sheet)))
     and sheet.round == other_sheet.round
     and sheet.subscriber == other_sheet.subscriber
     and sheet.population().size == other_sheet.population().size
+    and (sheet.round == open or sheet.population() == other_sheet.population())
 }
 
 // No command's reply depends on any household of the open round, but only on how many there are.
@@ -43,7 +45,7 @@ pub fn replies_hide_households(
   reply = outcome(() => commands.apply(edit one, edit tx, client, command, seed))
   other_reply = outcome(() => commands.apply(edit other, edit tx, client, other_command, seed))
   proof_only(
-    are_alike(reply, other_reply)
+    are_alike(reply, other_reply, one.open.number)
       and (one.differs_only_in_households(other) or (client is :teacher and command is :end))
   )
 }

@@ -121,7 +121,7 @@ pub fn Round.subscribe(edit self, student: Name, subscription: Subscription) {
   claim if fails { identical(self, old self) }
 
   // A sample that has begun is never redrawn, and no method takes everyone at 100%.
-  claim if (old @subscriptions).has(student) and not @households.is_empty() { fails }
+  claim if (old @subscriptions).has(student) and @population.size > 0 { fails }
   claim if succeeds {
     identical(@subscriptions.get(student), some(subscription))
       and not subscription.method.is_census()

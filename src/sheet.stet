@@ -6,7 +6,7 @@ import ./comparison { Comparison, Subscriber }
 import ./household { Household, max_households }
 import ./pages { Snapshot, page_size }
 import ./round { Round }
-import ./sampling { Record }
+import ./sampling { Record, pieces_join_up }
 import ./wording
 
 // The households may be the open round's, so all that leaves this module is the subscriber's rows.
@@ -34,6 +34,10 @@ pub spec fn Sheet.is_from(self, round: Round) -> Bool {
 
 pub spec fn Sheet.rows(self) -> [Record] { @subscriber.subscription.selected(0, @population()) }
 
+spec fn Sheet.rows_before(self, page: Int) -> [Record] {
+  @subscriber.subscription.selected(0, @population()[..min(page_size * page, @population().size)])
+}
+
 // The rows are the subscriber's whole sample as it was.
 pub proof fn rows_are_the_sample(sheet: Sheet, round: Round) {
   require sheet.is_from(round)
@@ -56,11 +60,36 @@ pub fn Sheet.page_count(self) -> Size { @households.page_count() }
 
 // Passes the table to `write` a piece at a time.
 pub fn Sheet.send(self, write: fn(Str) fails listener.EndReason) {
-  size = compute(() => @size())
-  write(wording.table_heading(@round, @subscriber, size))
-  for page in 0..@page_count() { write(compute(() => wording.row_lines(@rows_of(page)))) }
+  claim before wording.table_heading(round, subscriber, size) {
+    round == @round and subscriber == @subscriber and size == @rows().size
+  }
+
+  // Each page is taken once and in order, and the table only ends after the last row.
+  claim before Sheet.piece(_, page) { page == Sheet.piece.calls.size }
+  claim if succeeds { @rows_before(Sheet.piece.calls.size) == @rows() }
+
+  write(wording.table_heading(@round, @subscriber, compute(() => @size())))
+  for page in 0..@page_count() {
+    invariant Sheet.piece.calls.size == page
+
+    write(@piece(page))
+  }
 
   write("done sample\n")
+}
+
+fn Sheet.piece(self, page: Size) -> Text {
+  require page < @page_count()
+
+  // Its rows carry on from those of the pages before it, with no gap or repeat.
+  claim before wording.row_lines(rows) { @rows_before(page) + rows == @rows_before(page + 1) }
+
+  proof pages_join_up(self, page)
+  compute(
+    () => wording.row_lines(
+      @subscriber.subscription.sample(page_size * page, @households.page(page))
+    )
+  )
 }
 
 // Lets the class carry on. Only a shutdown cancels it, and no goodbye may go inside a table.
@@ -69,16 +98,26 @@ fn compute<T: Copy + Owned>(work: pure fn() -> T) -> T {
 }
 
 fn Sheet.size(self) -> Size {
+  claim result == @rows().size
+
   var size = 0
   for page in 0..@page_count() {
+    invariant size == @rows_before(page).size
+
+    proof pages_join_up(self, page)
     size += @subscriber.subscription.sample_size(page_size * page, @households.page(page))
   }
 
   size
 }
 
-fn Sheet.rows_of(self, page: Size) -> List<Record> {
-  require page < @page_count()
+proof fn pages_join_up(sheet: Sheet, page: Size) {
+  require page < sheet.page_count()
 
-  @subscriber.subscription.sample(page_size * page, @households.page(page))
+  spec subscription = sheet.subscriber.subscription
+  claim sheet.rows_before(page)
+      + subscription.selected(page_size * page, sheet.households.page(page))
+    == sheet.rows_before(page + 1)
+
+  pieces_join_up(subscription, sheet.population()[..page_size * page], sheet.households.page(page))
 }

@@ -125,6 +125,9 @@ fn sign_in(
 }
 
 fn serve_teacher(edit connection: listener.Connection) {
+  // Only her own orderly close isn't a break.
+  claim before BreakAlarm.cancel_cleanup(_) { serve failed listener.EndReason(:closed) }
+
   alarm = BreakAlarm {}
   serve(edit connection, :teacher, "ok teaching\n") catch listener.EndReason(:closed) {
     alarm.cancel_cleanup()
