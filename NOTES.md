@@ -48,7 +48,7 @@ None.
 - A token with a space in it, or of over 250 bytes, could never sign in, so it stops the start with exit code 2.
 - Names of students and neighborhoods are 1 to 32 of a-z, 0-9, `-` and `_`. Capitals are read as lower case.
 - An income is a whole number from 0 to 1,000,000,000, a rate is from 0.01% to 100%, a step is from 2 to 10,000, and a line is at most 256 bytes, not counting its ending.
-- Households are gathered for 20 ms before they're sent, so one that's typed by hand arrives within a tenth of a second. A student's next line, her closing her sending side, an `end` or a shutdown brings them at once.
+- Households are gathered for 40 ms before they're sent, so one that's typed by hand arrives within a tenth of a second. A student's next line, her closing her sending side, an `end` or a shutdown brings them at once.
 - A subscription can be replaced until the round's first household, and not after.
 - A subscriber who disconnects stays in the comparison. Joining again during the round sends the sample again from its start. `end` sends the results only to those who are connected, and the others can ask for them.
 - Two students with the same method and seed get the same sample, and so does one student in two rounds with the same population.

@@ -21,7 +21,7 @@ pub const news = tasks.Notify.new()
 
 // Waking a full class costs as much as publishing many households, so it's woken just once for all
 // that come within this time. That has to leave most of a tenth of a second for sending them.
-const gathering_time = 20ms
+const gathering_time = 40ms
 const household_added = tasks.Notify.new()
 
 // Runs beside the connections, so the class is woken whatever becomes of the teacher's.
