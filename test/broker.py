@@ -18,7 +18,7 @@ def running(*options, under=(), **settings):
                               stdout=subprocess.PIPE)
     try:
         assert server.stdout.readline().startswith(b"listening on ")
-        yield
+        yield server
         server.terminate()
         assert server.wait(10) == 0
     finally:

@@ -1,5 +1,5 @@
 """Times a full round that a teacher publishes at some pace, for the scripts in test/ and slow/."""
-import multiprocessing, random, selectors, time, zlib
+import multiprocessing, os, random, selectors, time, zlib
 
 from broker import TOKEN, connect, read_round, running
 
@@ -23,10 +23,20 @@ def listen(connections, results):
     results.send(checksums)
 
 
-def hold_round(methods, lines_at_a_time):
+def wall_time(_server):
+    return time.monotonic()
+
+
+def processor_time(server):
+    """What the broker has used so far, on Linux."""
+    with open(f"/proc/{server.pid}/stat") as stat:
+        return sum(map(int, stat.read().split()[13:15])) / os.sysconf("SC_CLK_TCK")
+
+
+def hold_round(methods, lines_at_a_time, clock):
     """Each student has a method, or None if she only joins. The teacher reads the replies to some
     lines before she sends more. Returns the seconds that it took, and each student's checksum."""
-    with running():
+    with running() as server:
         students = [connect(f"join s{i}", *([f"subscribe {method} seed={i}"] if method else []))
                     for i, method in enumerate(methods)]
         checksums, results = multiprocessing.Pipe()
@@ -35,7 +45,7 @@ def hold_round(methods, lines_at_a_time):
         ).start()
 
         teacher, replies = connect(f"teach {TOKEN}")
-        started = time.monotonic()
+        started = clock(server)
         for start in range(0, len(LINES), lines_at_a_time):
             lines = LINES[start:start + lines_at_a_time]
             teacher.sendall(b"".join(lines))
@@ -44,15 +54,15 @@ def hold_round(methods, lines_at_a_time):
         teacher.sendall(b"end\n")
         read_round(replies)
         assert checksums.poll(120), "a student never got her results"
-        return time.monotonic() - started, checksums.recv()
+        return clock(server) - started, checksums.recv()
 
 
-def check_pace(methods, lines_at_a_time):
+def check_pace(methods, lines_at_a_time, clock):
     """Waiting takes at most twice as long as sending at once, plus the time with no students, and
     each student is sent the same lines."""
-    alone, _ = hold_round([], lines_at_a_time)
-    waiting, checksums = hold_round(methods, lines_at_a_time)
-    at_once, expected = hold_round(methods, len(LINES))
+    alone, _ = hold_round([], lines_at_a_time, clock)
+    waiting, checksums = hold_round(methods, lines_at_a_time, clock)
+    at_once, expected = hold_round(methods, len(LINES), clock)
     print(f"{methods[0]}, {lines_at_a_time} at a time: {waiting:.1f} s, against {at_once:.1f} s "
           f"at once and {alone:.1f} s with no students", flush=True)
     assert checksums == expected
