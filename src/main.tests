@@ -19,8 +19,10 @@ fn with_settings(settings: [Str], scenario: fn()) {
   scenarios.run(main, settings: [teachers, "--listen", "127.0.0.1:8090"] + settings, scenario)
 }
 
-// Most tests allow any rate, since taking a whole group makes a sample easy to foresee.
-fn with_server(scenario: fn()) { with_settings(["--max-rate", "100%"], scenario) }
+fn with_defaults(scenario: fn()) { with_settings([], scenario) }
+
+// Many tests allow any rate, since taking a whole group makes a sample easy to foresee.
+fn with_any_rate(scenario: fn()) { with_settings(["--max-rate", "100%"], scenario) }
 
 // Runs the broker with these settings, and returns what it printed, or none if it's listening. A
 // broker that stops has to exit with 2.
@@ -36,7 +38,8 @@ fn launch(settings: [Str]) -> Text? {
   broker.stderr()
 }
 
-fn without_server(scenario: fn()) {
+// The scenario starts the broker itself, with `launch`.
+fn before_launch(scenario: fn()) {
   scenarios.run(main, autostart: false, settings: ["TEACHERS=rivera:{token}"], scenario)
 }
 
@@ -76,7 +79,7 @@ fn households_in(text: Str) -> List<Text> {
 }
 
 test "a name belongs to one connection, until that ends" {
-  with_server(() => {
+  with_any_rate(() => {
     expect send("first", "join Ann\r\n").starts_with("ok joined name=ann")
     expect send("second", "join ann\n").starts_with("error name_taken:")
 
@@ -87,7 +90,7 @@ test "a name belongs to one connection, until that ends" {
 }
 
 test "of students who ask for one name at once, one gets it" {
-  with_server(() => {
+  with_any_rate(() => {
     replies = simulate(only: [], () => tasks.map_index(3, i => send("client-{i}", "join ann\n")))
     expect replies.count(reply => reply.starts_with("ok joined")) == 1
     expect replies.count(reply => reply.starts_with("error name_taken:")) == 2
@@ -95,7 +98,7 @@ test "of students who ask for one name at once, one gets it" {
 }
 
 test "a bad first line closes the connection, but a later typo doesn't" {
-  with_server(() => {
+  with_any_rate(() => {
     reply = write_bytes("stranger", "EHLO there\njoin ann\n", 1s)
     expect reply.bytes() == Refusal.sign_in.line()
     expect reply.is_closed()
@@ -108,7 +111,7 @@ test "a bad first line closes the connection, but a later typo doesn't" {
 }
 
 test "a line that is too long ends the connection" {
-  with_server(() => {
+  with_any_rate(() => {
     reply = write_bytes("ann", "join {"a".repeat(300)}\n", 1s)
     expect reply.bytes() == "bye a line is at most 256 bytes\n"
 
@@ -121,7 +124,7 @@ test "a line that is too long ends the connection" {
 test "a line may have 256 bytes but not 257, whether it comes alone or in a burst" {
   before = each("", "status\n")
   ending = each("\n", "\r\n")
-  with_server(() => {
+  with_any_rate(() => {
     teach("teacher")
     longest = "publish elm low 1".pad_start(256)
     expect send("teacher", "{before}{longest}{ending}").ends_with("ok published number=1\n")
@@ -134,7 +137,7 @@ test "a line may have 256 bytes but not 257, whether it comes alone or in a burs
 }
 
 test "a silent student keeps the connection, and doesn't hold up a shutdown" {
-  with_server(() => {
+  with_any_rate(() => {
     _ = send("ann", "join ann\n")
     wait(1h, jumps: 10)
     since = checkpoint()
@@ -146,7 +149,7 @@ test "a silent student keeps the connection, and doesn't hold up a shutdown" {
 }
 
 test "only a teacher can publish" {
-  with_server(() => {
+  with_any_rate(() => {
     reply = write_bytes("guesser", "teach letmein\npublish elm low 1\n", 1s)
     expect reply.bytes() == Refusal.bad_token.line()
     expect reply.is_closed()
@@ -161,7 +164,7 @@ test "only a teacher can publish" {
 
 test "a token that couldn't sign in stops the start, and isn't shown" {
   unusable = each("correct horse battery", "horse".pad_end(251, 'e'))
-  without_server(() => {
+  before_launch(() => {
     expect launch(["TEACHERS=rivera:{unusable}"]) is some(message)
       and message.contains("TEACHERS")
       and not message.contains("horse")
@@ -171,7 +174,7 @@ test "a token that couldn't sign in stops the start, and isn't shown" {
 test "a token of 250 bytes signs in" {
   longest = "t".repeat(250)
   ending = each("\n", "\r\n")
-  without_server(() => {
+  before_launch(() => {
     expect launch(["TEACHERS=rivera:{longest}"]) is none
     expect send("teacher", "teach {longest}{ending}") == "ok teaching\n"
   })
@@ -203,7 +206,7 @@ fn expect_sign_ins_if_started(tokens: [Text], is_json: Bool) {
     tokens.map(text => "teacher:{text}").join(",")
   }
 
-  without_server(() => {
+  before_launch(() => {
     if launch(["TEACHERS={listed}"]) is not none { return }
     for i, text in tokens {
       expect send("teacher{i}", "teach {text}\n") == "ok teaching\n"
@@ -221,7 +224,7 @@ test "a second teacher can sign in too, whichever size near a line's her token h
 }
 
 test "a student on the teacher's own network can't run through the short tokens" {
-  with_server(() => {
+  with_any_rate(() => {
     guesses = tasks.map_index(100, i => send("guess{i}", "teach {i}\n"))
     expect guesses.count(reply => reply == Refusal.bad_token.line()) == 30
     expect guesses.count(reply => reply == Refusal.try_later.line()) == 70
@@ -238,7 +241,7 @@ test "a student on the teacher's own network can't run through the short tokens"
 }
 
 test "signing in with the right token uses up no tries" {
-  with_server(() => {
+  with_any_rate(() => {
     replies = tasks.map_index(100, i => send("okafor{i}", "teach {short_token}\n"))
     expect replies.all(reply => reply == "ok teaching\n")
   })
@@ -285,7 +288,7 @@ test "a code may make the first line look like HTTP, and real HTTP is still turn
 }
 
 test "without a roster, a code isn't expected" {
-  with_server(() => {
+  with_any_rate(() => {
     join("ann")
     expect_turned_away("join {each("bob", "ann", "ann=1")} p2Xd", :sign_in)
     expect_turned_away("join ann=1", :bad_name)
@@ -331,7 +334,7 @@ test "a bad roster stops the start, and no code is shown" {
     "k7Qm",
     "k7Qm!:ann",
   )
-  without_server(() => {
+  before_launch(() => {
     expect launch(["STUDENTS={listed}"]) is some(message)
       and message.contains("STUDENTS")
       and ["k7", "p2Xd", token].all(code => not message.contains(code))
@@ -339,7 +342,7 @@ test "a bad roster stops the start, and no code is shown" {
 }
 
 test "a round outlasts its teacher's connection, and a bad household isn't counted" {
-  with_server(() => {
+  with_any_rate(() => {
     teach("before")
     expect send("before", "publish elm low 1\n\npublish elm low -1\npublish elm low 2")
       == "ok published number=1\n" + Refusal.bad_income.line()
@@ -352,7 +355,7 @@ test "a round outlasts its teacher's connection, and a bad household isn't count
 }
 
 test "a student can change a subscription until the first household" {
-  with_server(() => {
+  with_any_rate(() => {
     teach("teacher")
     join("ann")
     expect send("teacher", "subscribe random 5%\n") == Refusal.student_only.line()
@@ -373,7 +376,7 @@ fn try_method(student: Str, method: Str) -> Text {
 }
 
 test "the highest rate is 50% unless the teacher gives one, in every round" {
-  with_settings([], () => {
+  with_defaults(() => {
     teach("teacher")
     join("ann")
     for _ in 0..2 {
@@ -412,7 +415,7 @@ test "a step's chance isn't rounded, and a rate that's too high leaves the subsc
 }
 
 test "a highest rate of 100% allows a whole group, but not a census" {
-  with_settings(["--max-rate", "100%"], () => {
+  with_any_rate(() => {
     subscribe("ann", "stratified low=5% middle=10% high=100%")
     expect try_method("ann", "random 100%") == "census"
   })
@@ -420,13 +423,13 @@ test "a highest rate of 100% allows a whole group, but not a census" {
 
 test "a highest rate that isn't a rate stops the start" {
   rate = each("0%", "50", "0.5", "100.01%", "33.333%", "-5%", "%", "''")
-  without_server(() => {
+  before_launch(() => {
     expect launch(["--max-rate", rate]) is some(message) and message.contains("--max-rate")
   })
 }
 
 test "a selected household is sent at once, with its weight, and only to its subscriber" {
-  with_server(() => {
+  with_any_rate(() => {
     teach("teacher")
     join("idle")
     subscribe("ann", "stratified low=0.01% middle=0.01% high=100% seed=1")
@@ -439,7 +442,7 @@ test "a selected household is sent at once, with its weight, and only to its sub
 }
 
 test "a neighborhood sample has whole neighborhoods" {
-  with_server(() => {
+  with_any_rate(() => {
     teach("teacher")
     subscribe("ann", "cluster 40% seed=3")
     publish(1, 60)
@@ -454,7 +457,7 @@ test "a seed gives the same sample alone, in a crowd, late, or after a reconnect
   method =
     each("random 30%", "systematic 10", "cluster 50%", "stratified low=10% middle=20% high=50%")
   var alone = List<Text>()
-  with_server(() => {
+  with_any_rate(() => {
     teach("teacher")
     subscribe("ann", "{method} seed=5")
     publish(1, 600)
@@ -462,7 +465,7 @@ test "a seed gives the same sample alone, in a crowd, late, or after a reconnect
   })
 
   expect alone.size >= 60
-  with_server(() => {
+  with_any_rate(() => {
     teach("teacher")
     subscribe("bob", "{method} seed=6")
     subscribe("cat", "{method} seed=5")
@@ -479,7 +482,7 @@ test "a seed gives the same sample alone, in a crowd, late, or after a reconnect
 }
 
 test "the broker picks a fresh seed for each student, and the seed it names repeats the sample" {
-  with_server(() => {
+  with_any_rate(() => {
     teach("teacher")
     publish(1, 100)
     ann = send("ann", "join ann\nsubscribe random 50%\n")
@@ -492,7 +495,7 @@ test "the broker picks a fresh seed for each student, and the seed it names repe
 }
 
 test "a student who stops reading holds nobody up, and misses nothing" {
-  with_server(() => {
+  with_any_rate(() => {
     teach("teacher")
     subscribe("slow", "systematic 2 seed=1")
     subscribe("quick", "systematic 2 seed=1")
@@ -508,7 +511,7 @@ test "a student who stops reading holds nobody up, and misses nothing" {
 }
 
 test "the true average is hidden until the teacher ends the round, and then everyone is told" {
-  with_server(() => {
+  with_any_rate(() => {
     teach("teacher")
     join("idle")
     subscribe("ann", "systematic 2 seed=2")
@@ -539,14 +542,11 @@ test "the true average is hidden until the teacher ends the round, and then ever
 }
 
 test "a student who was away at the end can ask for the results, and only she is sent them" {
-  with_settings([], () => {
+  with_defaults(() => {
     teach("teacher")
     subscribe("ann", "systematic 2 seed=1")
     close("ann")
-    for household in ["elm low 10", "elm low 20", "oak middle 60", "oak high 110"] {
-      _ = send("teacher", "publish {household}\n")
-    }
-
+    _ = send("teacher", small_town)
     expect send("teacher", "results\nresults 1\n") == Refusal.no_results.line().repeat(2)
 
     results = """
@@ -568,7 +568,7 @@ fn results_of_one_household(round: Int) -> Text {
 }
 
 test "the last eight rounds have results, and nothing else does" {
-  with_server(() => {
+  with_any_rate(() => {
     teach("teacher")
     for round in 1..=9 {
       results = results_of_one_household(round)
@@ -593,7 +593,7 @@ test "the last eight rounds have results, and nothing else does" {
 }
 
 test "results that are asked for while a sample arrives come whole, and leave it whole" {
-  with_server(() => {
+  with_any_rate(() => {
     teach("teacher")
     _ = send("teacher", "publish elm low 1\nend\n")
     subscribe("ann", "systematic 2 seed=1")
@@ -611,8 +611,10 @@ test "results that are asked for while a sample arrives come whole, and leave it
   })
 }
 
-const small_town =
-  "publish elm low 10\npublish elm low 20\npublish oak middle 60\npublish oak high 110\n"
+// The small town's true average is 50.00. `systematic 2 seed=1` takes the second of each street.
+const elm_street = "publish elm low 10\npublish elm low 20\n"
+const oak_street = "publish oak middle 60\npublish oak high 110\n"
+const small_town = elm_street + oak_street
 
 fn end_round_of(town: Str) {
   expect send("teacher", town + "end\n").contains("\nok ended round=")
@@ -649,16 +651,15 @@ fn cut_short_at(households: Int) -> Text {
 }
 
 test "after her connection is reset, the teacher is warned, and can publish the rest" {
-  with_settings([], () => {
+  with_defaults(() => {
     subscribe("ann", "systematic 2 seed=1")
-    send_and_reset("teach {token}\npublish elm low 10\npublish elm low 20\n")
+    send_and_reset("teach {token}\n{elm_street}")
     teach("teacher")
     expect send("teacher", "end\n") == cut_short_at(2)
     expect receive("ann") == "household number=2 neighborhood=elm group=low income=20 weight=2\n"
     expect send("ann", "results\n") == Refusal.no_results.line()
 
-    expect send("teacher", "publish oak middle 60\npublish oak high 110\n")
-      == "ok published number=3\nok published number=4\n"
+    expect send("teacher", oak_street) == "ok published number=3\nok published number=4\n"
     results = send("teacher", "end\n")
     expect results.starts_with(
       "ok ended round=1\nresults round=1 households=4 true_average=50.00\n"
@@ -691,7 +692,7 @@ fn visit(lines: Str, ending: Ending) {
 }
 
 fn check_warnings(events: [Event]) {
-  with_server(() => {
+  with_any_rate(() => {
     teach("teacher")
     join("ann")
     var households = 0, is_owed_a_warning = false
@@ -739,7 +740,7 @@ test "the warning is right after any two ways for a connection to end" {
 
 test "a teacher whom the broker gives up on has broken her connection too" {
   has_fallen_behind = each(false, true)
-  with_server(() => {
+  with_any_rate(() => {
     teach("stuck")
     teach("teacher")
     _ = send("teacher", "publish elm low 1\nend\n".repeat(1500) + small_town)
@@ -755,7 +756,7 @@ test "a teacher whom the broker gives up on has broken her connection too" {
 }
 
 test "of teachers who end a round at once after two breaks, just one is warned" {
-  with_server(() => {
+  with_any_rate(() => {
     send_and_reset("teach {token}\n{small_town}")
     send_and_reset("teach {token}\n")
     for i in 0..3 { teach("teacher{i}") }
@@ -774,7 +775,7 @@ type Afterward = nothing_more | teacher_hangs_up | ann_stops_sending | shutdown
 
 // The teacher waits for each reply and then pauses. Ann takes every household, and notes its time.
 fn check_pace(pauses: [PauseMs], afterward: Afterward) {
-  with_server(() => {
+  with_any_rate(() => {
     ann = dial("join ann\nsubscribe stratified low=100% middle=1% high=1%\n")
     teacher = dial("teach {token}\n")
     _ = read_lines(ann, 2) + read_lines(teacher, 1)
@@ -825,7 +826,7 @@ test "neither a steady stream nor whatever follows it holds a household back" {
 }
 
 test "a household that comes straight after another is sent, though nothing follows it" {
-  with_settings([], () => {
+  with_defaults(() => {
     subscribe("ann", "systematic 2 seed=1")
     teacher = dial("teach {token}\npublish elm low 10\n")
     _ = read_lines(teacher, 2)
@@ -848,13 +849,7 @@ const ann_explained = """
   """
 
 test "anyone can have a subscriber's sample explained, and nobody else is sent it" {
-  with_settings([], () => {
-    teach("teacher")
-    subscribe("ann", "systematic 2 seed=1")
-    subscribe("bob", "random 0.01% seed=1")
-    end_round_of(small_town)
-    _ = receive("ann") + receive("bob")
-
+  after_small_round(() => {
     for (who, words) in [("ann", ""), ("bob", " ANN"), ("teacher", " ann round=1")] {
       expect send(who, "explain{words}\n") == ann_explained
       expect receive("ann") + receive("bob") + receive("teacher") == ""
@@ -880,7 +875,7 @@ test "anyone can have a subscriber's sample explained, and nobody else is sent i
 }
 
 test "explain is about any of the last eight rounds, and keeps its place among the replies" {
-  with_settings([], () => {
+  with_defaults(() => {
     teach("teacher")
     subscribe("ann", "systematic 2 seed=1")
     _ = send("teacher", small_town)
@@ -905,7 +900,7 @@ test "explain is about any of the last eight rounds, and keeps its place among t
 
 // Ends a round of each town, with no subscribers, and then Ann joins.
 fn after_rounds(towns: [Str], scenario: fn()) {
-  with_settings([], () => {
+  with_defaults(() => {
     teach("teacher")
     for town in towns { end_round_of(town) }
     join("ann")
@@ -1012,7 +1007,7 @@ test "an error of 2.5% goes away from zero, and a true average of 0 has no chart
 }
 
 test "a repeat's own words are checked first, and then that its round has ended" {
-  with_settings([], () => {
+  with_defaults(() => {
     teach("teacher")
     subscribe("ann", "systematic 2 seed=1")
     _ = send("teacher", small_town) + receive("ann")
@@ -1087,7 +1082,7 @@ fn table_of(words: Str, rows: Str) -> Text {
 
 // Ann and Bob have subscribed to a round of the small town, and read all that it sent them.
 fn after_small_round(scenario: fn()) {
-  with_settings([], () => {
+  with_defaults(() => {
     teach("teacher")
     subscribe("ann", "systematic 2 seed=1")
     subscribe("bob", "random 0.01% seed=1")
@@ -1153,7 +1148,7 @@ test "the last eight rounds have tables, which keep their place among the replie
 }
 
 test "in the open round, a table has the households so far, and doesn't disturb their lines" {
-  with_settings([], () => {
+  with_defaults(() => {
     teach("teacher")
     subscribe("ann", "systematic 2 seed=1")
     expect send("ann", "sample\nsample round=1\n") == Refusal.no_results.line().repeat(2)
@@ -1166,7 +1161,7 @@ test "in the open round, a table has the households so far, and doesn't disturb 
       == "household number=2 neighborhood=elm group=low income=20 weight=2\n"
         + table_of("round=1 student=ann systematic 2 seed=1 size=1", "2,elm,low,20,2\n")
 
-    _ = send("teacher", "publish oak middle 60\npublish oak high 110\n")
+    _ = send("teacher", oak_street)
     expect send("ann", "sample\n")
       == "household number=4 neighborhood=oak group=high income=110 weight=2\n" + ann_table
 
@@ -1191,7 +1186,7 @@ test "a table is of the latest round that has a household" {
 }
 
 test "until its round ends, a table is only for those whose own sample it is" {
-  with_settings([], () => {
+  with_defaults(() => {
     teach("teacher")
     join("idle")
     subscribe("ann", "systematic 2 seed=1")
@@ -1223,9 +1218,9 @@ test "tables that race with a round come whole, and leave each asker's sample wh
     for student in askers[2..] { join(student) }
     for student in askers { expect try_method(student, "systematic 2 seed=1") == "ok" }
     subscribe("quiet", "systematic 2 seed=1")
-    _ = send("teacher", "publish elm low 10\npublish elm low 20\n")
+    _ = send("teacher", elm_street)
     lines = askers.map(student => (copy student, "sample ann round=2\nsample ann round=1\n"))
-      + [("teacher", "publish oak middle 60\npublish oak high 110\nend\n")]
+      + [("teacher", oak_street + "end\n")]
     replies = simulate(only: [], () => tasks.map(lines, ((who, text)) => send(who, text)))
 
     news = receive("quiet")
@@ -1243,7 +1238,7 @@ test "tables that race with a round come whole, and leave each asker's sample wh
 // student who hasn't subscribed, and to the teacher. Each tries every command along the way.
 fn sent_before_the_end(method: Str, income_of: fn(Int) -> Int) -> Text {
   var sent = ""
-  with_server(() => {
+  with_any_rate(() => {
     sent.add(send("teacher", "teach {token}\nend\n"))
     sent.add(send("ann", "join ann\nsubscribe {method} seed=5\n"))
     subscribe("bob", "random 99% seed=6")
@@ -1288,7 +1283,7 @@ test "until the end, nothing that Ann is sent depends on the incomes outside her
 }
 
 test "the next round starts with no households and no subscriptions" {
-  with_server(() => {
+  with_any_rate(() => {
     teach("teacher")
     subscribe("ann", "random 50% seed=1")
     publish(1, 20)
@@ -1305,7 +1300,7 @@ test "the next round starts with no households and no subscriptions" {
 
 test "a slow student gets the results of 8 rounds, and beyond that is cut off" {
   rounds = each(8, 9)
-  with_server(() => {
+  with_any_rate(() => {
     teach("teacher")
     subscribe("slow", "systematic 2 seed=1")
     publish(1, 4000)
@@ -1325,7 +1320,7 @@ test "a slow student gets the results of 8 rounds, and beyond that is cut off" {
 }
 
 test "a student who is reading keeps up with a burst of rounds" {
-  with_server(() => {
+  with_any_rate(() => {
     teach("teacher")
     join("ann")
     _ = send("teacher", "publish elm low 1\nend\n".repeat(50))
@@ -1334,7 +1329,7 @@ test "a student who is reading keeps up with a burst of rounds" {
 }
 
 test "a subscription that races with the end is wholly in one round or the next" {
-  with_server(() => {
+  with_any_rate(() => {
     teach("teacher")
     teach("assistant")
     join("ann")
@@ -1365,7 +1360,7 @@ test "a subscription that races with the end is wholly in one round or the next"
 
 test "a client that hasn't signed in after a minute is disconnected, silent or not" {
   (first, later) = each(("", ""), ("join ", ""), ("join ", "a"), ("", "a"))
-  with_server(() => {
+  with_any_rate(() => {
     start = checkpoint().at
     var reply = write_bytes("stranger", first, 5s)
     while reply.bytes().is_empty() and checkpoint().at - start < 180_000 {
@@ -1379,7 +1374,7 @@ test "a client that hasn't signed in after a minute is disconnected, silent or n
 }
 
 test "a client that signs in just in time can then take as long as it likes over a line" {
-  with_server(() => {
+  with_any_rate(() => {
     _ = send("ann", "join a")
     wait(57s)
     expect send("ann", "nn\nsta") == "ok joined name=ann\n"
@@ -1389,7 +1384,7 @@ test "a client that signs in just in time can then take as long as it likes over
 }
 
 test "a student who can't be written to for a minute is disconnected, and can start again" {
-  with_server(() => {
+  with_any_rate(() => {
     teach("teacher")
     subscribe("stuck", "systematic 2 seed=1")
     _ = send("teacher", "publish elm low 1\n".repeat(4000))
@@ -1408,7 +1403,7 @@ test "a student who can't be written to for a minute is disconnected, and can st
 
 test "a teacher who can't be written to for a minute is disconnected" {
   (pause, is_dropped) = each((55s, false), (62s, true))
-  with_server(() => {
+  with_any_rate(() => {
     teach("stuck")
     teach("teacher")
     _ = send("teacher", "publish elm low 1\nend\n".repeat(1500))
@@ -1643,7 +1638,7 @@ fn Lesson.act(edit self, action: Action) {
 }
 
 fn check_lesson(actions: [Action]) {
-  with_server(() => {
+  with_any_rate(() => {
     teach("teacher")
     var lesson = Lesson {}
     for action in actions { lesson.act(action) }
