@@ -1,28 +1,30 @@
 // These tests run the real main on a simulated network and clock, so a wait takes no time and a
 // race can be repeated.
 import json
-import net
 import runtime
 import shlex
 import tasks
 import server/scenarios { checkpoint, close, send_sigterm, wait, write_bytes, write_bytes_until }
 import ./refusal { Refusal }
+import ./scenes/helpers { after_small_round, dial, elm_street, end_round_of, households_in, join }
+import ./scenes/helpers { oak_street, publish, read_lines, receive, send, small_town, subscribe }
+import ./scenes/helpers { table_of, teach, try_method }
 
 with scenarios
 
-const token = "0123456789abcdef0123456789abcdef"
+pub const token = "0123456789abcdef0123456789abcdef"
 
-const short_token = "4821"
+pub const short_token = "4821"
 
-fn with_settings(settings: [Str], scenario: fn()) {
+pub fn with_settings(settings: [Str], scenario: fn()) {
   teachers = "TEACHERS=rivera:{token},okafor:{short_token}"
   scenarios.run(main, settings: [teachers, "--listen", "127.0.0.1:8090"] + settings, scenario)
 }
 
-fn with_defaults(scenario: fn()) { with_settings([], scenario) }
+pub fn with_defaults(scenario: fn()) { with_settings([], scenario) }
 
 // Many tests allow any rate, since taking a whole group makes a sample easy to foresee.
-fn with_any_rate(scenario: fn()) { with_settings(["--max-rate", "100%"], scenario) }
+pub fn with_any_rate(scenario: fn()) { with_settings(["--max-rate", "100%"], scenario) }
 
 // Runs the broker with these settings, and returns what it printed, or none if it's listening. A
 // broker that stops has to exit with 2.
@@ -41,41 +43,6 @@ fn launch(settings: [Str]) -> Text? {
 // The scenario starts the broker itself, with `launch`.
 fn before_launch(scenario: fn()) {
   scenarios.run(main, autostart: false, settings: ["TEACHERS=rivera:{token}"], scenario)
-}
-
-// Sends text on the named connection, which stays open, and returns what arrives within a second.
-fn send(connection: Str, text: Str) -> Text {
-  write_bytes(connection, text, 1s).bytes().utf8_lossy()
-}
-
-fn receive(connection: Str) -> Text { send(connection, "") }
-
-fn teach(connection: Str) {
-  expect send(connection, "teach {token}\n") == "ok teaching\n"
-}
-
-fn join(student: Str) {
-  expect send(student, "join {student}\n") == "ok joined name={student}\n"
-}
-
-fn subscribe(student: Str, method: Str) {
-  join(student)
-  expect send(student, "subscribe {method}\n").starts_with("ok subscribed")
-}
-
-// Publishes households whose neighborhood, group and income all follow from their number.
-fn publish(first: Int, last: Int) {
-  groups = ["low", "middle", "high"]
-  for start in first..=last by 500 {
-    end = min(start + 499, last)
-    var lines = ""
-    for n in start..=end { lines.add("publish n{n % 10} {groups[n % 3]} {100 * n}\n") }
-    expect send("teacher", lines).ends_with("ok published number={end}\n")
-  }
-}
-
-fn households_in(text: Str) -> List<Text> {
-  text.lines().filter(line => line.starts_with("household ")).map(line => copy line)
 }
 
 test "a name belongs to one connection, until that ends" {
@@ -369,12 +336,6 @@ test "a student can change a subscription until the first household" {
   })
 }
 
-// Returns "ok", or the code of the refusal.
-fn try_method(student: Str, method: Str) -> Text {
-  reply = send(student, "subscribe {method}\n")
-  if reply.starts_with("ok subscribed ") { "ok" } else { reply.trim_prefix("error ").cut(':').0 }
-}
-
 test "the highest rate is 50% unless the teacher gives one, in every round" {
   with_defaults(() => {
     teach("teacher")
@@ -609,31 +570,6 @@ test "results that are asked for while a sample arrives come whole, and leave it
     expect replies[0].count(answer) == 2
     expect replies[0].replace(answer, "") == receive("bob")
   })
-}
-
-// The small town's true average is 50.00. `systematic 2 seed=1` takes the second of each street.
-const elm_street = "publish elm low 10\npublish elm low 20\n"
-const oak_street = "publish oak middle 60\npublish oak high 110\n"
-const small_town = elm_street + oak_street
-
-fn end_round_of(town: Str) {
-  expect send("teacher", town + "end\n").contains("\nok ended round=")
-}
-
-// A scene's named connections can only be closed in order, so a test that resets one dials its own.
-fn dial(lines: Str) -> net.Conn {
-  :ok(socket) = Net.connect("127.0.0.1", 8090) else panic("the broker is listening")
-  expect Net.write(socket, lines) is :sent
-  socket
-}
-
-fn read_lines(socket: net.Conn, count: Size) -> Text {
-  var bytes = List<u8>()
-  while bytes.count(byte => byte == '\n') < count {
-    expect Net.read(socket, edit bytes, 4096) is :ok(_)
-  }
-
-  bytes.utf8_lossy()
 }
 
 // Sends the lines and reads a reply to each. Then it resets the connection, and waits a second.
@@ -1075,22 +1011,6 @@ const ann_table = """
   done sample
 
   """
-
-fn table_of(words: Str, rows: Str) -> Text {
-  "ok sample {words}\nnumber,neighborhood,group,income,weight\n{rows}done sample\n"
-}
-
-// Ann and Bob have subscribed to a round of the small town, and read all that it sent them.
-fn after_small_round(scenario: fn()) {
-  with_defaults(() => {
-    teach("teacher")
-    subscribe("ann", "systematic 2 seed=1")
-    subscribe("bob", "random 0.01% seed=1")
-    end_round_of(small_town)
-    _ = receive("ann") + receive("bob")
-    scenario()
-  })
-}
 
 test "anyone can get an ended round's sample as a table, and nobody else is sent it" {
   after_small_round(() => {
