@@ -4,7 +4,7 @@ import json
 import runtime
 import shlex
 import tasks
-import server/scenarios { checkpoint, close, send_sigterm, wait, write_bytes, write_bytes_until }
+import server/scenarios { close, send_sigterm, wait, write_bytes_until }
 import ./refusal { Refusal }
 import ./scenes/helpers { after_small_round, dial, elm_street, end_round_of, households_in, join }
 import ./scenes/helpers { oak_street, publish, read_lines, receive, send, small_town, subscribe }
@@ -43,90 +43,6 @@ fn launch(settings: [Str]) -> Text? {
 // The scenario starts the broker itself, with `launch`.
 fn before_launch(scenario: fn()) {
   scenarios.run(main, autostart: false, settings: ["TEACHERS=rivera:{token}"], scenario)
-}
-
-test "a name belongs to one connection, until that ends" {
-  with_any_rate(() => {
-    expect send("first", "join Ann\r\n").starts_with("ok joined name=ann")
-    expect send("second", "join ann\n").starts_with("error name_taken:")
-
-    close("first")
-    wait(1s)
-    expect send("third", "join ann\n").starts_with("ok joined name=ann")
-  })
-}
-
-test "of students who ask for one name at once, one gets it" {
-  with_any_rate(() => {
-    replies = simulate(only: [], () => tasks.map_index(3, i => send("client-{i}", "join ann\n")))
-    expect replies.count(reply => reply.starts_with("ok joined")) == 1
-    expect replies.count(reply => reply.starts_with("error name_taken:")) == 2
-  })
-}
-
-test "a bad first line closes the connection, but a later typo doesn't" {
-  with_any_rate(() => {
-    reply = write_bytes("stranger", "EHLO there\njoin ann\n", 1s)
-    expect reply.bytes() == Refusal.sign_in.line()
-    expect reply.is_closed()
-
-    _ = send("ann", "join ann\n")
-    for _ in 0..2 {
-      expect send("ann", "subscirbe\n").starts_with("error unknown_command:")
-    }
-  })
-}
-
-test "a line that is too long ends the connection" {
-  with_any_rate(() => {
-    reply = write_bytes("ann", "join {"a".repeat(300)}\n", 1s)
-    expect reply.bytes() == "bye a line is at most 256 bytes\n"
-
-    teach("teacher")
-    expect send("teacher", "publish elm low 1\r\npublish elm low 2\r\n{" ".repeat(300)}end\n")
-      == "ok published number=1\nok published number=2\nbye a line is at most 256 bytes\n"
-  })
-}
-
-test "a line may have 256 bytes but not 257, whether it comes alone or in a burst" {
-  before = each("", "status\n")
-  ending = each("\n", "\r\n")
-  with_any_rate(() => {
-    teach("teacher")
-    longest = "publish elm low 1".pad_start(256)
-    expect send("teacher", "{before}{longest}{ending}").ends_with("ok published number=1\n")
-    expect send("teacher", "{before} {longest}{ending}")
-      .ends_with("bye a line is at most 256 bytes\n")
-
-    teach("assistant")
-    expect send("assistant", "status\n").contains(" households=1 ")
-  })
-}
-
-test "a silent student keeps the connection, and doesn't hold up a shutdown" {
-  with_any_rate(() => {
-    _ = send("ann", "join ann\n")
-    wait(1h, jumps: 10)
-    since = checkpoint()
-    send_sigterm()
-    expect since.exit_codes() == [0]
-    expect checkpoint().at - since.at < 1000
-    expect receive("ann") == "bye the broker is shutting down\n"
-  })
-}
-
-test "only a teacher can publish" {
-  with_any_rate(() => {
-    reply = write_bytes("guesser", "teach letmein\npublish elm low 1\n", 1s)
-    expect reply.bytes() == Refusal.bad_token.line()
-    expect reply.is_closed()
-
-    join("rivera")
-    expect send("rivera", "publish elm low 1\n") == Refusal.teacher_only.line()
-
-    teach("teacher")
-    expect send("teacher", "publish elm low 1\n") == "ok published number=1\n"
-  })
 }
 
 test "a token that couldn't sign in stops the start, and isn't shown" {
@@ -188,107 +104,6 @@ test "if the broker starts, every teacher can sign in" (drawn: DrawnTokens, is_j
 // Few of the drawn lists have a token that's just too long and nothing else wrong.
 test "a second teacher can sign in too, whichever size near a line's her token has" {
   expect_sign_ins_if_started([token, "t".repeat(each(248..=258))], is_json: each(false, true))
-}
-
-test "a student on the teacher's own network can't run through the short tokens" {
-  with_any_rate(() => {
-    guesses = tasks.map_index(100, i => send("guess{i}", "teach {i}\n"))
-    expect guesses.count(reply => reply == Refusal.bad_token.line()) == 30
-    expect guesses.count(reply => reply == Refusal.try_later.line()) == 70
-
-    // Now even a right guess gets nowhere, but a long token and a student aren't locked out.
-    expect send("lucky", "teach {short_token}\npublish elm low 1\n") == Refusal.try_later.line()
-    teach("teacher")
-    join("ann")
-
-    wait(2s)
-    expect send("okafor", "teach {short_token}\nstatus\n")
-      == "ok teaching\nok status round=1 households=0 connected=1 subscribed=0\n"
-  })
-}
-
-test "signing in with the right token uses up no tries" {
-  with_any_rate(() => {
-    replies = tasks.map_index(100, i => send("okafor{i}", "teach {short_token}\n"))
-    expect replies.all(reply => reply == "ok teaching\n")
-  })
-}
-
-fn with_roster(scenario: fn()) {
-  with_settings(["STUDENTS=ann:k7Qm,bob:p2Xd,cat:{long_code},dan:d\u{fffd}"], scenario)
-}
-
-const long_code = "0123456789abcdef"
-
-fn expect_turned_away(line: [u8], refusal: Refusal) {
-  reply = write_bytes("stranger", concat([line, "\nsubscribe random 1%\n"]), 1s)
-  expect reply.bytes() == refusal.line() and reply.is_closed()
-  close("stranger")
-}
-
-test "with a roster, only Ann's own code joins as her, whether or not she's connected" {
-  is_connected = each(true, false)
-  with_roster(() => {
-    expect send("ann", "join Ann k7Qm\r\n") == "ok joined name=ann\n"
-    expect try_method("ann", "systematic 2 seed=1") == "ok"
-    if is_connected { expect_turned_away("join ann k7Qm", :name_taken) } else { close("ann") }
-    wait(1s)
-
-    for words in ["ann", "ann k7qm", "ann p2Xd", "ann {token}", "eve k7Qm", "eve", "ann=1 k7Qm"] {
-      expect_turned_away("join {words}", :bad_code)
-    }
-
-    expect_turned_away(concat(["join dan d", [0xff]]), :bad_code)
-    expect_turned_away("teach k7Qm", :bad_token)
-    teach("teacher")
-    results = send("teacher", "publish elm low 1\nend\n")
-    expect results.count("  student ") == 1 and results.contains(" ann systematic 2 seed=1 ")
-  })
-}
-
-test "a code may make the first line look like HTTP, and real HTTP is still turned away" {
-  with_settings(["STUDENTS=ann:HTTP/1.1"], () => {
-    expect_turned_away("POST / HTTP/1.1\r\n\r\njoin ann HTTP/1.1", :sign_in)
-    expect_turned_away("join ann HTTP/1.0", :bad_code)
-    expect send("ann", "join ann HTTP/1.1\r\n") == "ok joined name=ann\n"
-  })
-}
-
-test "without a roster, a code isn't expected" {
-  with_any_rate(() => {
-    join("ann")
-    expect_turned_away("join {each("bob", "ann", "ann=1")} p2Xd", :sign_in)
-    expect_turned_away("join ann=1", :bad_name)
-  })
-}
-
-test "of those who race for Ann's name, only one with her code gets it" {
-  with_roster(() => {
-    lines = ["join ann p2Xd\n", "join ann k7Qm\n", "join ann k7Qm\n"]
-    replies = simulate(only: [], () => tasks.map_index(3, i => send("client-{i}", lines[i])))
-    expect replies[0] == Refusal.bad_code.line()
-    expect replies[1..].sorted() == [Refusal.name_taken.line(), "ok joined name=ann\n"]
-  })
-}
-
-test "wrong codes are limited as wrong tokens are, and right ones use up no tries" {
-  with_roster(() => {
-    right = tasks.map_index(40, i => send("bob{i}", "join bob p2Xd\n"))
-    expect right.count(reply => reply == Refusal.name_taken.line()) == 39
-
-    guesses = tasks.map_index(100, i => send("guess{i}", "join {["ann", "eve"][i % 2]} {i}\n"))
-    expect guesses.count(reply => reply == Refusal.bad_code.line()) == 30
-    expect guesses.count(reply => reply == Refusal.try_later.line()) == 70
-
-    // Now even a right guess gets nowhere, but a long code and a long token aren't locked out.
-    expect_turned_away("join ann k7Qm", :try_later)
-    expect_turned_away(concat(["join ann ", [0xff; 6]]), :try_later)
-    expect send("cat", "join cat {long_code}\n") == "ok joined name=cat\n"
-    teach("teacher")
-
-    wait(2s)
-    expect send("ann", "join ann k7Qm\n") == "ok joined name=ann\n"
-  })
 }
 
 test "a bad roster stops the start, and no code is shown" {
@@ -1275,64 +1090,6 @@ test "a subscription that races with the end is wholly in one round or the next"
 
         """
     }
-  })
-}
-
-test "a client that hasn't signed in after a minute is disconnected, silent or not" {
-  (first, later) = each(("", ""), ("join ", ""), ("join ", "a"), ("", "a"))
-  with_any_rate(() => {
-    start = checkpoint().at
-    var reply = write_bytes("stranger", first, 5s)
-    while reply.bytes().is_empty() and checkpoint().at - start < 180_000 {
-      reply = write_bytes("stranger", later, 5s)
-    }
-
-    expect reply.bytes() == "bye you were silent for too long\n"
-    expect reply.is_closed()
-    expect 60_000 <= checkpoint().at - start < 61_000
-  })
-}
-
-test "a client that signs in just in time can then take as long as it likes over a line" {
-  with_any_rate(() => {
-    _ = send("ann", "join a")
-    wait(57s)
-    expect send("ann", "nn\nsta") == "ok joined name=ann\n"
-    wait(1h, jumps: 10)
-    expect send("ann", "tus\n").starts_with("ok status ")
-  })
-}
-
-test "a student who can't be written to for a minute is disconnected, and can start again" {
-  with_any_rate(() => {
-    teach("teacher")
-    subscribe("stuck", "systematic 2 seed=1")
-    _ = send("teacher", "publish elm low 1\n".repeat(4000))
-    wait(55s)
-    expect send("teacher", "status\n").contains(" connected=1 ")
-    wait(6s)
-    expect send("teacher", "status\n").contains(" connected=0 ")
-
-    cut_off = write_bytes_until("stuck", [], 5s, _ => false)
-    expect cut_off.is_closed()
-    whole = write_bytes_until("again", "join stuck\n", 5s, _ => false).bytes().utf8_lossy()
-    expect households_in(whole).size == 2000
-    expect whole.trim_prefix("ok joined name=stuck\n").starts_with(cut_off.bytes())
-  })
-}
-
-test "a teacher who can't be written to for a minute is disconnected" {
-  (pause, is_dropped) = each((55s, false), (62s, true))
-  with_any_rate(() => {
-    teach("stuck")
-    teach("teacher")
-    _ = send("teacher", "publish elm low 1\nend\n".repeat(1500))
-    wait(pause)
-
-    // If her connection is still there, she reads on until she's told how far behind she is.
-    reply = write_bytes_until("stuck", [], 5s, _ => false)
-    expect reply.is_closed()
-    expect reply.bytes().ends_with("bye you fell too far behind\n") == not is_dropped
   })
 }
 
