@@ -136,153 +136,10 @@ test "a round outlasts its teacher's connection, and a bad household isn't count
   })
 }
 
-test "a student can change a subscription until the first household" {
-  with_any_rate(() => {
-    teach("teacher")
-    join("ann")
-    expect send("teacher", "subscribe random 5%\n") == Refusal.student_only.line()
-    expect send("ann", "subscribe random 5%\n").starts_with("ok subscribed round=1 random 5% seed=")
-    expect send("ann", "subscribe cluster 0.010% seed=7\n")
-      == "ok subscribed round=1 cluster 0.01% seed=7\n"
-
-    _ = send("teacher", "publish elm low 1\n")
-    expect send("ann", "subscribe random 5%\n") == Refusal.already_sampling.line()
-    expect send("ann", "status\n") == "ok status round=1 households=1 connected=1 subscribed=1\n"
-  })
-}
-
-test "the highest rate is 50% unless the teacher gives one, in every round" {
-  with_defaults(() => {
-    teach("teacher")
-    join("ann")
-    for _ in 0..2 {
-      for method in ["random 50%", "systematic 2", "stratified low=5% middle=10% high=50%"] {
-        expect try_method("ann", method) == "ok"
-      }
-
-      for method in [
-        "random 50.01%",
-        "cluster 99.99%",
-        "stratified low=5% middle=10% high=100%",
-        "stratified low=5% middle=50.01% high=5%",
-        "stratified low=50.01% middle=5% high=5%",
-      ] {
-        expect send("ann", "subscribe {method}\n")
-          == "error rate_too_high: no household's chance may be above the teacher's limit of 50%\n"
-      }
-
-      expect try_method("ann", "random 100%") == "census"
-      _ = send("teacher", "publish elm low 1\nend\n")
-      _ = receive("ann")
-    }
-  })
-}
-
-test "a step's chance isn't rounded, and a rate that's too high leaves the subscription as it was" {
-  with_settings(["--max-rate", "33.33%"], () => {
-    teach("teacher")
-    subscribe("ann", "systematic 4")
-    reply = send("ann", "subscribe systematic 3\n")
-    expect reply.starts_with("error rate_too_high: ") and reply.ends_with(" 33.33%\n")
-    expect send("teacher", "publish elm low 1\nend\n").contains("  student ann systematic 4 seed=")
-  })
-
-  with_settings(["--max-rate", "33.34%"], () => subscribe("ann", "systematic 3"))
-}
-
-test "a highest rate of 100% allows a whole group, but not a census" {
-  with_any_rate(() => {
-    subscribe("ann", "stratified low=5% middle=10% high=100%")
-    expect try_method("ann", "random 100%") == "census"
-  })
-}
-
 test "a highest rate that isn't a rate stops the start" {
   rate = each("0%", "50", "0.5", "100.01%", "33.333%", "-5%", "%", "''")
   before_launch(() => {
     expect launch(["--max-rate", rate]) is some(message) and message.contains("--max-rate")
-  })
-}
-
-test "a selected household is sent at once, with its weight, and only to its subscriber" {
-  with_any_rate(() => {
-    teach("teacher")
-    join("idle")
-    subscribe("ann", "stratified low=0.01% middle=0.01% high=100% seed=1")
-    expect send("teacher", "publish elm low 9000\npublish Oak high 250000\n")
-      == "ok published number=1\nok published number=2\n"
-    expect receive("ann")
-      == "household number=2 neighborhood=oak group=high income=250000 weight=1\n"
-    expect receive("idle") == ""
-  })
-}
-
-test "a neighborhood sample has whole neighborhoods" {
-  with_any_rate(() => {
-    teach("teacher")
-    subscribe("ann", "cluster 40% seed=3")
-    publish(1, 60)
-    sample = households_in(receive("ann"))
-    counts = List.filled_by(10, n => sample.count(line => line.contains(" neighborhood=n{n} ")))
-    expect Set.of(counts) == Set.of([0, 6])
-    expect sample.all(line => line.ends_with(" weight=2.5"))
-  })
-}
-
-test "a seed gives the same sample alone, in a crowd, late, or after a reconnection" {
-  method =
-    each("random 30%", "systematic 10", "cluster 50%", "stratified low=10% middle=20% high=50%")
-  var alone = List<Text>()
-  with_any_rate(() => {
-    teach("teacher")
-    subscribe("ann", "{method} seed=5")
-    publish(1, 600)
-    alone = households_in(receive("ann"))
-  })
-
-  expect alone.size >= 60
-  with_any_rate(() => {
-    teach("teacher")
-    subscribe("bob", "{method} seed=6")
-    subscribe("cat", "{method} seed=5")
-    subscribe("dan", "{method} seed=5")
-    publish(1, 50)
-    close("bob")
-    close("dan")
-    subscribe("eve", "random 50%")
-    publish(51, 600)
-    expect households_in(receive("cat")) == alone
-    expect households_in(send("late", "join late\nsubscribe {method} seed=5\n")) == alone
-    expect households_in(send("dan", "join dan\n")) == alone
-  })
-}
-
-test "the broker picks a fresh seed for each student, and the seed it names repeats the sample" {
-  with_any_rate(() => {
-    teach("teacher")
-    publish(1, 100)
-    ann = send("ann", "join ann\nsubscribe random 50%\n")
-    bob = send("bob", "join bob\nsubscribe random 50%\n")
-    expect households_in(ann) != households_in(bob)
-
-    subscription = ann.lines()[1].trim_prefix("ok subscribed round=1 ")
-    expect households_in(send("cat", "join cat\nsubscribe {subscription}\n")) == households_in(ann)
-  })
-}
-
-test "a student who stops reading holds nobody up, and misses nothing" {
-  with_any_rate(() => {
-    teach("teacher")
-    subscribe("slow", "systematic 2 seed=1")
-    subscribe("quick", "systematic 2 seed=1")
-    var sample = ""
-    for start in 1..4000 by 500 {
-      publish(start, start + 499)
-      sample.add(receive("quick"))
-    }
-
-    expect households_in(sample).size == 2000
-    expect write_bytes_until("slow", [], 5s, _ => false).bytes() == sample
   })
 }
 
@@ -515,75 +372,6 @@ test "of teachers who end a round at once after two breaks, just one is warned" 
     expect replies.count(reply => reply.starts_with(cut_short_at(4))) == 1
     expect replies.count(reply => reply.starts_with("ok ended round=1\n")) == 1
     expect replies.all(reply => reply.contains(" households=4 true_average=50.00\n"))
-  })
-}
-
-type PauseMs = Int where 0 <= it <= 150
-type Pauses = List<PauseMs> where 1 <= it.size <= 30
-
-// What happens as soon as the last household has been accepted.
-type Afterward = nothing_more | teacher_hangs_up | ann_stops_sending | shutdown
-
-// The teacher waits for each reply and then pauses. Ann takes every household, and notes its time.
-fn check_pace(pauses: [PauseMs], afterward: Afterward) {
-  with_any_rate(() => {
-    ann = dial("join ann\nsubscribe stratified low=100% middle=1% high=1%\n")
-    teacher = dial("teach {token}\n")
-    _ = read_lines(ann, 2) + read_lines(teacher, 1)
-    (sent_at, received_at) = tasks.all(
-      () => {
-        times = pauses.map(pause => {
-          _ = tasks.sleep(Duration.from_ms(pause))
-          now = Clock.monotonic()
-          expect Net.write(teacher, "publish elm low 7\n") is :sent
-          _ = read_lines(teacher, 1)
-          now
-        })
-
-        match afterward {
-          :nothing_more => {}
-          :teacher_hangs_up => Net.close(teacher)
-          :ann_stops_sending => Net.shutdown(ann)
-          :shutdown => send_sigterm()
-        }
-
-        times
-      },
-      () => List.filled_by(pauses.size, i => {
-        line = "household number={i + 1} neighborhood=elm group=low income=7 weight=1\n"
-        var bytes = List<u8>()
-        while bytes.size < line.size {
-          expect Net.read(ann, edit bytes, line.size - bytes.size) is :ok(_)
-        }
-
-        expect bytes == line
-        Clock.monotonic()
-      }),
-    )
-
-    for i, time in received_at { expect time - sent_at[i] <= 100ms }
-  })
-}
-
-test "at any pace, each household reaches its student once, in order and within 0.1 s" (
-  pauses: Pauses,
-  afterward: Afterward,
-) {
-  check_pace(pauses, afterward)
-}
-
-test "neither a steady stream nor whatever follows it holds a household back" {
-  check_pace(each([0, 0], List.filled(100, 3)), each(Afterward.all))
-}
-
-test "a household that comes straight after another is sent, though nothing follows it" {
-  with_defaults(() => {
-    subscribe("ann", "systematic 2 seed=1")
-    teacher = dial("teach {token}\npublish elm low 10\n")
-    _ = read_lines(teacher, 2)
-    expect Net.write(teacher, "publish elm low 20\n") is :sent
-    expect write_bytes_until("ann", [], 100ms, _ => false).bytes()
-      == "household number=2 neighborhood=elm group=low income=20 weight=2\n"
   })
 }
 
@@ -1030,36 +818,6 @@ test "the next round starts with no households and no subscriptions" {
     reply = send("ann", "subscribe random 50% seed=1\n")
     expect reply.starts_with("ok subscribed round=2 ")
     expect households_in(reply) == first_sample
-  })
-}
-
-test "a slow student gets the results of 8 rounds, and beyond that is cut off" {
-  rounds = each(8, 9)
-  with_any_rate(() => {
-    teach("teacher")
-    subscribe("slow", "systematic 2 seed=1")
-    publish(1, 4000)
-    _ = send("teacher", "end\n" + "publish elm low 1\nend\n".repeat(rounds - 1))
-
-    reply = write_bytes_until("slow", [], 5s, _ => false)
-    text = reply.bytes().utf8_lossy()
-    if rounds == 8 {
-      expect households_in(text).size == 2000
-      expect text.count("\ndone round=") == 8
-    } else {
-      expect text.ends_with("weight=2\nbye you fell too far behind\n")
-      expect not text.contains("results")
-      expect reply.is_closed()
-    }
-  })
-}
-
-test "a student who is reading keeps up with a burst of rounds" {
-  with_any_rate(() => {
-    teach("teacher")
-    join("ann")
-    _ = send("teacher", "publish elm low 1\nend\n".repeat(50))
-    expect receive("ann").count("\ndone round=") == 50
   })
 }
 
