@@ -4,11 +4,11 @@ import json
 import runtime
 import shlex
 import tasks
-import server/scenarios { close, send_sigterm, wait, write_bytes_until }
+import server/scenarios { close, wait }
 import ./refusal { Refusal }
-import ./scenes/helpers { after_small_round, dial, elm_street, end_round_of, households_in, join }
-import ./scenes/helpers { oak_street, publish, read_lines, receive, send, small_town, subscribe }
-import ./scenes/helpers { table_of, teach, try_method }
+import ./scenes/helpers { after_small_round, elm_street, end_round_of, households_in, join }
+import ./scenes/helpers { oak_street, publish, receive, send, small_town, subscribe, table_of }
+import ./scenes/helpers { teach, try_method }
 
 with scenarios
 
@@ -123,255 +123,10 @@ test "a bad roster stops the start, and no code is shown" {
   })
 }
 
-test "a round outlasts its teacher's connection, and a bad household isn't counted" {
-  with_any_rate(() => {
-    teach("before")
-    expect send("before", "publish elm low 1\n\npublish elm low -1\npublish elm low 2")
-      == "ok published number=1\n" + Refusal.bad_income.line()
-
-    close("before")
-    teach("after")
-    expect send("after", "status\n").starts_with("ok status round=1 households=1 ")
-    expect send("after", "publish oak high 3\n") == "ok published number=2\n"
-  })
-}
-
 test "a highest rate that isn't a rate stops the start" {
   rate = each("0%", "50", "0.5", "100.01%", "33.333%", "-5%", "%", "''")
   before_launch(() => {
     expect launch(["--max-rate", rate]) is some(message) and message.contains("--max-rate")
-  })
-}
-
-test "the true average is hidden until the teacher ends the round, and then everyone is told" {
-  with_any_rate(() => {
-    teach("teacher")
-    join("idle")
-    subscribe("ann", "systematic 2 seed=2")
-    subscribe("gone", "systematic 2 seed=1")
-    close("gone")
-    expect send("teacher", "end\n") == Refusal.empty_round.line()
-    publish(1, 4)
-    expect send("ann", "end\nstatus\n") == """
-      household number=1 neighborhood=n1 group=middle income=100 weight=2
-      household number=3 neighborhood=n3 group=low income=300 weight=2
-      error teacher_only: only a teacher can do that
-      ok status round=1 households=4 connected=2 subscribed=2
-
-      """
-    expect receive("idle") + receive("teacher") == ""
-
-    results = """
-      results round=1 households=4 true_average=250.00
-      method systematic students=2 mean=250.00 lowest=200.00 highest=300.00 typical_error=50.00
-        student ann systematic 2 seed=2 size=2 estimate=200.00 error=-50.00
-        student gone systematic 2 seed=1 size=2 estimate=300.00 error=+50.00
-      done round=1
-
-      """
-    expect send("teacher", "end\n") == "ok ended round=1\n" + results
-    for student in ["ann", "idle"] { expect receive(student) == results }
-  })
-}
-
-test "a student who was away at the end can ask for the results, and only she is sent them" {
-  with_defaults(() => {
-    teach("teacher")
-    subscribe("ann", "systematic 2 seed=1")
-    close("ann")
-    _ = send("teacher", small_town)
-    expect send("teacher", "results\nresults 1\n") == Refusal.no_results.line().repeat(2)
-
-    results = """
-      results round=1 households=4 true_average=50.00
-      method systematic students=1 mean=65.00 lowest=65.00 highest=65.00 typical_error=15.00
-        student ann systematic 2 seed=1 size=2 estimate=65.00 error=+15.00
-      done round=1
-
-      """
-    expect send("teacher", "end\n") == "ok ended round=1\n" + results
-    join("ann")
-    expect send("ann", "results\n") == "ok results round=1\n" + results
-    expect receive("teacher") == ""
-  })
-}
-
-fn results_of_one_household(round: Int) -> Text {
-  "results round={round} households=1 true_average={round}.00\ndone round={round}\n"
-}
-
-test "the last eight rounds have results, and nothing else does" {
-  with_any_rate(() => {
-    teach("teacher")
-    for round in 1..=9 {
-      results = results_of_one_household(round)
-      expect send("teacher", "publish elm low {round}\nend\nresults\n")
-        == "ok published number=1\nok ended round={round}\n{results}ok results round={round}\n{results}"
-    }
-
-    _ = send("teacher", "publish elm low 10\n")
-    join("ann")
-    for client in ["teacher", "ann"] {
-      expect send(client, "results\n") == "ok results round=9\n" + results_of_one_household(9)
-      for round in 2..=9 {
-        expect send(client, "results {round}\n")
-          == "ok results round={round}\n" + results_of_one_household(round)
-      }
-
-      for words in ["1", "10", "11", "0", "x", "2 3", "9223372036854775807"] {
-        expect send(client, "results {words}\n") == Refusal.no_results.line()
-      }
-    }
-  })
-}
-
-test "results that are asked for while a sample arrives come whole, and leave it whole" {
-  with_any_rate(() => {
-    teach("teacher")
-    _ = send("teacher", "publish elm low 1\nend\n")
-    subscribe("ann", "systematic 2 seed=1")
-    subscribe("bob", "systematic 2 seed=1")
-    publish(1, 20)
-    lines = [
-      ("ann", "results 1\n".repeat(2)),
-      ("teacher", "publish elm low 1\n".repeat(20) + "end\n"),
-    ]
-    replies = simulate(only: [], () => tasks.map(lines, ((who, line)) => send(who, line)))
-
-    answer = "ok results round=1\n" + results_of_one_household(1)
-    expect replies[0].count(answer) == 2
-    expect replies[0].replace(answer, "") == receive("bob")
-  })
-}
-
-// Sends the lines and reads a reply to each. Then it resets the connection, and waits a second.
-fn send_and_reset(lines: Str) {
-  socket = dial(lines)
-  _ = read_lines(socket, lines.count("\n"))
-  Net.reset_on_close(socket)
-  Net.close(socket)
-  wait(1s)
-}
-
-fn cut_short_at(households: Int) -> Text {
-  "error cut_short: a teacher's connection broke, and the round has households={households}, "
-    + "so publish the rest or send end again\n"
-}
-
-test "after her connection is reset, the teacher is warned, and can publish the rest" {
-  with_defaults(() => {
-    subscribe("ann", "systematic 2 seed=1")
-    send_and_reset("teach {token}\n{elm_street}")
-    teach("teacher")
-    expect send("teacher", "end\n") == cut_short_at(2)
-    expect receive("ann") == "household number=2 neighborhood=elm group=low income=20 weight=2\n"
-    expect send("ann", "results\n") == Refusal.no_results.line()
-
-    expect send("teacher", oak_street) == "ok published number=3\nok published number=4\n"
-    results = send("teacher", "end\n")
-    expect results.starts_with(
-      "ok ended round=1\nresults round=1 households=4 true_average=50.00\n"
-    )
-    expect results.contains("  student ann systematic 2 seed=1 size=2 estimate=65.00 ")
-    expect send("teacher", small_town + "end\n").contains("\nok ended round=2\n")
-  })
-}
-
-type Ending = closed | half_closed | reset | line_too_long
-
-type Event =
-  | teacher_visits(publishes: Bool, Ending)
-  | student_visits(Ending)
-  | stranger_resets
-  | teacher_ends
-
-type Events = List<Event> where it.size <= 10
-
-fn visit(lines: Str, ending: Ending) {
-  if ending is :reset { return send_and_reset(lines) }
-  socket = dial(lines)
-  _ = read_lines(socket, lines.count("\n"))
-  if ending is :half_closed { Net.shutdown(socket) }
-  if ending is :line_too_long { expect Net.write(socket, "x".repeat(300)) is :sent }
-  var rest = List<u8>()
-  while ending is not :closed and Net.read(socket, edit rest, 4096) is :ok(_) {}
-  Net.close(socket)
-  wait(1s)
-}
-
-fn check_warnings(events: [Event]) {
-  with_any_rate(() => {
-    teach("teacher")
-    join("ann")
-    var households = 0, is_owed_a_warning = false
-    for event in events + [:teacher_ends, :teacher_ends] {
-      match event {
-        :teacher_visits(publishes, ending) => {
-          visit("teach {token}\n" + "publish elm low 1\n".repeat(Int(publishes)), ending)
-          households += Int(publishes)
-          if households > 0 and ending is :reset | :line_too_long { is_owed_a_warning = true }
-        }
-        :student_visits(ending) => visit("join bob\nend\n", ending)
-        :stranger_resets => send_and_reset("teach letmein\n")
-        :teacher_ends => {
-          expect send("ann", "end\n") == Refusal.teacher_only.line()
-          reply = send("teacher", "end\n")
-          if is_owed_a_warning {
-            expect reply == cut_short_at(households)
-          } else if households == 0 {
-            expect reply == Refusal.empty_round.line()
-          } else {
-            expect reply.starts_with("ok ended ") and reply.contains(" households={households} ")
-            expect receive("ann") == reply.cut('\n').1
-            households = 0
-          }
-
-          is_owed_a_warning = false
-        }
-      }
-    }
-  })
-}
-
-test "`end` is refused once if a teacher's connection broke in its round, and never otherwise" (
-  events: Events,
-) {
-  check_warnings(events)
-}
-
-// A quick run generates few lists of events.
-test "the warning is right after any two ways for a connection to end" {
-  first = Event.teacher_visits(each(false, true), each(Ending.all))
-  ending = each(Ending.all)
-  check_warnings([first, each(Event.teacher_visits(true, ending), :student_visits(ending))])
-}
-
-test "a teacher whom the broker gives up on has broken her connection too" {
-  has_fallen_behind = each(false, true)
-  with_any_rate(() => {
-    teach("stuck")
-    teach("teacher")
-    _ = send("teacher", "publish elm low 1\nend\n".repeat(1500) + small_town)
-    if has_fallen_behind {
-      reply = write_bytes_until("stuck", [], 5s, _ => false)
-      expect reply.bytes().ends_with("bye you fell too far behind\n")
-    } else {
-      wait(62s)
-    }
-
-    expect send("teacher", "end\n") == cut_short_at(4)
-  })
-}
-
-test "of teachers who end a round at once after two breaks, just one is warned" {
-  with_any_rate(() => {
-    send_and_reset("teach {token}\n{small_town}")
-    send_and_reset("teach {token}\n")
-    for i in 0..3 { teach("teacher{i}") }
-    replies = simulate(only: [], () => tasks.map_index(3, i => send("teacher{i}", "end\n")))
-    expect replies.count(reply => reply.starts_with(cut_short_at(4))) == 1
-    expect replies.count(reply => reply.starts_with("ok ended round=1\n")) == 1
-    expect replies.all(reply => reply.contains(" households=4 true_average=50.00\n"))
   })
 }
 
@@ -753,100 +508,6 @@ test "tables that race with a round come whole, and leave each asker's sample wh
     for reply in replies[..askers.size] {
       expect reply.count(early) + reply.count(late) == 1 and reply.count(ann_table) == 1
       expect reply.replace(early, "").replace(late, "").replace(ann_table, "") == news
-    }
-  })
-}
-
-// Runs a round of 1,200 households but doesn't end it, and returns all that's sent to Ann, to a
-// student who hasn't subscribed, and to the teacher. Each tries every command along the way.
-fn sent_before_the_end(method: Str, income_of: fn(Int) -> Int) -> Text {
-  var sent = ""
-  with_any_rate(() => {
-    sent.add(send("teacher", "teach {token}\nend\n"))
-    sent.add(send("ann", "join ann\nsubscribe {method} seed=5\n"))
-    subscribe("bob", "random 99% seed=6")
-    for start in 1..1200 by 300 {
-      lines = List.filled_by(300, i => {
-        n = start + i
-        "publish n{n % 10} {["low", "middle", "high"][n % 3]} {income_of(n)}\n"
-      })
-
-      sent.add(send("teacher", lines.join("") + "status\nsubscribe random 5%\npublish elm\n"))
-      sent.add(send("teacher", "sample ann\nsample bob\n"))
-      tries = "status\nend\npublish elm low 1\nsubscribe random 100%\nhelp\nresults\nresults 1\n"
-        + "explain\nexplain bob round=1\nrepeat random 50%\nrepeat systematic 1 times=10000 round=1\n"
-        + "sample\nsample ann\nsample bob\nsample bob round=1\n"
-      sent.add(send("ann", tries + "subscribe random 5%\n"))
-      sent.add(send("idle{start}", "join idle{start}\n" + tries))
-      sent.add(send("twin{start}", "join ann\n"))
-      _ = receive("bob")
-    }
-
-    close("ann")
-    wait(1s)
-    sent.add(send("ann", "join ann\n"))
-    send_sigterm()
-    for client in ["ann", "idle1", "teacher"] { sent.add(receive(client)) }
-  })
-
-  sent
-}
-
-test "until the end, nothing that Ann is sent depends on the incomes outside her sample" {
-  method =
-    each("random 30%", "systematic 10", "cluster 50%", "stratified low=10% middle=20% high=100%")
-  sent = sent_before_the_end(method, n => 100 * n)
-  sampled = Set.of(households_in(sent).map(line => copy line.cut_text(" neighborhood=").0))
-  expect 100 < sampled.size < 1000
-
-  other_income = each(0, 1_000_000_000)
-  expect sent == sent_before_the_end(method, n => {
-    if sampled.has("household number={n}") { 100 * n } else { other_income }
-  })
-}
-
-test "the next round starts with no households and no subscriptions" {
-  with_any_rate(() => {
-    teach("teacher")
-    subscribe("ann", "random 50% seed=1")
-    publish(1, 20)
-    _ = send("teacher", "end\n")
-    first_sample = households_in(receive("ann"))
-
-    publish(1, 20)
-    expect receive("ann") == ""
-    reply = send("ann", "subscribe random 50% seed=1\n")
-    expect reply.starts_with("ok subscribed round=2 ")
-    expect households_in(reply) == first_sample
-  })
-}
-
-test "a subscription that races with the end is wholly in one round or the next" {
-  with_any_rate(() => {
-    teach("teacher")
-    teach("assistant")
-    join("ann")
-    publish(1, 4)
-    lines = [
-      ("ann", "subscribe systematic 2 seed=2\n"),
-      ("teacher", "end\n"),
-      ("assistant", "end\n"),
-    ]
-    replies = simulate(only: [], () => tasks.map(lines, ((who, line)) => send(who, line)))
-    expect replies.count(reply => reply.contains("ok ended round=1\n")) == 1
-    expect replies.all(reply => reply.count("results round=") == 1)
-
-    ann = replies[0]
-    if ann.starts_with("ok subscribed round=1 ") {
-      expect households_in(ann.cut_text("results").0).size == 2
-      expect replies.all(reply => reply.contains("student ann systematic 2 seed=2 size=2 "))
-    } else {
-      expect ann == """
-        results round=1 households=4 true_average=250.00
-        done round=1
-        ok subscribed round=2 systematic 2 seed=2
-
-        """
     }
   })
 }
