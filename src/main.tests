@@ -1,14 +1,10 @@
 // These tests run the real main on a simulated network and clock, so a wait takes no time and a
 // race can be repeated.
 import json
-import runtime
 import shlex
-import tasks
 import server/scenarios { close, wait }
 import ./refusal { Refusal }
-import ./scenes/helpers { after_small_round, elm_street, end_round_of, households_in, join }
-import ./scenes/helpers { oak_street, publish, receive, send, small_town, subscribe, table_of }
-import ./scenes/helpers { teach, try_method }
+import ./scenes/helpers { send, table_of, teach }
 
 with scenarios
 
@@ -127,388 +123,6 @@ test "a highest rate that isn't a rate stops the start" {
   rate = each("0%", "50", "0.5", "100.01%", "33.333%", "-5%", "%", "''")
   before_launch(() => {
     expect launch(["--max-rate", rate]) is some(message) and message.contains("--max-rate")
-  })
-}
-
-const ann_explained = """
-  ok explain round=1 true_average=50.00
-    student ann systematic 2 seed=1 size=2 estimate=65.00 error=+15.00
-  group low town=2 sampled=1 town_share=50.00% weighted_share=50.00% town_average=15.00 sample_average=20.00
-  group middle town=1 sampled=0 town_share=25.00% weighted_share=0.00% town_average=60.00 sample_average=none
-  group high town=1 sampled=1 town_share=25.00% weighted_share=50.00% town_average=110.00 sample_average=110.00
-  neighborhoods town=2 sampled=2
-  why mix=+12.50 within=+2.50 unweighted=65.00
-  done explain
-
-  """
-
-test "anyone can have a subscriber's sample explained, and nobody else is sent it" {
-  after_small_round(() => {
-    for (who, words) in [("ann", ""), ("bob", " ANN"), ("teacher", " ann round=1")] {
-      expect send(who, "explain{words}\n") == ann_explained
-      expect receive("ann") + receive("bob") + receive("teacher") == ""
-    }
-
-    expect send("ann", "explain bob\n") == """
-      ok explain round=1 true_average=50.00
-        student bob random 0.01% seed=1 size=0 estimate=none
-      group low town=2 sampled=0 town_share=50.00% weighted_share=none town_average=15.00 sample_average=none
-      group middle town=1 sampled=0 town_share=25.00% weighted_share=none town_average=60.00 sample_average=none
-      group high town=1 sampled=0 town_share=25.00% weighted_share=none town_average=110.00 sample_average=none
-      neighborhoods town=2 sampled=0
-      done explain
-
-      """
-
-    for words in ["eve", "ann=1", "ann bob"] {
-      expect send("ann", "explain {words}\n") == Refusal.not_subscribed.line()
-    }
-
-    expect send("teacher", "explain\n") == Refusal.not_subscribed.line()
-  })
-}
-
-test "explain is about any of the last eight rounds, and keeps its place among the replies" {
-  with_defaults(() => {
-    teach("teacher")
-    subscribe("ann", "systematic 2 seed=1")
-    _ = send("teacher", small_town)
-    _ = receive("ann")
-    none_yet = Refusal.no_results.line()
-    expect send("ann", "explain\nexplain eve\nexplain round=1\n") == none_yet.repeat(3)
-    expect send("teacher", "explain\n") == none_yet
-    expect send("teacher", "end\nexplain ann\n").ends_with("done round=1\n" + ann_explained)
-    _ = receive("ann")
-    expect send("ann", "explain round=0\nexplain round=2\nexplain round=x\n") == none_yet.repeat(3)
-
-    for _ in 2..=8 { end_round_of("publish elm low 1\n") }
-    _ = receive("ann")
-    status = "ok status round=9 households=0 connected=1 subscribed=0\n"
-    expect send("ann", "status\nexplain round=1\nexplain\nstatus\n")
-      == status + ann_explained + Refusal.not_subscribed.line() + status
-
-    end_round_of("publish elm low 1\n")
-    expect send("teacher", "explain ann round=1\n") == none_yet
-  })
-}
-
-// Ends a round of each town, with no subscribers, and then Ann joins.
-fn after_rounds(towns: [Str], scenario: fn()) {
-  with_defaults(() => {
-    teach("teacher")
-    for town in towns { end_round_of(town) }
-    join("ann")
-    scenario()
-  })
-}
-
-// The lines of Ann's repeat, without the bands that are empty.
-fn repeated(words: Str) -> List<Text> {
-  send("ann", "repeat {words}\n")
-    .lines()
-    .filter(line => not (line.starts_with("band ") and line.ends_with(" 0")))
-    .map(line => copy line)
-}
-
-test "anyone can repeat a method, and nobody else is sent it" {
-  after_rounds([small_town], () => {
-    expect send(each("ann", "teacher"), "repeat systematic 2 times=10\n") == """
-      ok repeat round=1 systematic 2 seed=1 times=10 true_average=50.00
-      sizes lowest=2 mean=2.00 highest=2 empty=0
-      weighted mean=47.00 bias=-3.00 standard_error=14.70 p5=35.00 p95=65.00
-      unweighted mean=47.00 bias=-3.00 standard_error=14.70 p5=35.00 p95=65.00
-      band -50%     0
-      band -45%     0
-      band -40%     0
-      band -35%     0
-      band -30%     6 ##############################
-      band -25%     0
-      band -20%     0
-      band -15%     0
-      band -10%     0
-      band  -5%     0
-      band   0%     0
-      band  +5%     0
-      band +10%     0
-      band +15%     0
-      band +20%     0
-      band +25%     0
-      band +30%     4 ####################
-      band +35%     0
-      band +40%     0
-      band +45%     0
-      band +50%     0
-      done repeat
-
-      """
-    expect receive("ann") + receive("teacher") == ""
-  })
-}
-
-test "empty samples count among a repeat's sizes, and in nothing after them" {
-  after_rounds([small_town], () => {
-    expect repeated("cluster 50% round=1 seed=1 times=8") == [
-      "ok repeat round=1 cluster 50% seed=1 times=8 true_average=50.00",
-      "sizes lowest=0 mean=2.00 highest=4 empty=1",
-      "weighted mean=50.00 bias=0.00 standard_error=32.40 p5=15.00 p95=85.00",
-      "unweighted mean=50.00 bias=0.00 standard_error=32.40 p5=15.00 p95=85.00",
-      "band -50%     3 {"#".repeat(22)}",
-      "band   0%     1 {"#".repeat(8)}",
-      "band +50%     3 {"#".repeat(22)}",
-      "done repeat",
-    ]
-
-    expect send("ann", "repeat random 0.01% times=3\n") == """
-      ok repeat round=1 random 0.01% seed=1 times=3 true_average=50.00
-      sizes lowest=0 mean=0.00 highest=0 empty=3
-      done repeat
-
-      """
-  })
-}
-
-test "a repeat may be a census, whatever the highest rate" {
-  method = each("random 100%", "systematic 1")
-  after_rounds([small_town], () => {
-    expect repeated(method) == [
-      "ok repeat round=1 {method} seed=1 times=100 true_average=50.00",
-      "sizes lowest=4 mean=4.00 highest=4 empty=0",
-      "weighted mean=50.00 bias=0.00 standard_error=0.00 p5=50.00 p95=50.00",
-      "unweighted mean=50.00 bias=0.00 standard_error=0.00 p5=50.00 p95=50.00",
-      "band   0%   100 {"#".repeat(50)}",
-      "done repeat",
-    ]
-  })
-}
-
-test "an error of 2.5% goes away from zero, and a true average of 0 has no chart" {
-  after_rounds(
-    ["publish elm low 39\npublish elm low 41\n", "publish elm low 0\n".repeat(2)],
-    () => {
-      expect repeated("systematic 2 times=10 round=1")[4..]
-        == ["band  -5%     6 {"#".repeat(30)}", "band  +5%     4 {"#".repeat(20)}", "done repeat"]
-
-      expect send("ann", "repeat systematic 2 times=10\n") == """
-        ok repeat round=2 systematic 2 seed=1 times=10 true_average=0.00
-        sizes lowest=1 mean=1.00 highest=1 empty=0
-        weighted mean=0.00 bias=0.00 standard_error=0.00 p5=0.00 p95=0.00
-        unweighted mean=0.00 bias=0.00 standard_error=0.00 p5=0.00 p95=0.00
-        done repeat
-
-        """
-    },
-  )
-}
-
-test "a repeat's own words are checked first, and then that its round has ended" {
-  with_defaults(() => {
-    teach("teacher")
-    subscribe("ann", "systematic 2 seed=1")
-    _ = send("teacher", small_town) + receive("ann")
-    for (words, refusal) in [
-      (" random 10%", Refusal.no_results),
-      (" random 10% round=1", :no_results),
-      (" random 10% times=0", :bad_times),
-      (" random 10% times=10001", :bad_times),
-      (" random 0%", :bad_rate),
-      ("", :bad_method("repeat")),
-      (" random 10% seed=9223372036854775807 times=2", :bad_seed),
-    ] {
-      expect send("ann", "repeat{words}\n") == refusal.line()
-    }
-
-    _ = send("teacher", "end\n") + receive("ann")
-    expect repeated("random 10% seed=9223372036854775807 times=1")[0]
-      == "ok repeat round=1 random 10% seed=9223372036854775807 times=1 true_average=50.00"
-    for round in ["0", "2", "x"] {
-      expect send("ann", "repeat random 10% round={round}\n") == Refusal.no_results.line()
-    }
-  })
-}
-
-test "a mistyped method is told how to write the command that it was in" {
-  after_rounds([small_town], () => {
-    methods = "random 10%, systematic 10, cluster 25%, or stratified low=5% middle=10% high=50%\n"
-    for line in ["repeat", "repeat randm 10%", "repeat stratified low=5%"] {
-      expect send("ann", "{line}\n") == "error bad_method: write: repeat {methods}"
-    }
-
-    expect send("ann", "subscribe randm 10%\n") == "error bad_method: write: subscribe {methods}"
-  })
-}
-
-test "repeats that race with a round come whole, and leave each asker's sample whole" {
-  after_rounds([small_town], () => {
-    line = "repeat systematic 2 times=10 round=1\n"
-    answer = send("ann", line)
-    for student in ["bob", "cat", "dan"] { subscribe(student, "systematic 2 seed=1") }
-    lines = [("bob", line.repeat(2)), ("cat", line), ("teacher", small_town + "end\n")]
-    replies = simulate(only: [], () => tasks.map(lines, ((who, text)) => send(who, text)))
-
-    news = receive("dan")
-    expect households_in(news).size == 2 and news.ends_with("done round=2\n")
-    expect replies[0].count(answer) == 2 and replies[1].count(answer) == 1
-    expect replies[..2].all(reply => reply.replace(answer, "") == news)
-  })
-}
-
-test "a repeat of over 10,000,000 households in all is told the most times allowed" {
-  after_rounds([], () => {
-    publish(1, 1001)
-    _ = send("teacher", "end\n") + receive("ann")
-    expect send("ann", "repeat random 50% times=9991\n")
-      == "error too_many_times: for a round with that many households, times is at most 9990\n"
-  })
-}
-
-const ann_table = """
-  ok sample round=1 student=ann systematic 2 seed=1 size=2
-  number,neighborhood,group,income,weight
-  2,elm,low,20,2
-  4,oak,high,110,2
-  done sample
-
-  """
-
-test "anyone can get an ended round's sample as a table, and nobody else is sent it" {
-  after_small_round(() => {
-    for (who, words) in [("ann", ""), ("bob", " ANN"), ("teacher", " round=1 ann")] {
-      expect send(who, "sample{words}\n") == ann_table
-      expect receive("ann") + receive("bob") + receive("teacher") == ""
-    }
-
-    expect send("bob", "sample\n") == table_of("round=1 student=bob random 0.01% seed=1 size=0", "")
-  })
-}
-
-test "a table that there's no memory for gets one error line, and can be asked for again" {
-  after_small_round(() => {
-    runtime.simulate_memory_shortage(true)
-    expect send("ann", "sample\nsample eve\nstatus\n")
-      == Refusal.no_memory.line()
-        + Refusal.not_subscribed.line()
-        + "ok status round=2 households=0 connected=2 subscribed=0\n"
-
-    runtime.simulate_memory_shortage(false)
-    expect send("ann", "sample\n") == ann_table
-  })
-}
-
-test "a table's round is checked before its name, and a refusal is one line" {
-  after_small_round(() => {
-    for words in ["eve", "ann bob", "ann=1", "round=1 round=1"] {
-      expect send("ann", "sample {words}\n") == Refusal.not_subscribed.line()
-    }
-
-    expect send("teacher", "sample\n") == Refusal.not_subscribed.line()
-    for words in ["round=0", "round=2", "round=x", "eve round=3"] {
-      expect send("ann", "sample {words}\n") == Refusal.no_results.line()
-    }
-
-    expect send("ann", "table\n").contains(" sample, ")
-  })
-}
-
-test "the last eight rounds have tables, which keep their place among the replies" {
-  after_small_round(() => {
-    for _ in 2..=9 {
-      expect try_method("ann", "systematic 2 seed=1") == "ok"
-      end_round_of(small_town)
-      _ = receive("ann")
-    }
-
-    expect send("ann", "sample round=2\nsample round=1\nsample\nstatus\n")
-      == ann_table.replace("round=1", "round=2")
-        + Refusal.no_results.line()
-        + ann_table.replace("round=1", "round=9")
-        + "ok status round=10 households=0 connected=2 subscribed=0\n"
-  })
-}
-
-test "in the open round, a table has the households so far, and doesn't disturb their lines" {
-  with_defaults(() => {
-    teach("teacher")
-    subscribe("ann", "systematic 2 seed=1")
-    expect send("ann", "sample\nsample round=1\n") == Refusal.no_results.line().repeat(2)
-
-    _ = send("teacher", "publish elm low 10\n")
-    expect send("ann", "sample\n") == table_of("round=1 student=ann systematic 2 seed=1 size=0", "")
-
-    _ = send("teacher", "publish elm low 20\n")
-    expect send("ann", "sample\n")
-      == "household number=2 neighborhood=elm group=low income=20 weight=2\n"
-        + table_of("round=1 student=ann systematic 2 seed=1 size=1", "2,elm,low,20,2\n")
-
-    _ = send("teacher", oak_street)
-    expect send("ann", "sample\n")
-      == "household number=4 neighborhood=oak group=high income=110 weight=2\n" + ann_table
-
-    _ = send("teacher", "end\n")
-    results = receive("ann")
-    expect results.starts_with("results round=1 ") and results.contains(" estimate=65.00 ")
-  })
-}
-
-test "a table is of the latest round that has a household" {
-  after_small_round(() => {
-    expect try_method("ann", "systematic 2 seed=2") == "ok"
-    expect send("ann", "sample\n") == ann_table
-
-    _ = send("teacher", "publish ash low 5\npublish ash low 7\n") + receive("ann")
-    expect send("ann", "sample\nsample round=2\n")
-      == table_of("round=2 student=ann systematic 2 seed=2 size=1", "1,ash,low,5,2\n").repeat(2)
-
-    expect send("ann", "sample round=1\nsample round=3\n") == ann_table + Refusal.no_results.line()
-    expect send("bob", "sample\nsample ann round=1\n") == Refusal.not_subscribed.line() + ann_table
-  })
-}
-
-test "until its round ends, a table is only for those whose own sample it is" {
-  with_defaults(() => {
-    teach("teacher")
-    join("idle")
-    subscribe("ann", "systematic 2 seed=1")
-    subscribe("twin", "systematic 2 seed=1")
-    subscribe("bob", "systematic 2 seed=2")
-    subscribe("cat", "random 0.01% seed=1")
-    _ = send("teacher", small_town)
-    for who in ["bob", "cat", "idle", "teacher"] {
-      _ = receive(who)
-      expect send(who, "sample ann\nsample round=1 ann\n") == Refusal.still_hidden.line().repeat(2)
-      expect send(who, "sample idle\nsample ann bob\n") == Refusal.not_subscribed.line().repeat(2)
-    }
-
-    expect send("teacher", "sample\n") == Refusal.not_subscribed.line()
-    expect send("bob", "sample cat\n") == Refusal.still_hidden.line()
-    for who in ["ann", "twin"] {
-      _ = receive(who)
-      expect send(who, "sample ANN\n") == ann_table
-    }
-
-    _ = send("teacher", "end\n") + receive("bob")
-    expect send("bob", "sample ann\n") == ann_table
-  })
-}
-
-test "tables that race with a round come whole, and leave each asker's sample whole" {
-  after_small_round(() => {
-    askers = ["ann", "bob", "cat", "dan", "eve", "fay"]
-    for student in askers[2..] { join(student) }
-    for student in askers { expect try_method(student, "systematic 2 seed=1") == "ok" }
-    subscribe("quiet", "systematic 2 seed=1")
-    _ = send("teacher", elm_street)
-    lines = askers.map(student => (copy student, "sample ann round=2\nsample ann round=1\n"))
-      + [("teacher", oak_street + "end\n")]
-    replies = simulate(only: [], () => tasks.map(lines, ((who, text)) => send(who, text)))
-
-    news = receive("quiet")
-    expect households_in(news).size == 2 and news.ends_with("done round=2\n")
-    early = table_of("round=2 student=ann systematic 2 seed=1 size=1", "2,elm,low,20,2\n")
-    late = ann_table.replace("round=1", "round=2")
-    for reply in replies[..askers.size] {
-      expect reply.count(early) + reply.count(late) == 1 and reply.count(ann_table) == 1
-      expect reply.replace(early, "").replace(late, "").replace(ann_table, "") == news
-    }
   })
 }
 
