@@ -3,8 +3,8 @@ import tasks
 import server/scenarios { wait, write_bytes_until }
 import ../main { token, with_any_rate, with_defaults }
 import ../refusal { Refusal }
-import ./helpers { dial, elm_street, join, oak_street, read_lines, receive, send, small_town }
-import ./helpers { subscribe, teach }
+import ./helpers { after_small_round, dial, elm_street, join, oak_street, read_lines, receive }
+import ./helpers { send, small_town, subscribe, table_of, teach }
 
 with scenarios
 
@@ -38,6 +38,46 @@ test "after her connection is reset, the teacher is warned, and can publish the 
     )
     expect results.contains("  student ann systematic 2 seed=1 size=2 estimate=65.00 ")
     expect send("teacher", small_town + "end\n").contains("\nok ended round=2\n")
+  })
+}
+
+test "nothing but a teacher's `end` uses up the warning" {
+  with_defaults(() => {
+    send_and_reset("teach {token}\n{elm_street}")
+    join("bob")
+    expect send("bob", "subscribe systematic 2 seed=2\n")
+      == "ok subscribed round=1 systematic 2 seed=2\n"
+        + "household number=1 neighborhood=elm group=low income=10 weight=2\n"
+    expect send("bob", "sample\n")
+      == table_of("round=1 student=bob systematic 2 seed=2 size=1", "1,elm,low,10,2\n")
+
+    teach("teacher")
+    expect send("teacher", "status\n").starts_with("ok status round=1 households=2 ")
+    expect send("teacher", "results\n") == Refusal.no_results.line()
+    expect send("teacher", oak_street) == "ok published number=3\nok published number=4\n"
+    expect send("teacher", "end\n") == cut_short_at(4)
+    results = send("teacher", "end\n")
+    expect results.starts_with("ok ended round=1\n")
+    expect results.contains("  student bob systematic 2 seed=2 size=2 estimate=35.00 ")
+  })
+}
+
+test "a teacher who closes her sending side during a repeat gets all of it, and leaves no warning" {
+  after_small_round(() => {
+    line = "repeat systematic 2 times=10000\n"
+    answer = send("ann", line)
+    expect answer.starts_with("ok repeat round=1 ") and answer.ends_with("done repeat\n")
+
+    socket = dial("teach {token}\n{small_town}{line}")
+    Net.shutdown(socket)
+    var bytes = List<u8>()
+    while Net.read(socket, edit bytes, 4096) is :ok(_) {}
+    published = List.filled_by(4, i => "ok published number={i + 1}\n").join("")
+    expect bytes == "ok teaching\n{published}{answer}"
+
+    wait(1s)
+    expect send("teacher", "end\n")
+      .starts_with("ok ended round=2\nresults round=2 households=4 true_average=50.00\n")
   })
 }
 

@@ -2,21 +2,10 @@
 import server/scenarios
 import ../main { with_defaults }
 import ../refusal { Refusal }
-import ./helpers { after_small_round, end_round_of, receive, send, small_town, subscribe, teach }
+import ./helpers { after_small_round, ann_explained, end_round_of, receive, send, small_town }
+import ./helpers { subscribe, teach }
 
 with scenarios
-
-const ann_explained = """
-  ok explain round=1 true_average=50.00
-    student ann systematic 2 seed=1 size=2 estimate=65.00 error=+15.00
-  group low town=2 sampled=1 town_share=50.00% weighted_share=50.00% town_average=15.00 sample_average=20.00
-  group middle town=1 sampled=0 town_share=25.00% weighted_share=0.00% town_average=60.00 sample_average=none
-  group high town=1 sampled=1 town_share=25.00% weighted_share=50.00% town_average=110.00 sample_average=110.00
-  neighborhoods town=2 sampled=2
-  why mix=+12.50 within=+2.50 unweighted=65.00
-  done explain
-
-  """
 
 test "anyone can have a subscriber's sample explained, and nobody else is sent it" {
   after_small_round(() => {

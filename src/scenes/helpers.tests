@@ -67,6 +67,28 @@ pub fn after_small_round(scenario: fn()) {
   })
 }
 
+// Two of the replies that Ann can then get.
+pub const ann_explained = """
+  ok explain round=1 true_average=50.00
+    student ann systematic 2 seed=1 size=2 estimate=65.00 error=+15.00
+  group low town=2 sampled=1 town_share=50.00% weighted_share=50.00% town_average=15.00 sample_average=20.00
+  group middle town=1 sampled=0 town_share=25.00% weighted_share=0.00% town_average=60.00 sample_average=none
+  group high town=1 sampled=1 town_share=25.00% weighted_share=50.00% town_average=110.00 sample_average=110.00
+  neighborhoods town=2 sampled=2
+  why mix=+12.50 within=+2.50 unweighted=65.00
+  done explain
+
+  """
+
+pub const ann_table = """
+  ok sample round=1 student=ann systematic 2 seed=1 size=2
+  number,neighborhood,group,income,weight
+  2,elm,low,20,2
+  4,oak,high,110,2
+  done sample
+
+  """
+
 pub fn table_of(words: Str, rows: Str) -> Text {
   "ok sample {words}\nnumber,neighborhood,group,income,weight\n{rows}done sample\n"
 }

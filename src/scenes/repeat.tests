@@ -4,7 +4,7 @@ import server/scenarios
 import ../main { with_defaults }
 import ../refusal { Refusal }
 import ./helpers { end_round_of, households_in, join, publish, receive, send, small_town }
-import ./helpers { subscribe, teach }
+import ./helpers { subscribe, teach, try_method }
 
 with scenarios
 
@@ -139,6 +139,18 @@ test "a repeat's own words are checked first, and then that its round has ended"
     for round in ["0", "2", "x"] {
       expect send("ann", "repeat random 10% round={round}\n") == Refusal.no_results.line()
     }
+  })
+}
+
+test "a repeat's seed may stand anywhere, but a subscription's comes last, and once" {
+  after_rounds([small_town], () => {
+    for words in ["seed=1 systematic 2", "systematic 2 seed=1 seed=2"] {
+      expect try_method("ann", words) == "bad_method"
+    }
+
+    expect send("ann", "status\n").ends_with(" subscribed=0\n")
+    expect repeated("seed=2 systematic 2 times=1")[2]
+      .starts_with("weighted mean=35.00 bias=-15.00 ")
   })
 }
 

@@ -4,19 +4,10 @@ import tasks
 import server/scenarios
 import ../main { with_defaults }
 import ../refusal { Refusal }
-import ./helpers { after_small_round, elm_street, end_round_of, households_in, join, oak_street }
-import ./helpers { receive, send, small_town, subscribe, table_of, teach, try_method }
+import ./helpers { after_small_round, ann_table, elm_street, end_round_of, households_in, join }
+import ./helpers { oak_street, receive, send, small_town, subscribe, table_of, teach, try_method }
 
 with scenarios
-
-const ann_table = """
-  ok sample round=1 student=ann systematic 2 seed=1 size=2
-  number,neighborhood,group,income,weight
-  2,elm,low,20,2
-  4,oak,high,110,2
-  done sample
-
-  """
 
 test "anyone can get an ended round's sample as a table, and nobody else is sent it" {
   after_small_round(() => {
