@@ -40,7 +40,7 @@ type EndedRound {
   households: Frozen<List<Household>>,  // one copy, which all who study the round share
 }
   claim @round.is_compared_in(@comparison.value)
-  claim @households.value == @round.population
+  claim @households.value == @round.population()
 
 pub type Classroom {
   connected: Table<Name, Bool> = Table(),  // the students who have a connection, as a set
@@ -72,7 +72,7 @@ pub type Classroom {
   }
 
   // A warning is about the open round, which can't end while it's owed.
-  claim if @owes_warning { @open.population.size > 0 }
+  claim if @owes_warning { @open.population().size > 0 }
   claim every method {
     if old @owes_warning { @open.number == old @open.number }
   }
@@ -163,7 +163,7 @@ pub fn Classroom.subscribe(edit self, student: Name, subscription: Subscription)
 
 // A teacher's connection has broken, so some of what she sent may never have arrived.
 pub fn Classroom.note_break(edit self) {
-  claim identical(self, Classroom { ..old self, owes_warning: @open.population.size > 0 })
+  claim identical(self, Classroom { ..old self, owes_warning: @open.population().size > 0 })
 
   @owes_warning = @open.household_count() > 0
 }
@@ -175,7 +175,7 @@ pub fn Classroom.take_warning(edit self) -> Bool { replace(edit @owes_warning, f
 pub fn Classroom.end_round(edit self, edit tx: Tx) -> Int {
   proved require not @owes_warning
 
-  claim fails == (old @open.population.size == 0)
+  claim fails == (old @open.population().size == 0)
 
   // The round is kept just as it was, and so EndedRound's claim ties its comparison to it.
   claim if succeeds {
@@ -187,7 +187,7 @@ pub fn Classroom.end_round(edit self, edit tx: Tx) -> Int {
   // The next round starts empty.
   claim if succeeds {
     @open.number == result + 1
-      and @open.population.size == 0
+      and @open.population().size == 0
       and every student: Name { @open.subscription_of(student) is none }
   }
 
@@ -225,7 +225,7 @@ pub data FellBehind {}
 pub spec fn Classroom.is_reachable(self, client: Client, cursor: Cursor) -> Bool {
   1 <= cursor.round <= @open.number
     and if cursor.skipped > 0 and @round(cursor.round) is some(round) {
-      cursor.skipped <= round.population.size
+      cursor.skipped <= round.population().size
         and client is :student(student)
         and round.subscription_of(student) is not none
     }
@@ -242,7 +242,7 @@ pub spec fn Classroom.sent(self, client: Client, cursor: Cursor) -> [Record] {
 pub spec fn Classroom.whole_sample(self, client: Client, number: Int) -> [Record] {
   :student(student) = client else return []
   round = @round(number) else return []
-  round.sample_through(student, round.population.size)
+  round.sample_through(student, round.population().size)
 }
 
 // Whatever happens between two deliveries, the second starts from what was sent by the first.

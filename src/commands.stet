@@ -43,7 +43,7 @@ pub fn apply(
   // Whatever a student types, the round, its population and everyone else's subscription stay.
   claim if client is :student(student) {
     room.open.number == old room.open.number
-      and room.open.population == old room.open.population
+      and room.open.population() == old room.open.population()
       and every other: Name {
         other == student
           or room.open.subscription_of(other) == (old room.open).subscription_of(other)
@@ -54,14 +54,14 @@ pub fn apply(
   claim (room.open.number != old room.open.number)
     == (client is :teacher
       and command is :end
-      and old room.open.population.size > 0
+      and old room.open.population().size > 0
       and not old room.owes_warning)
 
   // A warning is owed until a teacher's `end` is given it, and that changes nothing else.
   claim if client is :teacher and command is :end and old room.owes_warning {
     succeeds
       and result is :ready(text)
-      and text == Refusal.cut_short(room.open.population.size).line()
+      and text == Refusal.cut_short(room.open.population().size).line()
       and not room.owes_warning
       and identical(room.open, old room.open)
   } else {
@@ -70,9 +70,9 @@ pub fn apply(
 
   // A teacher's household is added as it was given, if there's room.
   claim if client is :teacher and command is :publish(household) {
-    succeeds == (old room.open.population.size < max_households)
+    succeeds == (old room.open.population().size < max_households)
       and if succeeds {
-        room.open.population == old room.open.population + [household]
+        room.open.population() == old room.open.population() + [household]
       }
   }
 
@@ -105,7 +105,7 @@ pub fn apply(
           and study.round == (asked else room.open.number - 1)
           and study.round < room.open.number
           and room.round(study.round) is some(round)
-          and study.households.value == round.population
+          and study.households.value == round.population()
           and room.results_of(study.round)?.true_average == study.true_average
       }
   }
@@ -214,14 +214,14 @@ pub fn apply(
 }
 
 spec fn table_round(room: Classroom, asked: Int?) -> Int {
-  asked else room.open.number - Int(room.open.population.size == 0)
+  asked else room.open.number - Int(room.open.population().size == 0)
 }
 
 spec fn may_have_table(room: Classroom, client: Client, number: Int, student: Name) -> Bool {
   round = room.round(number) else return false
   subscription = round.subscription_of(student) else return false
   number < room.open.number
-    or (round.population.size > 0
+    or (round.population().size > 0
       and client is :student(asker)
       and round.subscription_of(asker) == subscription)
 }

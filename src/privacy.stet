@@ -90,7 +90,11 @@ spec fn differ_only_in_unselected_incomes(
 spec fn look_alike_to(client: Client, one: Classroom, other: Classroom) -> Bool {
   one.differs_only_in_households(other)
     and if client is :student(student) and one.open.subscription_of(student) is some(subscription) {
-      differ_only_in_unselected_incomes(subscription, one.open.population, other.open.population)
+      differ_only_in_unselected_incomes(
+        subscription,
+        one.open.population(),
+        other.open.population(),
+      )
     }
 }
 
@@ -104,13 +108,13 @@ pub fn deliveries_hide_incomes(
   proved require look_alike_to(client, one, other)
   claim result
 
-  spec households = one.open.population
+  spec households = one.open.population()
   proof if client is :student(student) and one.open.subscription_of(student) is some(subscription) {
     prove every end in cursor.skipped..=households.size {
       subscription.selected(cursor.skipped, households[cursor.skipped..end])
-        == subscription.selected(cursor.skipped, other.open.population[cursor.skipped..end])
+        == subscription.selected(cursor.skipped, other.open.population()[cursor.skipped..end])
     } by {
-      samples_agree(subscription, households, other.open.population, cursor.skipped, end)
+      samples_agree(subscription, households, other.open.population(), cursor.skipped, end)
     }
   }
 
@@ -139,8 +143,8 @@ pub fn tables_hide_incomes(
   claim result
 
   proof if client is :student(student) and one.open.subscription_of(student) is some(subscription) {
-    spec households = one.open.population
-    samples_agree(subscription, households, other.open.population, 0, households.size)
+    spec households = one.open.population()
+    samples_agree(subscription, households, other.open.population(), 0, households.size)
   }
 
   reply = outcome(() => commands.apply(edit one, edit tx, client, command, 0))

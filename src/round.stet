@@ -16,10 +16,8 @@ pub type Round {
   pub readonly max_rate: Rate,  // the greatest chance that a subscription may give a household
   households: Pages = Pages(),
   subscriptions: Table<Name, Subscription> = Table(),
-  // The households as a plain list, for claims. It takes no memory.
-  pub readonly population: ProofOnly<List<Household>> = proof_only([]),
 }
-  claim @households.all == @population and @population.size <= max_households
+  claim @population().size <= max_households
 
   // No subscription gives a household a greater chance than the teacher allows.
   claim every student: Name {
@@ -28,6 +26,8 @@ pub type Round {
     }
   }
 
+pub spec fn Round.population(self) -> [Household] { @households.all }
+
 pub spec fn Round.subscription_of(self, student: Name) -> Subscription? {
   @subscriptions.get(student)
 }
@@ -35,7 +35,7 @@ pub spec fn Round.subscription_of(self, student: Name) -> Subscription? {
 // The part of a student's sample that's among the first `count` households.
 pub spec fn Round.sample_through(self, student: Name, count: Int) -> [Record] {
   subscription = @subscription_of(student) else return []
-  subscription.selected(0, @population[..count.clamp(0, @population.size)])
+  subscription.selected(0, @population()[..count.clamp(0, @population().size)])
 }
 
 // Whether this could be `earlier` at a later time: households have only been added, and no sample
@@ -43,9 +43,9 @@ pub spec fn Round.sample_through(self, student: Name, count: Int) -> [Record] {
 pub spec fn Round.continues(self, earlier: Round) -> Bool {
   @number == earlier.number
     and @max_rate == earlier.max_rate
-    and earlier.population.is_prefix_of(@population)
+    and earlier.population().is_prefix_of(@population())
     and every student: Name {
-      if earlier.population.size > 0 and earlier.subscription_of(student) is not none {
+      if earlier.population().size > 0 and earlier.subscription_of(student) is not none {
         @subscription_of(student) == earlier.subscription_of(student)
       }
     }
@@ -55,19 +55,19 @@ pub spec fn Round.continues(self, earlier: Round) -> Bool {
 pub spec fn Round.differs_only_in_households(self, other: Round) -> Bool {
   @number == other.number
     and @max_rate == other.max_rate
-    and @population.size == other.population.size
+    and @population().size == other.population().size
     and identical(@subscriptions, other.subscriptions)
 }
 
 pub fn Round.new(number: Int, max_rate: Rate) -> Round {
-  claim result.number == number and result.max_rate == max_rate and result.population.size == 0
+  claim result.number == number and result.max_rate == max_rate and result.population().size == 0
   claim every student: Name { result.subscription_of(student) is none }
 
   Round { number, max_rate }
 }
 
 pub fn Round.visit_tables(edit self, edit visitor: Visitor) {
-  claim @number == old @number and @max_rate == old @max_rate and @population == old @population
+  claim @number == old @number and @max_rate == old @max_rate and @population() == old @population()
   claim every student: Name {
     @subscription_of(student) == (old self).subscription_of(student)
   }
@@ -87,14 +87,13 @@ pub fn Round.find_subscriber(self, student: Str) -> Subscriber? {
 }
 
 pub fn Round.publish(edit self, household: Household) -> Number {
-  claim fails == (old @population.size == max_households)
-  claim @population == if succeeds { old @population + [household] } else { old @population }
-  claim if succeeds { result == @population.size }
+  claim fails == (old @population().size == max_households)
+  claim @population() == if succeeds { old @population() + [household] } else { old @population() }
+  claim if succeeds { result == @population().size }
   claim @number == old @number and identical(@subscriptions, old @subscriptions)
 
   if @households.size() >= max_households { fail Refusal.round_full }
   @households.push(household)
-  @population = proof_only(@population + [household])
   @households.size()
 }
 
@@ -102,7 +101,7 @@ pub spec fn Round.accepts(self, student: Name, method: Method) -> Bool {
   not method.is_census()
     and method.is_within(@max_rate)
     and if @subscriptions.has(student) {
-      @population.size == 0
+      @population().size == 0
     } else {
       @subscriptions.size() < max_subscribers
     }
@@ -121,7 +120,7 @@ pub fn Round.subscribe(edit self, student: Name, subscription: Subscription) {
   claim if fails { identical(self, old self) }
 
   // A sample that has begun is never redrawn, and no method takes everyone at 100%.
-  claim if (old @subscriptions).has(student) and @population.size > 0 { fails }
+  claim if (old @subscriptions).has(student) and @population().size > 0 { fails }
   claim if succeeds {
     identical(@subscriptions.get(student), some(subscription))
       and not subscription.method.is_census()
@@ -150,7 +149,7 @@ pub fn Round.batch_for(self, student: Name, skipped: Size) -> Batch {
   require @has_more_for(student, skipped)
 
   // It gets further, and carries on from the records before it with no gap or repeat.
-  claim skipped < result.through <= @population.size
+  claim skipped < result.through <= @population().size
   claim @sample_through(student, skipped) + result.records
     == @sample_through(student, result.through)
 
@@ -158,14 +157,14 @@ pub fn Round.batch_for(self, student: Name, skipped: Size) -> Batch {
   records = @subscriptions.at(student).sample(skipped, @households_between(skipped, through))
   proof pieces_join_up(
     @subscriptions.at(student),
-    @population[..skipped],
-    @population[skipped..through],
+    @population()[..skipped],
+    @population()[skipped..through],
   )
   Batch { records, through }
 }
 
 pub fn Round.snapshot(self) -> Snapshot {
-  claim result.all == @population
+  claim result.all == @population()
 
   @households.snapshot()
 }
@@ -173,7 +172,7 @@ pub fn Round.snapshot(self) -> Snapshot {
 // Whether this is the round's comparison: it has each subscriber once and nobody else, under the
 // subscription that they made, and all of its figures are from the round's whole population.
 pub spec fn Round.is_compared_in(self, comparison: Comparison) -> Bool {
-  comparison.is_true_of(@population)
+  comparison.is_true_of(@population())
     and (every student: Name {
       times_listed(comparison.sections, student) == Int(@subscription_of(student) is not none)
     })
@@ -186,7 +185,7 @@ pub spec fn Round.is_compared_in(self, comparison: Comparison) -> Bool {
 
 // Compares everyone who subscribed, connected or not, in order of name.
 pub fn Round.compare(self) -> Comparison {
-  claim fails == (@population.size == 0)
+  claim fails == (@population().size == 0)
   claim if succeeds { @is_compared_in(result) }
 
   if @households.is_empty() { fail Refusal.empty_round }
@@ -221,14 +220,14 @@ fn sorted_names(subscriptions: Table<Name, Subscription>) -> List<Name> {
 }
 
 pub fn Round.all_households(self) -> List<Household> {
-  claim result == @population
+  claim result == @population()
 
   @households_between(0, @households.size())
 }
 
 fn Round.households_between(self, start: Size, end: Size) -> List<Household> {
   require start <= end <= @households.size()
-  claim result == @population[start..end]
+  claim result == @population()[start..end]
 
   List.filled_by(end - start, i => @households.at(start + i))
 }

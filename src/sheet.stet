@@ -19,7 +19,7 @@ pub type Sheet {
 
 pub fn Sheet.new(round: Round, subscriber: Subscriber) -> Sheet {
   claim result.round == round.number and result.subscriber == subscriber
-  claim result.population() == round.population
+  claim result.population() == round.population()
 
   Sheet { round: round.number, subscriber, households: round.snapshot() }
 }
@@ -29,7 +29,7 @@ pub spec fn Sheet.population(self) -> [Household] { @households.all }
 // Whether the sheet is for a subscriber of this round, and covers all of its households so far.
 pub spec fn Sheet.is_from(self, round: Round) -> Bool {
   round.subscription_of(@subscriber.student) == @subscriber.subscription
-    and @population() == round.population
+    and @population() == round.population()
 }
 
 pub spec fn Sheet.rows(self) -> [Record] { @subscriber.subscription.selected(0, @population()) }
@@ -42,7 +42,7 @@ spec fn Sheet.rows_before(self, page: Int) -> [Record] {
 pub proof fn rows_are_the_sample(sheet: Sheet, round: Round) {
   require sheet.is_from(round)
 
-  claim sheet.rows() == round.sample_through(sheet.subscriber.student, round.population.size)
+  claim sheet.rows() == round.sample_through(sheet.subscriber.student, round.population().size)
 }
 
 // So once a round has all of its households, they give her size and her estimate in the results.
