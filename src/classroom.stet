@@ -10,7 +10,7 @@ import ./household { Household, Number }
 import ./method { Rate }
 import ./name { Name }
 import ./refusal { Refusal }
-import ./round { Round }
+import ./round { EndedRound, Round }
 import ./sampling { Record, Subscription }
 
 // How many ended rounds are kept, for clients that are still reading them or ask about them.
@@ -32,15 +32,6 @@ pub fn announce_households() {
 pub type Client = teacher | student(Name)
 
 pub shared port Shared = SharedState<Classroom>
-
-// Only a round that has ended has a true average.
-type EndedRound {
-  round: Round,
-  comparison: Frozen<Comparison>,
-  households: Frozen<List<Household>>,  // one copy, which all who study the round share
-}
-  claim @round.is_compared_in(@comparison.value)
-  claim @households.value == @round.population()
 
 pub type Classroom {
   connected: Table<Name, Bool> = Table(),  // the students who have a connection, as a set
@@ -97,7 +88,7 @@ pub fn Classroom.results_of(self, number: Int) -> Frozen<Comparison>? {
 
 // The households of the round with this number, if it has ended and is still kept.
 pub fn Classroom.households_of(self, number: Int) -> Frozen<List<Household>>? {
-  @ended.get(number)?.households
+  @ended.get(number)?.flat_copy
 }
 
 // The round with this number, if it has ended and is still kept.
@@ -196,11 +187,10 @@ pub fn Classroom.end_round(edit self, edit tx: Tx) -> Int {
     identical(@ended.get(earlier), (old @ended).get(earlier))
   }
 
+  if @open.household_count() == 0 { fail Refusal.empty_round }
   number = @open.number
-  comparison = Frozen.of(@open.compare())
-  households = Frozen.of(@open.all_households())
   round = replace(edit @open, Round.new(number + 1, @open.max_rate))
-  @ended.put(number, Frozen.of(EndedRound { round, comparison, households }))
+  @ended.put(number, Frozen.of(EndedRound(round)))
   @ended.remove(number - kept_rounds)
   tx.wake_all(news)
   number

@@ -183,13 +183,25 @@ pub spec fn Round.is_compared_in(self, comparison: Comparison) -> Bool {
     }
 }
 
-// Compares everyone who subscribed, connected or not, in order of name.
-pub fn Round.compare(self) -> Comparison {
-  claim fails == (@population().size == 0)
-  claim if succeeds { @is_compared_in(result) }
+// Only a round that has ended has a true average.
+pub type EndedRound {
+  pub readonly round: Round,
+  pub readonly comparison: Frozen<Comparison>,
+  // The households belong to the round, and this is a copy of them, for speed. `explain` and
+  // `repeat` go through one list, and making it for each question would double a short one's time.
+  pub readonly flat_copy: Frozen<List<Household>>,
+}
+  claim @round.is_compared_in(@comparison.value)
+  claim @flat_copy.value == @round.population()
 
-  if @households.is_empty() { fail Refusal.empty_round }
-  comparison.compare(@all_households(), @subscribers())
+// Compares everyone who subscribed, connected or not, in order of name.
+pub fn EndedRound.new(take round: Round) -> EndedRound {
+  require round.household_count() > 0
+  claim identical(result.round, round)
+
+  flat_copy = Frozen.of(round.households_between(0, round.household_count()))
+  compared = comparison.compare(flat_copy.value, round.subscribers())
+  EndedRound { round, comparison: Frozen.of(compared), flat_copy }
 }
 
 fn Round.subscribers(self) -> List<Subscriber> {
@@ -217,12 +229,6 @@ fn sorted_names(subscriptions: Table<Name, Subscription>) -> List<Name> {
 
   prove every name in names { names.count_of(name) == 1 }
   names.sorted()
-}
-
-pub fn Round.all_households(self) -> List<Household> {
-  claim result == @population()
-
-  @households_between(0, @households.size())
 }
 
 fn Round.households_between(self, start: Size, end: Size) -> List<Household> {
