@@ -16,8 +16,7 @@ import ./wording
 const picked_seeds = 1_000_000
 
 // The lines to send, or what the connection has to work them out from.
-pub type Reply = ready(Text) | pending(Job)
-pub type Job = study(Study) | sheet(Sheet)
+pub type Reply = ready(Text) | study(Study) | sheet(Sheet)
 
 // Keep the logic in `apply`, which is what privacy.stet is about.
 pub fn run(client: Client, command: Command) -> Reply {
@@ -101,7 +100,7 @@ pub fn apply(
   claim if command is :explain(_, asked) | :repeat(_, asked) {
     identical(room, old room)
       and if succeeds {
-        result is :pending(:study(study))
+        result is :study(study)
           and study.round == (asked else room.open.number - 1)
           and study.round < room.open.number
           and room.round(study.round) is some(round)
@@ -114,8 +113,7 @@ pub fn apply(
   claim if command is :explain(named, asked) {
     match (room.results_of(asked else room.open.number - 1), subject(client, named)) {
       (some(kept), some(student)) => match kept.entry_of(student) {
-        some(entry) =>
-          succeeds and result is :pending(:study(study)) and study.question == :explain(entry)
+        some(entry) => succeeds and result is :study(study) and study.question == :explain(entry)
         none => fails
       }
       else => fails
@@ -127,9 +125,7 @@ pub fn apply(
     succeeds
         == (room.results_of(asked else room.open.number - 1) is some(kept)
           and plan.times * kept.households <= 10_000_000)
-      and if succeeds {
-        result is :pending(:study(study)) and study.question == :repeat(plan)
-      }
+      and if succeeds { result is :study(study) and study.question == :repeat(plan) }
   }
 
   // `sample` changes nothing. It's granted for any subscriber of a kept round, and in the open one
@@ -144,7 +140,7 @@ pub fn apply(
 
   // It's about the round and the subscriber that were asked for.
   claim if command is :sample(named, asked) and succeeds {
-    result is :pending(:sheet(sheet))
+    result is :sheet(sheet)
       and sheet.round == table_round(room, asked)
       and subject(client, named) == sheet.subscriber.student
       and room.round(sheet.round) is some(round)
@@ -152,7 +148,7 @@ pub fn apply(
   }
 
   // A table of the open round has the asker's own method and seed.
-  claim if succeeds and result is :pending(:sheet(sheet)) and sheet.round >= room.open.number {
+  claim if succeeds and result is :sheet(sheet) and sheet.round >= room.open.number {
     client is :student(asker) and room.open.subscription_of(asker) == sheet.subscriber.subscription
   }
 
@@ -190,26 +186,26 @@ pub fn apply(
       comparison = room.results_of(round) else fail Refusal.no_results
       student = subject(client, named) else fail Refusal.not_subscribed
       entry = comparison.entry_of(student) else fail Refusal.not_subscribed
-      :pending(:study(Study {
+      :study(Study {
         round,
         households: room.households_of(round) else panic("the round is kept"),
         true_average: comparison.true_average,
         question: :explain(entry),
-      }))
+      })
     }
     :repeat(plan, asked) => {
       round = asked else room.open.number - 1
       comparison = room.results_of(round) else fail Refusal.no_results
       most = repetition.most_times(comparison.households)
       if plan.times > most { fail Refusal.too_many_times(most) }
-      :pending(:study(Study {
+      :study(Study {
         round,
         households: room.households_of(round) else panic("the round is kept"),
         true_average: comparison.true_average,
         question: :repeat(plan),
-      }))
+      })
     }
-    :sample(named, asked) => :pending(:sheet(find_sheet(room, client, named, asked)))
+    :sample(named, asked) => :sheet(find_sheet(room, client, named, asked))
   }
 }
 

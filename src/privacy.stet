@@ -19,8 +19,8 @@ fn outcome<T, E>(f: fn() -> T fails E) -> Outcome<T, E> {
 // Whether the two are the same, apart from the rows of a table of the open round, which
 // `tables_hide_incomes` covers.
 spec fn are_alike(one: Outcome<Reply, Refusal>, other: Outcome<Reply, Refusal>, open: Int) -> Bool {
-  :replied(:pending(:sheet(sheet))) = one else return identical(one, other)
-  other is :replied(:pending(:sheet(other_sheet)))
+  :replied(:sheet(sheet)) = one else return identical(one, other)
+  other is :replied(:sheet(other_sheet))
     and sheet.round == other_sheet.round
     and sheet.subscriber == other_sheet.subscriber
     and sheet.population().size == other_sheet.population().size
@@ -150,8 +150,8 @@ pub fn tables_hide_incomes(
   reply = outcome(() => commands.apply(edit one, edit tx, client, command, 0))
   other_reply = outcome(() => commands.apply(edit other, edit tx, client, command, 0))
   proof_only(
-    if reply is :replied(:pending(:sheet(sheet))) {
-      other_reply is :replied(:pending(:sheet(other_sheet))) and sheet.rows() == other_sheet.rows()
+    if reply is :replied(:sheet(sheet)) {
+      other_reply is :replied(:sheet(other_sheet)) and sheet.rows() == other_sheet.rows()
     }
   )
 }

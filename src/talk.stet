@@ -7,16 +7,15 @@ import server/auth
 import server/auth_throttle
 import server/config
 import server/listener
-import ./allowance { Allowance }
+import ./allowance
 import ./classroom { Client, Cursor, Delivery, FellBehind, Shared }
-import ./commands
+import ./commands { Reply }
 import ./household { max_households }
 import ./name { Name }
 import ./protocol { max_line_size }
 import ./refusal { Refusal }
 import ./roster { Roster }
 import ./round { max_subscribers }
-import ./sheet { Sheet }
 import ./study { Study }
 import ./wording
 
@@ -222,24 +221,50 @@ fn serve(edit connection: listener.Connection, client: Client, welcome: Str) {
 
     // News may have come with the line, and it has to be sent before the reply that follows it.
     catch_up(edit connection, client, edit cursor)
-    var replies = ""
-    var pending = answer(client, line.utf8_lossy(), edit replies)
-
-    // The other lines that have arrived are answered too, so that a burst takes just one write.
-    while pending is none and replies.size < max_burst_reply_size and not has_news(client, cursor) {
-      pending = answer(client, take_buffered_line(edit connection) else break, edit replies)
-    }
-
-    send(edit connection, client, replies)
-    match pending {
-      some(:study(study)) => {
-        reply = work_out(edit connection, client, edit cursor, study)
-        send(edit connection, client, reply)
-      }
-      some(:sheet(sheet, _)) => sheet.send(piece => send(edit connection, client, piece))
-      none => {}
-    }
+    answer_burst(edit connection, client, edit cursor, line.utf8_lossy())
   }
+}
+
+// The other lines that have arrived are answered too, so that a burst takes just one write. It
+// stops at news, or at a reply that has to be worked out.
+fn answer_burst(
+  edit connection: listener.Connection,
+  client: Client,
+  edit cursor: Cursor,
+  take line: Text,
+) {
+  var replies = ""
+  loop {
+    match take answer(client, line) {
+      :ready(text) => replies.add(text)
+      :study(study) => {
+        send(edit connection, client, replies)
+        reply = work_out(edit connection, client, edit cursor, study)
+        return send(edit connection, client, reply)
+      }
+      :sheet(sheet) => {
+        // The sheet already holds its round in memory, so it's counted before any wait, and for as
+        // long as `granted` lasts.
+        granted = allowance.request(sheet.round, sheet.page_count())
+        if granted is not none {
+          send(edit connection, client, replies)
+          return sheet.send(piece => send(edit connection, client, piece))
+        }
+
+        replies.add(Refusal.no_memory.line())
+      }
+    }
+
+    if replies.size >= max_burst_reply_size or has_news(client, cursor) { break }
+    line = take_buffered_line(edit connection) else break
+  }
+
+  send(edit connection, client, replies)
+}
+
+fn answer(client: Client, line: Str) -> Reply {
+  if line.is_blank() { return :ready("") }
+  commands.run(client, protocol.parse_command(line)) catch refusal { :ready(refusal.line()) }
 }
 
 // Returns none if there's news first.
@@ -327,27 +352,6 @@ fn take_buffered_line(edit connection: listener.Connection) -> Text? {
   line = connection.buffered()[..size].utf8_lossy()
   connection.skip(size + 1)
   line
-}
-
-type Pending = study(Study) | sheet(Sheet, Allowance)
-
-// Adds the line's reply to `replies`, or returns what it has to be worked out from.
-fn answer(client: Client, line: Str, edit replies: Text) -> Pending? {
-  if line.is_blank() { return none }
-  reply = commands.run(client, protocol.parse_command(line)) catch refusal {
-    :ready(refusal.line())
-  }
-
-  match take reply {
-    :ready(text) => replies.add(text)
-    :pending(:study(study)) => return :study(study)
-    :pending(:sheet(sheet)) => match allowance.request(sheet.round, sheet.page_count()) {
-      some(granted) => return :sheet(sheet, granted)
-      none => replies.add(Refusal.no_memory.line())
-    }
-  }
-
-  none
 }
 
 fn catch_up(edit connection: listener.Connection, client: Client, edit cursor: Cursor) {
