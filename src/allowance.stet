@@ -15,21 +15,24 @@ const kept_copies = 2     // of each round that has ended
 data Need { round: Int, pages: Size }
 type InProgress { needs: List<Need> = [] }
 
-shared port Tables = InProgress { add, remove }
+shared port Tables = InProgress { load_with, add, remove }
 default Tables = InProgress {}
 
-// How many tables are on their way, and how many pages they hold of each of their rounds.
-data Load { tables: Size, rounds: List<Size> }
+// How many tables are on their way, and the memory that they share.
+data Load { tables: Size, pages_per_round: List<Size> }
 
-fn InProgress.add(edit self, need: Need) -> Load {
-  @needs.push(need)
-  var rounds = Map<Int, Size>()
-  for each in @needs {
-    rounds[each.round] = max(rounds.get(each.round) else 0, each.pages)
+// What the load would be with one more table.
+fn InProgress.load_with(self, need: Need) -> Load {
+  needs = @needs + [need]
+  var pages = Map<Int, Size>()
+  for each in needs {
+    pages[each.round] = max(pages.get(each.round) else 0, each.pages)
   }
 
-  Load { tables: @needs.size, rounds: rounds.values() }
+  Load { tables: needs.size, pages_per_round: pages.values() }
 }
+
+fn InProgress.add(edit self, need: Need) { @needs.push(need) }
 
 fn InProgress.remove(edit self, need: Need) {
   if @needs.find(need) is some(at) { @needs.swap_remove(at) }
@@ -37,23 +40,24 @@ fn InProgress.remove(edit self, need: Need) {
 
 // The teacher has to be able to go on holding rounds like these, for as long as the readers stall.
 fn Load.fits(self) -> Bool {
-  largest = @rounds.max() else return true
-  pages = @rounds.sum() + own_pages * @tables + working_copies * largest
+  largest = @pages_per_round.max() else return true
+  pages = @pages_per_round.sum() + own_pages * @tables + working_copies * largest
   if not config.has_memory_for_growth(pages * page_bytes) { return false }
 
   // The classroom may have yet to fill up. One round is let off, or a broker that's too small for a
   // full classroom could never give a table. Stet begins to stop tasks just above 70% of the limit.
   limit = runtime.read(:memory_limit) else return true
-  @rounds.size == 1
+  @pages_per_round.size == 1
     or (pages + kept_rounds * kept_copies * largest) * page_bytes <= limit / 100 * 70
 }
 
 // A table is counted until this is dropped, however its connection ends.
 pub unique type Allowance { need: Need } cleanup Tables.remove(need)
 
+// This never waits, so no other table can take the room between the test and the grant.
 pub fn request(round: Int, pages: Size) -> Allowance? {
   need = Need { round, pages }
-  load = Tables.add(need)
-  allowance = Allowance { need }
-  if load.fits() { allowance } else { none }
+  if not Tables.load_with(need).fits() { return none }
+  Tables.add(need)
+  Allowance { need }
 }
