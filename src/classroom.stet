@@ -56,8 +56,8 @@ pub type Classroom {
   // A round's results stay as they were when it ended, for as long as it's kept.
   claim every method {
     every number: Int {
-      if (old self).results_of(number) is some(was) and @results_of(number) is some(now) {
-        identical(now, was)
+      if (old self).ended_round(number) is some(was) and @ended_round(number) is some(now) {
+        identical(now.comparison, was.comparison)
       }
     }
   }
@@ -78,21 +78,13 @@ pub spec fn Classroom.round(self, number: Int) -> Round? {
   if number == @open.number { @open } else { @ended.get(number)?.round }
 }
 
-// The comparison of the round with this number, if it has ended and is still kept.
-pub fn Classroom.results_of(self, number: Int) -> Frozen<Comparison>? {
+// The round with this number, if it has ended and is still kept.
+pub fn Classroom.ended_round(self, number: Int) -> read EndedRound? {
   // The last eight rounds have results, and the open one has none.
   claim (result is not none) == (number >= 1 and @open.number - 8 <= number < @open.number)
 
-  @ended.get(number)?.comparison
+  @ended.get(number)?.value
 }
-
-// The households of the round with this number, if it has ended and is still kept.
-pub fn Classroom.households_of(self, number: Int) -> Frozen<List<Household>>? {
-  @ended.get(number)?.flat_copy
-}
-
-// The round with this number, if it has ended and is still kept.
-pub fn Classroom.ended_round(self, number: Int) -> read Round? { @ended.get(number)?.round }
 
 pub spec fn Classroom.continues(self, earlier: Classroom) -> Bool {
   @open.number >= earlier.open.number and every number: Int {
@@ -292,9 +284,8 @@ pub fn Classroom.delivery(self, client: Client, cursor: Cursor) -> Delivery? {
   // The results are their round's own. They come after the whole sample, and just before the start
   // of the next round.
   claim if succeeds and result is some(delivery) and delivery.content is :results(comparison) {
-    @ended.get(cursor.round) is some(ended)
+    @ended_round(cursor.round) is some(ended)
       and identical(comparison, ended.comparison)
-      and identical(@results_of(cursor.round), some(comparison))
       and ended.round.is_compared_in(comparison.value)
       and @sent(client, cursor) == @whole_sample(client, cursor.round)
       and delivery.next.round == cursor.round + 1
@@ -317,7 +308,7 @@ pub fn Classroom.delivery(self, client: Client, cursor: Cursor) -> Delivery? {
   }
 
   if cursor.round == @open.number { return next_records(@open, client, cursor) }
-  ended = @ended.get(cursor.round) else fail FellBehind {}
+  ended = @ended_round(cursor.round) else fail FellBehind {}
   next_records(ended.round, client, cursor)
     else Delivery { content: :results(ended.comparison), next: Cursor { round: cursor.round + 1 } }
 }

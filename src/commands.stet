@@ -1,12 +1,13 @@
 // Decides who may run each command, runs it, and words the reply.
 import shared_state { Tx }
 import ./classroom { Classroom, Client, Shared }
+import ./comparison { Entry }
 import ./household { max_households }
 import ./name { Name }
 import ./protocol { Command }
 import ./refusal { Refusal }
-import ./repetition
-import ./round { Round }
+import ./repetition { Plan }
+import ./round { EndedRound, Round }
 import ./sampling { Seed, Subscription }
 import ./sheet { Sheet }
 import ./study { Study }
@@ -88,10 +89,11 @@ pub fn apply(
   // Anyone gets a kept round's results, in the words that `end` used, and asking changes nothing.
   claim if command is :results(asked) {
     number = asked else room.open.number - 1
-    identical(room, old room) and match room.results_of(number) {
+    identical(room, old room) and match room.ended_round(number) {
       some(kept) => succeeds
         and result is :ready(text)
-        and text == "ok results round={number}\n" + wording.comparison_lines(number, kept.value)
+        and text
+          == "ok results round={number}\n" + wording.comparison_lines(number, kept.comparison.value)
       none => fails
     }
   }
@@ -105,14 +107,14 @@ pub fn apply(
           and study.round < room.open.number
           and room.round(study.round) is some(round)
           and study.households.value == round.population()
-          and room.results_of(study.round)?.true_average == study.true_average
+          and room.ended_round(study.round)?.comparison.true_average == study.true_average
       }
   }
 
   // `explain` describes the named subscriber or else the asker, by her line of the results.
   claim if command is :explain(named, asked) {
-    match (room.results_of(asked else room.open.number - 1), subject(client, named)) {
-      (some(kept), some(student)) => match kept.entry_of(student) {
+    match (room.ended_round(asked else room.open.number - 1), subject(client, named)) {
+      (some(kept), some(student)) => match kept.comparison.entry_of(student) {
         some(entry) => succeeds and result is :study(study) and study.question == :explain(entry)
         none => fails
       }
@@ -123,8 +125,8 @@ pub fn apply(
   // A kept round can be repeated as asked, up to 10,000,000 households in all.
   claim if command is :repeat(plan, asked) {
     succeeds
-        == (room.results_of(asked else room.open.number - 1) is some(kept)
-          and plan.times * kept.households <= 10_000_000)
+        == (room.ended_round(asked else room.open.number - 1) is some(kept)
+          and plan.times * kept.comparison.households <= 10_000_000)
       and if succeeds { result is :study(study) and study.question == :repeat(plan) }
   }
 
@@ -176,36 +178,10 @@ pub fn apply(
       round = room.subscribe(student, subscription)
       :ready("ok subscribed round={round} {wording.subscription_text(subscription)}\n")
     }
-    :results(asked) => {
-      round = asked else room.open.number - 1
-      comparison = room.results_of(round) else fail Refusal.no_results
-      :ready("ok results round={round}\n" + wording.comparison_lines(round, comparison.value))
-    }
-    :explain(named, asked) => {
-      round = asked else room.open.number - 1
-      comparison = room.results_of(round) else fail Refusal.no_results
-      student = subject(client, named) else fail Refusal.not_subscribed
-      entry = comparison.entry_of(student) else fail Refusal.not_subscribed
-      :study(Study {
-        round,
-        households: room.households_of(round) else panic("the round is kept"),
-        true_average: comparison.true_average,
-        question: :explain(entry),
-      })
-    }
-    :repeat(plan, asked) => {
-      round = asked else room.open.number - 1
-      comparison = room.results_of(round) else fail Refusal.no_results
-      most = repetition.most_times(comparison.households)
-      if plan.times > most { fail Refusal.too_many_times(most) }
-      :study(Study {
-        round,
-        households: room.households_of(round) else panic("the round is kept"),
-        true_average: comparison.true_average,
-        question: :repeat(plan),
-      })
-    }
-    :sample(named, asked) => :sheet(find_sheet(room, client, named, asked))
+    :results(asked) => :ready(results(room, asked))
+    :explain(named, asked) => :study(explain(room, client, named, asked))
+    :repeat(plan, asked) => :study(repeat(room, plan, asked))
+    :sample(named, asked) => :sheet(sample(room, client, named, asked))
   }
 }
 
@@ -222,15 +198,43 @@ spec fn may_have_table(room: Classroom, client: Client, number: Int, student: Na
       and round.subscription_of(asker) == subscription)
 }
 
-fn find_sheet(room: Classroom, client: Client, named: Text?, asked: Int?) -> Sheet {
-  latest = if room.open.household_count() > 0 { room.open.number } else { room.open.number - 1 }
-  round = asked else latest
-  if round == latest and latest == room.open.number { return open_sheet(room.open, client, named) }
+fn results(room: Classroom, asked: Int?) -> Text {
+  ended = find_ended(room, asked)
+  number = ended.round.number
+  "ok results round={number}\n" + wording.comparison_lines(number, ended.comparison.value)
+}
 
-  comparison = room.results_of(round) else fail Refusal.no_results
+fn explain(room: Classroom, client: Client, named: Text?, asked: Int?) -> Study {
+  ended = find_ended(room, asked)
+  Study(ended, :explain(find_entry(ended, client, named)))
+}
+
+fn repeat(room: Classroom, plan: Plan, asked: Int?) -> Study {
+  ended = find_ended(room, asked)
+  most = repetition.most_times(ended.comparison.households)
+  if plan.times > most { fail Refusal.too_many_times(most) }
+  Study(ended, :repeat(plan))
+}
+
+fn sample(room: Classroom, client: Client, named: Text?, asked: Int?) -> Sheet {
+  if means_open_round(room.open, asked) { return open_sheet(room.open, client, named) }
+  ended = find_ended(room, asked)
+  Sheet(ended.round, find_entry(ended, client, named).subscriber)
+}
+
+// The open round has no tables until its first household. From then on it's the default.
+fn means_open_round(open: Round, asked: Int?) -> Bool {
+  open.household_count() > 0 and (asked is none or asked == open.number)
+}
+
+// The round that was asked for, or else the last one that ended.
+fn find_ended(room: Classroom, asked: Int?) -> read EndedRound {
+  room.ended_round(asked else room.open.number - 1) else fail Refusal.no_results
+}
+
+fn find_entry(ended: EndedRound, client: Client, named: Text?) -> Entry {
   student = subject(client, named) else fail Refusal.not_subscribed
-  entry = comparison.entry_of(student) else fail Refusal.not_subscribed
-  Sheet(room.ended_round(round) else panic("the round is kept"), entry.subscriber)
+  ended.comparison.entry_of(student) else fail Refusal.not_subscribed
 }
 
 // Until a round ends, nobody is told an income outside her own sample. So she only gets a

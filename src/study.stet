@@ -6,6 +6,7 @@ import ./comparison { Entry }
 import ./explanation
 import ./household { Household }
 import ./repetition { Plan, Trial }
+import ./round { EndedRound }
 import ./wording
 
 pub type Question = explain(Entry) | repeat(Plan)
@@ -15,6 +16,15 @@ pub data Study {
   households: Frozen<List<Household>>,
   true_average: Dollars,
   question: Question,
+}
+
+pub fn Study.new(ended: EndedRound, take question: Question) -> Study {
+  Study {
+    round: ended.round.number,
+    households: ended.flat_copy,
+    true_average: ended.comparison.true_average,
+    question,
+  }
 }
 
 // Works on other threads, so that the class carries on. Returns none if it's canceled.
