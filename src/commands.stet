@@ -1,13 +1,12 @@
 // Decides who may run each command, runs it, and words the reply.
 import shared_state { Tx }
 import ./classroom { Classroom, Client, Shared }
-import ./comparison { Entry }
 import ./household { max_households }
 import ./name { Name }
 import ./protocol { Command }
+import ./questions { subject }
 import ./refusal { Refusal }
 import ./repetition { Plan }
-import ./round { EndedRound, Round }
 import ./sampling { Seed, Subscription }
 import ./sheet { Sheet }
 import ./study { Study }
@@ -86,10 +85,15 @@ pub fn apply(
       }
   }
 
-  // Anyone gets a kept round's results, in the words that `end` used, and asking changes nothing.
+  // A question changes nothing.
+  claim if command is :results(_) | :explain(_, _) | :repeat(_, _) | :sample(_, _) {
+    identical(room, old room)
+  }
+
+  // Anyone gets a kept round's results, in the words that `end` used.
   claim if command is :results(asked) {
     number = asked else room.open.number - 1
-    identical(room, old room) and match room.ended_round(number) {
+    match room.ended_round(number) {
       some(kept) => succeeds
         and result is :ready(text)
         and text
@@ -98,55 +102,15 @@ pub fn apply(
     }
   }
 
-  // `explain` and `repeat` change nothing. They're given only the ended round that was asked for.
-  claim if command is :explain(_, asked) | :repeat(_, asked) {
-    identical(room, old room)
-      and if succeeds {
-        result is :study(study)
-          and study.round == (asked else room.open.number - 1)
-          and study.round < room.open.number
-          and room.round(study.round) is some(round)
-          and study.households.value == round.population()
-          and room.ended_round(study.round)?.comparison.true_average == study.true_average
-      }
-  }
-
-  // `explain` describes the named subscriber or else the asker, by her line of the results.
-  claim if command is :explain(named, asked) {
-    match (room.ended_round(asked else room.open.number - 1), subject(client, named)) {
-      (some(kept), some(student)) => match kept.comparison.entry_of(student) {
-        some(entry) => succeeds and result is :study(study) and study.question == :explain(entry)
-        none => fails
-      }
-      else => fails
+  // The other questions go by the three rules below, where a refusal is a reply of none.
+  claim {
+    reply: Reply? = if succeeds { result } else { none }
+    match command {
+      :explain(named, asked) => answers_explain(reply, room, client, named, asked)
+      :repeat(plan, asked) => answers_repeat(reply, room, plan, asked)
+      :sample(named, asked) => answers_sample(reply, room, client, named, asked)
+      else => true
     }
-  }
-
-  // A kept round can be repeated as asked, up to 10,000,000 households in all.
-  claim if command is :repeat(plan, asked) {
-    succeeds
-        == (room.ended_round(asked else room.open.number - 1) is some(kept)
-          and plan.times * kept.comparison.households <= 10_000_000)
-      and if succeeds { result is :study(study) and study.question == :repeat(plan) }
-  }
-
-  // `sample` changes nothing. It's granted for any subscriber of a kept round, and in the open one
-  // for the asker's own sample.
-  claim if command is :sample(named, asked) {
-    identical(room, old room) and every student: Name {
-      if subject(client, named) == student {
-        succeeds == may_have_table(room, client, table_round(room, asked), student)
-      }
-    }
-  }
-
-  // It's about the round and the subscriber that were asked for.
-  claim if command is :sample(named, asked) and succeeds {
-    result is :sheet(sheet)
-      and sheet.round == table_round(room, asked)
-      and subject(client, named) == sheet.subscriber.student
-      and room.round(sheet.round) is some(round)
-      and sheet.is_from(round)
   }
 
   // A table of the open round has the asker's own method and seed.
@@ -178,15 +142,65 @@ pub fn apply(
       round = room.subscribe(student, subscription)
       :ready("ok subscribed round={round} {wording.subscription_text(subscription)}\n")
     }
-    :results(asked) => :ready(results(room, asked))
-    :explain(named, asked) => :study(explain(room, client, named, asked))
-    :repeat(plan, asked) => :study(repeat(room, plan, asked))
-    :sample(named, asked) => :sheet(sample(room, client, named, asked))
+    :results(asked) => :ready(questions.results(room, asked))
+    :explain(named, asked) => :study(questions.explain(room, client, named, asked))
+    :repeat(plan, asked) => :study(questions.repeat(room, plan, asked))
+    :sample(named, asked) => :sheet(questions.sample(room, client, named, asked))
   }
 }
 
-spec fn table_round(room: Classroom, asked: Int?) -> Int {
-  asked else room.open.number - Int(room.open.population().size == 0)
+// `explain` describes the named subscriber or else the asker, by her line of the results.
+pub spec fn answers_explain(
+  reply: Reply?,
+  room: Classroom,
+  client: Client,
+  named: Text?,
+  asked: Int?,
+) -> Bool {
+  kept = room.ended_round(asked else room.open.number - 1) else return reply is none
+  student = subject(client, named) else return reply is none
+  entry = kept.comparison.entry_of(student) else return reply is none
+  reply is some(:study(study)) and study.question == :explain(entry) and is_of(study, room, asked)
+}
+
+// A kept round can be repeated as asked, up to 10,000,000 households in all.
+pub spec fn answers_repeat(reply: Reply?, room: Classroom, plan: Plan, asked: Int?) -> Bool {
+  kept = room.ended_round(asked else room.open.number - 1) else return reply is none
+  if plan.times * kept.comparison.households > 10_000_000 { return reply is none }
+  reply is some(:study(study)) and study.question == :repeat(plan) and is_of(study, room, asked)
+}
+
+// Both are given only the ended round that was asked for.
+spec fn is_of(study: Study, room: Classroom, asked: Int?) -> Bool {
+  study.round == (asked else room.open.number - 1)
+    and study.round < room.open.number
+    and room.round(study.round) is some(round)
+    and study.households.value == round.population()
+    and room.ended_round(study.round)?.comparison.true_average == study.true_average
+}
+
+// `sample` is about the round and the subscriber that were asked for. It's granted for any
+// subscriber of a kept round, and in the open one for the asker's own sample.
+pub spec fn answers_sample(
+  reply: Reply?,
+  room: Classroom,
+  client: Client,
+  named: Text?,
+  asked: Int?,
+) -> Bool {
+  number = asked else room.open.number - Int(room.open.population().size == 0)
+  (every student: Name {
+    if subject(client, named) == student {
+      (reply is not none) == may_have_table(room, client, number, student)
+    }
+  })
+    and if reply is not none {
+      reply is some(:sheet(sheet))
+        and sheet.round == number
+        and subject(client, named) == sheet.subscriber.student
+        and room.round(number) is some(round)
+        and sheet.is_from(round)
+    }
 }
 
 spec fn may_have_table(room: Classroom, client: Client, number: Int, student: Name) -> Bool {
@@ -196,61 +210,4 @@ spec fn may_have_table(room: Classroom, client: Client, number: Int, student: Na
     or (round.population().size > 0
       and client is :student(asker)
       and round.subscription_of(asker) == subscription)
-}
-
-fn results(room: Classroom, asked: Int?) -> Text {
-  ended = find_ended(room, asked)
-  number = ended.round.number
-  "ok results round={number}\n" + wording.comparison_lines(number, ended.comparison.value)
-}
-
-fn explain(room: Classroom, client: Client, named: Text?, asked: Int?) -> Study {
-  ended = find_ended(room, asked)
-  Study(ended, :explain(find_entry(ended, client, named)))
-}
-
-fn repeat(room: Classroom, plan: Plan, asked: Int?) -> Study {
-  ended = find_ended(room, asked)
-  most = repetition.most_times(ended.comparison.households)
-  if plan.times > most { fail Refusal.too_many_times(most) }
-  Study(ended, :repeat(plan))
-}
-
-fn sample(room: Classroom, client: Client, named: Text?, asked: Int?) -> Sheet {
-  if means_open_round(room.open, asked) { return open_sheet(room.open, client, named) }
-  ended = find_ended(room, asked)
-  Sheet(ended.round, find_entry(ended, client, named).subscriber)
-}
-
-// The open round has no tables until its first household. From then on it's the default.
-fn means_open_round(open: Round, asked: Int?) -> Bool {
-  open.household_count() > 0 and (asked is none or asked == open.number)
-}
-
-// The round that was asked for, or else the last one that ended.
-fn find_ended(room: Classroom, asked: Int?) -> read EndedRound {
-  room.ended_round(asked else room.open.number - 1) else fail Refusal.no_results
-}
-
-fn find_entry(ended: EndedRound, client: Client, named: Text?) -> Entry {
-  student = subject(client, named) else fail Refusal.not_subscribed
-  ended.comparison.entry_of(student) else fail Refusal.not_subscribed
-}
-
-// Until a round ends, nobody is told an income outside her own sample. So she only gets a
-// classmate's table if the two have the same method and seed.
-fn open_sheet(open: Round, client: Client, named: Text?) -> Sheet {
-  student = subject(client, named) else fail Refusal.not_subscribed
-  subscriber = open.find_subscriber(student) else fail Refusal.not_subscribed
-  :student(asker) = client else fail Refusal.still_hidden
-  if open.find_subscriber(asker)?.subscription != subscriber.subscription {
-    fail Refusal.still_hidden
-  }
-
-  Sheet(open, subscriber)
-}
-
-// Whose sample `explain` or `sample` is about. A student who gives no name means herself.
-fn subject(client: Client, named: Text?) -> Text? {
-  if named is none and client is :student(student) { student } else { named }
 }
