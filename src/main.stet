@@ -7,6 +7,7 @@ import cli
 import net
 import tasks
 import server/listener
+import ./access
 import ./average
 import ./classroom { Shared }
 import ./commands
@@ -17,6 +18,7 @@ import ./roster
 import ./sheet
 import ./talk
 import ./teachers
+import ./wire
 
 // The true average isn't even worked out, except in ending a round.
 claim never uses average.true_average except [classroom.Classroom.end_round]
@@ -28,12 +30,12 @@ claim never uses commands.apply except [commands.run]
 claim never uses commands.run except [talk.handle_connection]
 
 // Only a teacher's connection can leave a warning, and only a command can use one up.
-claim never uses talk.note_break except [talk.serve_teacher]
+claim never uses access.note_break except [talk.serve_teacher]
 claim never uses classroom.Classroom.take_warning except [commands.apply]
 
 // There's no way around the roster, to a name or to its sample.
-claim never uses talk.join except [talk.handle_connection]
-claim never uses talk.next_delivery except [talk.handle_connection]
+claim never uses access.join except [talk.handle_connection]
+claim never uses access.next_delivery except [talk.handle_connection]
 
 claim before talk.handle_connection(students: given) {
   last roster.from_env returned listed and identical(given, listed)
@@ -45,12 +47,12 @@ claim never uses pages.Snapshot.page except [sheet.Sheet.size, sheet.Sheet.piece
 // The classroom is only reached in the ways that privacy.stet covers.
 claim never uses Shared except [
   commands.run,
-  talk.join,
-  talk.leave,
-  talk.note_break,
-  talk.first_cursor,
-  talk.has_news,
-  talk.next_delivery,
+  access.join,
+  access.leave,
+  access.note_break,
+  access.first_cursor,
+  access.has_news,
+  access.next_delivery,
 ]
 
 // The teacher gets the costliest round's results on a slow machine. Her `end` computes for up to
@@ -81,10 +83,10 @@ fn main() {
       address.host,
       address.port,
       // `join NAME CODE` can look like HTTP. A real request is refused as a bad first line.
-      listener.Options { ..talk.options, http: students is not none },
+      listener.Options { ..wire.options, http: students is not none },
       port => Console.line("listening on {address.line_with_port(port)}"),
       connection => talk.handle_connection(edit connection, tokens, students),
-      talk.send_goodbye,
+      wire.send_goodbye,
       background: classroom.announce_households,
     )
     if not has_listened { tasks.quit(1) }

@@ -1,65 +1,30 @@
 // Handles one connection: it signs the client in, and then answers each line and sends the news.
-import net
-import shared_state
 import sockets { Sockets }
 import tasks
 import server/auth
 import server/auth_throttle
 import server/config
 import server/listener
+import ./access
 import ./allowance
-import ./classroom { Client, Cursor, Delivery, FellBehind, Shared }
+import ./classroom { Client, Cursor, FellBehind }
 import ./commands { Reply }
-import ./household { max_households }
 import ./name { Name }
 import ./protocol { max_line_size }
 import ./refusal { Refusal }
 import ./roster { Roster }
-import ./round { max_subscribers }
 import ./study { Study }
+import ./wire
 import ./wording
 
 const max_burst_reply_size = 16 << 10
 const sign_in_time = 60s
 
-pub const options: listener.Options = listener.Options {
-  write_timeout: 60s,
-  shutdown_timeout: 4s,
-  // Without this, one machine on the local network could take every slot. It only applies once
-  // three quarters of them are taken, so a class that shares an address still fits.
-  max_per_address: max_subscribers,
-  files_per_connection: 0,
-  memory_per_connection: 256 << 10,  // a batch of records, or a round's results
-  // A teacher's connection can hold a population that it has yet to read, and a copy of a round.
-  // Her `end` may compute for 5 s on a fast machine, and past the limit she gets no results.
-  limits: tasks.Limits { cpu: :per_slice(2m), memory: 128 << 20 },
-}
-
 // A student's hold on a name, which is released however the connection ends.
-unique type Seat { student: Name } cleanup leave(student)
+unique type Seat { student: Name } cleanup access.leave(student)
 
 // However a teacher's connection ends, even in a panic, it has broken unless this is canceled.
-unique type BreakAlarm {} cleanup note_break()
-
-// These six and `commands.run` are a connection's only ways to the classroom.
-// privacy.stet proves what each may show, so keep them to the one call.
-fn join(student: Name) { shared_state.change(Shared, (room, _) => room.join(student)) }
-
-fn leave(student: Name) {
-  shared_state.change(Shared, (room, _) => room.leave(student))
-}
-
-fn note_break() { shared_state.change(Shared, (room, _) => room.note_break()) }
-
-fn first_cursor() -> Cursor { shared_state.read(Shared, room => room.first_cursor()) }
-
-fn has_news(client: Client, cursor: Cursor) -> Bool {
-  shared_state.read(Shared, room => room.has_news(client, cursor))
-}
-
-fn next_delivery(client: Client, cursor: Cursor) -> Delivery? {
-  shared_state.read(Shared, room => room.delivery(client, cursor))
-}
+unique type BreakAlarm {} cleanup access.note_break()
 
 pub fn handle_connection(
   edit connection: listener.Connection,
@@ -71,20 +36,20 @@ pub fn handle_connection(
   claim before commands.run(client, _) {
     match client {
       :teacher => auth.verify_token_text returned some(_)
-      :student(student) => join(student) returned _
+      :student(student) => access.join(student) returned _
     }
   }
 
   // With a roster, it only gets a name by giving that student's own code.
-  claim before join(student) {
+  claim before access.join(student) {
     if students is some(listed) {
       last protocol.parse_sign_in returned :join(_, code) and listed.gives(student, code)
     }
   }
 
   // And it's only sent the sample of a name that it got.
-  claim before next_delivery(client, _) {
-    if client is :student(student) { join(student) returned _ }
+  claim before access.next_delivery(client, _) {
+    if client is :student(student) { access.join(student) returned _ }
   }
 
   connection.mark_idle()
@@ -111,7 +76,7 @@ fn sign_in(
   match protocol.parse_sign_in(line) {
     :join(asked_name, code) => {
       student = admit(connection, asked_name, code, students)
-      join(student)
+      access.join(student)
       seat = Seat { student }
       serve(edit connection, :student(seat.student), "ok joined name={seat.student}\n")
     }
@@ -182,39 +147,26 @@ fn guesser(connection: listener.Connection) -> auth_throttle.Source {
 
 fn serve(edit connection: listener.Connection, client: Client, welcome: Str) {
   // Each delivery is asked for from where the last one left off.
-  claim before next_delivery(asker, cursor) {
-    asker == client
-      and if next_delivery called {
-        (last next_delivery returned some(delivery) and cursor == delivery.next)
-          or (last next_delivery(_, asked) returned none and cursor == asked)
-      } else {
-        last first_cursor returned first and cursor == first
-      }
+  claim before access.next_delivery(asker, cursor) {
+    asker == client and last access.first_cursor returned first and carries_on(first, cursor)
   }
 
   // Before any record is on its way, the system has been told to give up on a client that vanishes.
-  claim before next_delivery(_, _) {
+  claim before access.next_delivery(_, _) {
     Sockets.set_option(_, :keepalive_idle, _) called
       and Sockets.set_option(_, :keepalive_interval, _) called
       and Sockets.set_option(_, :user_timeout, _) called
   }
 
-  // That may take about three minutes. A record that's sent just before keepalive gives up starts
-  // the user timeout again, so each gets half. A user timeout of 0 would mean none.
-  claim before Sockets.set_option(_, option, value) {
-    match option {
-      :keepalive_idle => value is :time(time) and 1s <= time <= 60s
-      :keepalive_interval => value is :time(time) and 1s <= time <= 10s
-      :user_timeout => value is :time(time) and 1s <= time <= 3m / 2
-      else => true
-    }
-  }
+  claim never uses Sockets.set_option except [wire.drop_when_dead]
 
-  var cursor = first_cursor()
-  send(edit connection, client, welcome)
+  var cursor = access.first_cursor()
+  wire.send(edit connection, client, welcome)
   connection.idle_timeout = forever  // A class mostly listens.
-  drop_when_dead(connection.socket)
+  wire.drop_when_dead(connection.socket)
   loop {
+    invariant last access.first_cursor returned first and carries_on(first, cursor)
+
     catch_up(edit connection, client, edit cursor)
     connection.mark_idle()
     line = next_line(edit connection, client, edit cursor) else continue
@@ -238,28 +190,28 @@ fn answer_burst(
     match take answer(client, line) {
       :ready(text) => replies.add(text)
       :study(study) => {
-        send(edit connection, client, replies)
+        wire.send(edit connection, client, replies)
         reply = work_out(edit connection, client, edit cursor, study)
-        return send(edit connection, client, reply)
+        return wire.send(edit connection, client, reply)
       }
       :sheet(sheet) => {
         // The sheet already holds its round in memory, so it's counted before any wait, and for as
         // long as `granted` lasts.
         granted = allowance.request(sheet.round, sheet.page_count())
         if granted is not none {
-          send(edit connection, client, replies)
-          return sheet.send(piece => send(edit connection, client, piece))
+          wire.send(edit connection, client, replies)
+          return sheet.send(piece => wire.send(edit connection, client, piece))
         }
 
         replies.add(Refusal.no_memory.line())
       }
     }
 
-    if replies.size >= max_burst_reply_size or has_news(client, cursor) { break }
-    line = take_buffered_line(edit connection) else break
+    if replies.size >= max_burst_reply_size or access.has_news(client, cursor) { break }
+    line = wire.take_buffered_line(edit connection) else break
   }
 
-  send(edit connection, client, replies)
+  wire.send(edit connection, client, replies)
 }
 
 fn answer(client: Client, line: Str) -> Reply {
@@ -276,7 +228,7 @@ fn next_line(
   connection.read_line_or(
     max_line_size,
     classroom.news,
-    () => has_news(client, cursor),
+    () => access.has_news(client, cursor),
   ) catch reason {
     // The last few households may not have been announced yet, and she's still owed them.
     if client is :student(_) and reason is not :aborted {
@@ -324,12 +276,14 @@ fn work_out(
 
 fn keep_up(edit connection: listener.Connection, client: Client, edit cursor: Cursor) {
   while not Progress.is_finished() {
+    invariant carries_on(old cursor, cursor)
+
     connection.flush()
 
     // A client that has closed its sending side may still be waiting for the reply. A shutdown
     // doesn't end this wait, and so it's a short one.
     woke = connection.wait_for(classroom.news, 1s, () => {
-      Progress.is_finished() or has_news(client, cursor)
+      Progress.is_finished() or access.has_news(client, cursor)
     })
 
     if woke is :timed_out and listener.is_draining() { fail listener.EndReason.draining }
@@ -337,26 +291,20 @@ fn keep_up(edit connection: listener.Connection, client: Client, edit cursor: Cu
   }
 }
 
-// Has the system end the connection within three minutes of the client vanishing. Keepalive alone
-// wouldn't do, since it stops while anything that was sent is unacknowledged. A system that lacks
-// one of these options takes longer, which is no reason to turn the client away.
-fn drop_when_dead(socket: net.Conn) {
-  _ = Sockets.set_option(socket, :keepalive_idle, :time(60s))
-  _ = Sockets.set_option(socket, :keepalive_interval, :time(10s))
-  _ = Sockets.set_option(socket, :user_timeout, :time(90s))
-}
-
-// Never waits. A line that's unfinished or too long is left for the listener's own read.
-fn take_buffered_line(edit connection: listener.Connection) -> Text? {
-  size = try connection.buffered().first_items(max_line_size).find('\n')
-  line = connection.buffered()[..size].utf8_lossy()
-  connection.skip(size + 1)
-  line
+spec fn carries_on(first: Cursor, cursor: Cursor) -> Bool {
+  if access.next_delivery called {
+    (last access.next_delivery returned some(delivery) and cursor == delivery.next)
+      or (last access.next_delivery(_, asked) returned none and cursor == asked)
+  } else {
+    cursor == first
+  }
 }
 
 fn catch_up(edit connection: listener.Connection, client: Client, edit cursor: Cursor) {
-  while next_delivery(client, cursor) is some(delivery) {
-    send(edit connection, client, match delivery.content {
+  while access.next_delivery(client, cursor) is some(delivery) {
+    invariant carries_on(old cursor, cursor)
+
+    wire.send(edit connection, client, match delivery.content {
       :records(records) => records.map(wording.record_line).join("")
       :results(comparison) => wording.comparison_lines(cursor.round, comparison.value)
     })
@@ -367,26 +315,4 @@ fn catch_up(edit connection: listener.Connection, client: Client, edit cursor: C
     // A long replay mustn't hold up the class. Only a shutdown cancels a connection.
     if not tasks.yield_now() { fail listener.EndReason.draining }
   }
-}
-
-// A teacher may send a whole population before she reads a reply. If the broker stopped reading
-// while it waited for her, each would wait for the other.
-fn send(edit connection: listener.Connection, client: Client, text: Str) {
-  match client {
-    :teacher => connection.send_while_reading(text, max_households * max_line_size)
-    :student(_) => connection.send(text)
-  }
-}
-
-// The listener calls this whenever a connection ends, unless handle_connection returned normally.
-pub fn send_goodbye(socket: net.Conn, reason: listener.EndReason) {
-  why = match reason {
-    :full => "the broker is full"
-    :draining => "the broker is shutting down"
-    :idle => "you were silent for too long"
-    :too_long => "a line is at most {max_line_size} bytes"
-    :stopped(_) | :closed | :aborted => return
-  }
-
-  _ = Net.write(socket, "bye {why}\n")
 }
