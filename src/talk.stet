@@ -2,10 +2,10 @@
 import sockets { Sockets }
 import tasks
 import server/auth
-import server/auth_throttle
 import server/config
 import server/listener
 import ./access
+import ./admission
 import ./allowance
 import ./classroom { Client, Cursor, FellBehind }
 import ./commands { Reply }
@@ -75,15 +75,14 @@ fn sign_in(
 ) {
   match protocol.parse_sign_in(line) {
     :join(asked_name, code) => {
-      student = admit(connection, asked_name, code, students)
+      student = admission.admit_student(connection, asked_name, code, students)
       access.join(student)
       seat = Seat { student }
       serve(edit connection, :student(seat.student), "ok joined name={seat.student}\n")
     }
-    :teach(token) => match check_token(connection, token, teachers) {
-      :invalid => fail Refusal.bad_token
-      :try_later => fail Refusal.try_later
-      :valid(_) => serve_teacher(edit connection)
+    :teach(token) => {
+      admission.admit_teacher(connection, token, teachers)
+      serve_teacher(edit connection)
     }
   }
 }
@@ -96,52 +95,6 @@ fn serve_teacher(edit connection: listener.Connection) {
   serve(edit connection, :teacher, "ok teaching\n") catch listener.EndReason(:closed) {
     alarm.cancel_cleanup()
     fail listener.EndReason.closed
-  }
-}
-
-// Returns the name that the client may join under.
-fn admit(
-  connection: listener.Connection,
-  asked_name: Name?,
-  code: [u8],
-  students: Roster?,
-) -> Name {
-  listed = students else {
-    if not code.is_empty() { fail Refusal.sign_in }
-    return asked_name else fail Refusal.bad_name
-  }
-
-  // Bytes that aren't UTF-8 would grow as text, and let a short code pass for a long one.
-  origin = guesser(connection).unless_long_token_text(code.utf8() else "")
-  outcome = auth_throttle.attempt(origin, () => {
-    if asked_name is some(student) and listed.admits(student, code) { copy student } else { none }
-  })
-
-  match outcome {
-    :invalid => fail Refusal.bad_code
-    :try_later => fail Refusal.try_later
-    :valid(student) => student
-  }
-}
-
-fn check_token(
-  connection: listener.Connection,
-  token: Str,
-  teachers: config.Tokens,
-) -> auth_throttle.Outcome<Text> {
-  auth_throttle.attempt(
-    guesser(connection).unless_long_token_text(token),
-    () => auth.verify_token_text(token, teachers)?.subject,
-  )
-}
-
-// `auth_throttle.from_conn` would put no limit on guesses from a local or private address, and
-// that's where the class is.
-fn guesser(connection: listener.Connection) -> auth_throttle.Source {
-  match connection.address() {
-    some(address) => auth_throttle.from_forwarded(address)
-    // A client that has already hung up has no address, but its commands still run.
-    none => auth_throttle.from_request(none, limits_unknown: true)
   }
 }
 
