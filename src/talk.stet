@@ -1,4 +1,4 @@
-// Handles one connection: it signs the client in, and then answers each line and sends the news.
+// Handles one connection: it signs the client in, and then answers each line between the news.
 import sockets { Sockets }
 import tasks
 import server/auth
@@ -9,13 +9,12 @@ import ./admission
 import ./allowance
 import ./classroom { Client, Cursor, FellBehind }
 import ./commands { Reply }
+import ./feed { carries_on }
 import ./name { Name }
 import ./protocol { max_line_size }
 import ./refusal { Refusal }
 import ./roster { Roster }
-import ./study { Study }
 import ./wire
-import ./wording
 
 const max_burst_reply_size = 16 << 10
 const sign_in_time = 60s
@@ -120,12 +119,12 @@ fn serve(edit connection: listener.Connection, client: Client, welcome: Str) {
   loop {
     invariant last access.first_cursor returned first and carries_on(first, cursor)
 
-    catch_up(edit connection, client, edit cursor)
+    feed.catch_up(edit connection, client, edit cursor)
     connection.mark_idle()
-    line = next_line(edit connection, client, edit cursor) else continue
+    line = feed.next_line(edit connection, client, edit cursor) else continue
 
     // News may have come with the line, and it has to be sent before the reply that follows it.
-    catch_up(edit connection, client, edit cursor)
+    feed.catch_up(edit connection, client, edit cursor)
     answer_burst(edit connection, client, edit cursor, line.utf8_lossy())
   }
 }
@@ -144,7 +143,7 @@ fn answer_burst(
       :ready(text) => replies.add(text)
       :study(study) => {
         wire.send(edit connection, client, replies)
-        reply = work_out(edit connection, client, edit cursor, study)
+        reply = feed.work_out(edit connection, client, edit cursor, study)
         return wire.send(edit connection, client, reply)
       }
       :sheet(sheet) => {
@@ -170,102 +169,4 @@ fn answer_burst(
 fn answer(client: Client, line: Str) -> Reply {
   if line.is_blank() { return :ready("") }
   commands.run(client, protocol.parse_command(line)) catch refusal { :ready(refusal.line()) }
-}
-
-// Returns none if there's news first.
-fn next_line(
-  edit connection: listener.Connection,
-  client: Client,
-  edit cursor: Cursor,
-) -> List<u8>? {
-  connection.read_line_or(
-    max_line_size,
-    classroom.news,
-    () => access.has_news(client, cursor),
-  ) catch reason {
-    // The last few households may not have been announced yet, and she's still owed them.
-    if client is :student(_) and reason is not :aborted {
-      catch_up(edit connection, client, edit cursor)
-    }
-
-    fail reason
-  }
-}
-
-// Tells the task that writes to a connection that its reply has been worked out.
-shared port Progress = Work { finish, is_finished }
-
-type Work { has_finished: Bool = false }
-
-fn Work.finish(edit self) {
-  @has_finished = true
-  classroom.news.wake_all()
-}
-
-fn Work.is_finished(self) -> Bool { @has_finished }
-
-// The asker is sent her news while her reply is worked out, or she could fall too far behind.
-// `tasks.race` wouldn't do, since it could cut a send short.
-fn work_out(
-  edit connection: listener.Connection,
-  client: Client,
-  edit cursor: Cursor,
-  study: Study,
-) -> Text {
-  connection.mark_idle()  // Otherwise a shutdown would reset the connection, with no goodbye.
-  with Progress = Work {} {
-    (_, reply) = tasks.all(
-      () => keep_up(edit connection, client, edit cursor),
-      () => {
-        lines = study.reply()
-        Progress.finish()
-        lines
-      },
-    )
-
-    reply else fail listener.EndReason.draining
-  }
-}
-
-fn keep_up(edit connection: listener.Connection, client: Client, edit cursor: Cursor) {
-  while not Progress.is_finished() {
-    invariant carries_on(old cursor, cursor)
-
-    connection.flush()
-
-    // A client that has closed its sending side may still be waiting for the reply. A shutdown
-    // doesn't end this wait, and so it's a short one.
-    woke = connection.wait_for(classroom.news, 1s, () => {
-      Progress.is_finished() or access.has_news(client, cursor)
-    })
-
-    if woke is :timed_out and listener.is_draining() { fail listener.EndReason.draining }
-    catch_up(edit connection, client, edit cursor)
-  }
-}
-
-spec fn carries_on(first: Cursor, cursor: Cursor) -> Bool {
-  if access.next_delivery called {
-    (last access.next_delivery returned some(delivery) and cursor == delivery.next)
-      or (last access.next_delivery(_, asked) returned none and cursor == asked)
-  } else {
-    cursor == first
-  }
-}
-
-fn catch_up(edit connection: listener.Connection, client: Client, edit cursor: Cursor) {
-  while access.next_delivery(client, cursor) is some(delivery) {
-    invariant carries_on(old cursor, cursor)
-
-    wire.send(edit connection, client, match delivery.content {
-      :records(records) => records.map(wording.record_line).join("")
-      :results(comparison) => wording.comparison_lines(cursor.round, comparison.value)
-    })
-
-    cursor = delivery.next
-    connection.mark_idle()
-
-    // A long replay mustn't hold up the class. Only a shutdown cancels a connection.
-    if not tasks.yield_now() { fail listener.EndReason.draining }
-  }
 }
