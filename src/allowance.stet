@@ -9,8 +9,8 @@ import ./pages { page_size }
 const page_bytes = 80 * page_size
 
 const own_pages = 2       // a table's copy of the last page, and the rows that are on their way
-const working_copies = 3  // of a round, which it takes to publish and end one
-const kept_copies = 2     // of each round that has ended
+const working_copies = 3  // of a round, which is enough to publish and end one
+const kept_copies = 2     // of each round that has ended: its pages and its flat copy
 
 data Need { round: Int, pages: Size }
 type InProgress { needs: List<Need> = [] }

@@ -9,20 +9,8 @@ import ./study { Study }
 import ./wire
 import ./wording
 
-// Whether the cursor is where the last delivery left off, or is `first` if none was asked for.
-pub spec fn carries_on(first: Cursor, cursor: Cursor) -> Bool {
-  if access.next_delivery called {
-    (last access.next_delivery returned some(delivery) and cursor == delivery.next)
-      or (last access.next_delivery(_, asked) returned none and cursor == asked)
-  } else {
-    cursor == first
-  }
-}
-
 pub fn catch_up(edit connection: listener.Connection, client: Client, edit cursor: Cursor) {
   while access.next_delivery(client, cursor) is some(delivery) {
-    invariant carries_on(old cursor, cursor)
-
     wire.send(edit connection, client, match delivery.content {
       :records(records) => records.map(wording.record_line).join("")
       :results(comparison) => wording.comparison_lines(cursor.round, comparison.value)
@@ -95,8 +83,6 @@ pub fn work_out(
 
 fn keep_up(edit connection: listener.Connection, client: Client, edit cursor: Cursor) {
   while not Progress.is_finished() {
-    invariant carries_on(old cursor, cursor)
-
     connection.flush()
 
     // A client that has closed its sending side may still be waiting for the reply. A shutdown

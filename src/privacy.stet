@@ -114,6 +114,7 @@ pub fn deliveries_hide_incomes(
       subscription.selected(cursor.skipped, households[cursor.skipped..end])
         == subscription.selected(cursor.skipped, other.open.population()[cursor.skipped..end])
     } by {
+      // Wherever the next batch ends, its records are the same in both.
       samples_agree(subscription, households, other.open.population(), cursor.skipped, end)
     }
   }

@@ -9,7 +9,7 @@ import ./admission
 import ./allowance
 import ./classroom { Client, Cursor, FellBehind }
 import ./commands { Reply }
-import ./feed { carries_on }
+import ./feed
 import ./name { Name }
 import ./protocol { max_line_size }
 import ./refusal { Refusal }
@@ -126,6 +126,16 @@ fn serve(edit connection: listener.Connection, client: Client, welcome: Str) {
     // News may have come with the line, and it has to be sent before the reply that follows it.
     feed.catch_up(edit connection, client, edit cursor)
     answer_burst(edit connection, client, edit cursor, line.utf8_lossy())
+  }
+}
+
+// Whether the cursor is where the last delivery left off, or is `first` if none was asked for.
+spec fn carries_on(first: Cursor, cursor: Cursor) -> Bool {
+  if access.next_delivery called {
+    (last access.next_delivery returned some(delivery) and cursor == delivery.next)
+      or (last access.next_delivery(_, asked) returned none and cursor == asked)
+  } else {
+    cursor == first
   }
 }
 
