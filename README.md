@@ -236,13 +236,13 @@ The proofs don't rule out a panic. A few sums, conversions and preconditions are
 - Disconnecting a client that takes over a minute to sign in, can't be written to for a minute, sends too long a line or closes its sending side.
 - Whole lessons. src/main.tests generates them, and compares what each student is sent with a plain model.
 - The largest class. test/full_class.py runs it through the built program with a roster, compares four samples and their explanations with a model in Python, and works out all 500 estimates again from what was sent.
-- Whole replies to `explain`, `repeat` and `sample`. test/explain_and_repeat.py checks them on the demo town, and against that model on 150 random towns.
+- Whole replies to `explain`, `repeat` and `sample`. test/explain_repeat_and_sample.py checks them on the demo town, and against that model on 150 random towns.
 - That repeats don't hold up the class, their askers' samples or a shutdown (test/busy_repeats.py).
 - That the largest tables come whole, and don't hold up the class or disturb their askers' samples (test/large_tables.py).
 - That tables cost nobody her connection when memory is short, even if a reader stalls in every round (test/short_of_memory.py).
 - That the lesson's command saves the right table, and nothing if the reply stops at any byte before its end (test/saving_a_table.py). A few lines of Python stand in for `nc`.
 - That each household reaches its student within a tenth of a second at any pace of publishing, and that waiting for each reply costs little (test/paced_publishing.py).
-- That one machine can't take every connection (test/crowding.py).
+- That one machine can't take every connection (test/shared_address.py).
 
 The scripts in slow/ are run by hand, and each says how. They test that a vanished student's name is freed and a vanished teacher leaves a warning, that publishing is quick for other classes and paces, that a full class can ask for the largest tables at once and at several memory limits, and that the teacher gets the costliest round's results on a slow machine.
 

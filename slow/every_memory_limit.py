@@ -6,7 +6,7 @@
 import os, sys
 
 sys.path.insert(0, os.path.join(os.path.dirname(__file__), "..", "test"))
-from crowd import check_ended_round, check_many_rounds, check_open_round
+from helpers.memory_limits import check_ended_round, check_many_rounds, check_open_round
 
 for memory in "384M", "512M", "1G", "4G":
     check_open_round(memory)

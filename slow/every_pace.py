@@ -7,7 +7,7 @@ teacher sends before she waits. Run it on a quiet machine.
 import os, sys
 
 sys.path.insert(0, os.path.join(os.path.dirname(__file__), "..", "test"))
-from pacing import check_pace, wall_time
+from helpers.pacing import check_pace, wall_time
 
 MIXED = ["systematic 10", "cluster 5%", "stratified low=1% middle=5% high=25%", None]
 

@@ -9,8 +9,8 @@ import os, sys, time, zlib
 from concurrent.futures import ThreadPoolExecutor
 
 sys.path.insert(0, os.path.join(os.path.dirname(__file__), "..", "test"))
-from broker import TOKEN, connect, read_round, running
-from model import model_sample, model_table
+from helpers.broker import TOKEN, connect, read_round, running
+from helpers.model import model_sample, model_table
 
 METHOD, STUDENTS = "random 99.99%", 500
 TOWN = [("n" * 32, "middle", 10**9)] * 100_000

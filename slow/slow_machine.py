@@ -9,7 +9,7 @@ checks on, stands in for a machine that's about four times slower.
 import os, sys, time
 
 sys.path.insert(0, os.path.join(os.path.dirname(__file__), "..", "test"))
-from broker import TOKEN, connect, read_round, running
+from helpers.broker import TOKEN, connect, read_round, running
 
 HOUSEHOLDS, STUDENTS = 100_000, 500
 

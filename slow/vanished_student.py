@@ -10,7 +10,7 @@ it, so this uses the built broker, on Linux:
 import ctypes, os, socket, struct, sys, time
 
 sys.path.insert(0, os.path.join(os.path.dirname(__file__), "..", "test"))
-from broker import TOKEN, connect, running
+from helpers.broker import TOKEN, connect, running
 
 SO_ATTACH_FILTER = 26
 DEADLINE = 210

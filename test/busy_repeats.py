@@ -5,7 +5,7 @@ Work takes no time in Stet's scenes, so this needs the built broker.
 """
 import random, socket, time
 
-from broker import TOKEN, ask, connect, hold_round, read_round, running
+from helpers.broker import TOKEN, ask, connect, hold_round, read_round, running
 
 SMALL_TOWN = ["elm low 10", "elm low 20", "oak middle 60", "oak high 110"]
 REPEAT = b"repeat random 50% round=1\n"

@@ -4,9 +4,9 @@ orderly close, so this needs the built broker."""
 import socket, struct, subprocess, time
 from pathlib import Path
 
-from broker import PORT, TOKEN, ask, connect, running
-from lesson import demo_town
-from model import fields
+from helpers.broker import PORT, TOKEN, ask, connect, running
+from helpers.readme import demo_town
+from helpers.model import fields
 
 TOWN = demo_town()
 SMALL_TOWN = [f"publish {household}"

@@ -8,8 +8,8 @@ student's estimate is worked out again, in exact fractions, from the lines that 
 import os, random, socket, time
 from fractions import Fraction
 
-from broker import TOKEN, ask, connect, read_round, running
-from model import decimal, fields, model_explain, model_sample
+from helpers.broker import TOKEN, ask, connect, read_round, running
+from helpers.model import decimal, fields, model_explain, model_sample
 
 HOUSEHOLDS, STUDENTS = 100_000, 500
 NAMES = [f"s{i}".ljust(32, "_") for i in range(STUDENTS)]

@@ -5,9 +5,9 @@ Work takes no time in Stet's scenes, so this needs the built broker.
 """
 import random, socket, time
 
-from broker import TOKEN, ask, connect, hold_round, read_round, running
-from lesson import save_table
-from model import model_sample, model_table
+from helpers.broker import TOKEN, ask, connect, hold_round, read_round, running
+from helpers.readme import save_table
+from helpers.model import model_sample, model_table
 
 SMALL_TOWN = ["elm low 10", "elm low 20", "oak middle 60", "oak high 110"]
 HALF, NEARLY_ALL = "systematic 2", "random 99.99%"

@@ -1,8 +1,8 @@
 #!/usr/bin/env python3
 """The lesson's command saves the whole table of the round that it names, or else nothing."""
-from broker import TOKEN, ask, connect, running
-from lesson import demo_town, save_table
-from model import model_sample, model_table
+from helpers.broker import TOKEN, ask, connect, running
+from helpers.readme import demo_town, save_table
+from helpers.model import model_sample, model_table
 
 CODE = "plum"
 EARLIER = {"ann.csv": "last week's table\n"}

@@ -3,7 +3,7 @@
 
 A scene has no memory limit, so this needs the built broker.
 """
-from crowd import check_ended_round, check_many_rounds
+from helpers.memory_limits import check_ended_round, check_many_rounds
 
 check_ended_round("512M")
 for memory in "224M", "320M":

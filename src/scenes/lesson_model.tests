@@ -84,7 +84,7 @@ fn Lesson.student_line(self, student: Student, choice: Choice) -> Text {
   "{start}{dollars(@mean_cents(sample))} error={signed(@mean_cents(sample) - @truth())}\n"
 }
 
-// The model leaves these lines to comparison.tests and test/explain_and_repeat.py.
+// The model leaves these lines to comparison.tests and test/explain_repeat_and_sample.py.
 const unmodeled: List<Text> = ["method ", "group ", "why ", "band "]
 
 fn Lesson.results(self) -> Text {

@@ -3,7 +3,7 @@
 
 Each machine is a loopback address of its own, and the broker has the usual 1,024 descriptors.
 """
-from broker import TOKEN, connect, read_round, running
+from helpers.broker import TOKEN, connect, read_round, running
 
 FEW_DESCRIPTORS = ["sh", "-c", 'ulimit -n 1024 && exec "$@"', "sh"]
 

@@ -2,9 +2,9 @@
 import os, re, subprocess, sys, tempfile, textwrap
 from pathlib import Path
 
-from broker import PORT
+from helpers.broker import PORT
 
-TOP = Path(__file__).resolve().parent.parent
+TOP = Path(__file__).resolve().parents[2]
 
 [SAVE_COMMAND] = [textwrap.dedent(block)
                   for block in re.findall(r"(?:^    .*\n)+", (TOP / "README.md").read_text(), re.M)

@@ -1,8 +1,8 @@
 """A full class that asks for large tables at once, for the scripts in test/ and slow/."""
 import selectors, socket, time, zlib
 
-from broker import TOKEN, ask, connect, hold_round, read_round, running
-from model import model_sample, model_table
+from helpers.broker import TOKEN, ask, connect, hold_round, read_round, running
+from helpers.model import model_sample, model_table
 
 METHOD, STUDENTS = "systematic 2", 500
 TOWN = [(f"{n % 400:032}", "middle", 10**9 - n) for n in range(100_000)]

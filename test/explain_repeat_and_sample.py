@@ -4,9 +4,9 @@ plain model on random towns."""
 import random
 from fractions import Fraction
 
-from broker import TOKEN, ask, connect, hold_round, running
-from lesson import demo_town
-from model import decimal, estimate, model_explain, model_repeat, model_sample, model_table
+from helpers.broker import TOKEN, ask, connect, hold_round, running
+from helpers.readme import demo_town
+from helpers.model import decimal, estimate, model_explain, model_repeat, model_sample, model_table
 
 STRATIFIED = "stratified low=5% middle=5% high=25%"
 

@@ -1,7 +1,7 @@
 """Times a full round that a teacher publishes at some pace, for the scripts in test/ and slow/."""
 import multiprocessing, os, random, selectors, time, zlib
 
-from broker import TOKEN, connect, read_round, running
+from helpers.broker import TOKEN, connect, read_round, running
 
 rng = random.Random(1)
 LINES = [f"publish n{rng.randrange(400)} {rng.choice(['low', 'middle', 'high'])} "
@@ -33,7 +33,7 @@ def processor_time(server):
         return sum(map(int, stat.read().split()[13:15])) / os.sysconf("SC_CLK_TCK")
 
 
-def hold_round(methods, lines_at_a_time, clock):
+def time_round(methods, lines_at_a_time, clock):
     """Each student has a method, or None if she only joins. The teacher reads the replies to some
     lines before she sends more. Returns the seconds that it took, and each student's checksum."""
     with running() as server:
@@ -60,10 +60,11 @@ def hold_round(methods, lines_at_a_time, clock):
 def check_pace(methods, lines_at_a_time, clock):
     """Waiting takes at most twice as long as sending at once, plus the time with no students, and
     each student is sent the same lines."""
-    alone, _ = hold_round([], lines_at_a_time, clock)
-    waiting, checksums = hold_round(methods, lines_at_a_time, clock)
-    at_once, expected = hold_round(methods, len(LINES), clock)
-    print(f"{methods[0]}, {lines_at_a_time} at a time: {waiting:.1f} s, against {at_once:.1f} s "
+    alone, _ = time_round([], lines_at_a_time, clock)
+    waiting, checksums = time_round(methods, lines_at_a_time, clock)
+    at_once, expected = time_round(methods, len(LINES), clock)
+    mix = " / ".join(method or "unsubscribed" for method in dict.fromkeys(methods))
+    print(f"{mix}, {lines_at_a_time} at a time: {waiting:.1f} s, against {at_once:.1f} s "
           f"at once and {alone:.1f} s with no students", flush=True)
     assert checksums == expected
     assert waiting <= 2 * at_once + alone
