@@ -9,32 +9,19 @@ import os, sys, time, zlib
 from concurrent.futures import ThreadPoolExecutor
 
 sys.path.insert(0, os.path.join(os.path.dirname(__file__), "..", "test"))
-from helpers.broker import TOKEN, connect, read_round, running
+from helpers.broker import TOKEN, as_bytes, connect, end_round, publish, read_from_all, running
 from helpers.model import model_sample, model_table
 
 METHOD, STUDENTS = "random 99.99%", 500
 TOWN = [("n" * 32, "middle", 10**9)] * 100_000
 
 
-def as_bytes(lines):
-    return "".join(f"{line}\n" for line in lines).encode()
-
-
 def expect_from_all(students, expected, meanwhile=lambda: time.sleep(0.1)):
-    """Everyone reads at once, and keeps only a checksum."""
-    def checksum(student):
-        left, total = len(expected), 0
-        while left:
-            piece = student[0].recv(min(left, 1 << 18))
-            assert piece
-            left, total = left - len(piece), zlib.crc32(piece, total)
-        return total
-
-    with ThreadPoolExecutor(STUDENTS) as pool:
-        readers = [pool.submit(checksum, student) for student in students]
-        while not all(reader.done() for reader in readers):
+    with ThreadPoolExecutor(1) as pool:
+        checksums = pool.submit(read_from_all, students, len(expected))
+        while not checksums.done():
             meanwhile()
-    assert {reader.result() for reader in readers} == {zlib.crc32(expected)}
+    assert set(checksums.result()) == {zlib.crc32(expected)}
 
 
 def check_tables(teacher, students, expected):
@@ -61,12 +48,9 @@ table = as_bytes(model_table(1, "s0", METHOD, 1, sample))
 with running("--max-rate", "100%"):
     students = [connect(f"join s{i}", f"subscribe {METHOD} seed=1") for i in range(STUDENTS)]
     teacher = connect(f"teach {TOKEN}")
-    teacher[0].sendall(as_bytes(f"publish {n} {g} {i}" for n, g, i in TOWN))
-    for _ in TOWN:
-        assert teacher[1].readline().startswith("ok published ")
+    publish(teacher, TOWN)
     expect_from_all(students, as_bytes(sample))
     check_tables(teacher, students, table)
 
-    teacher[0].sendall(b"end\n")
-    expect_from_all(students, as_bytes(read_round(teacher[1])[1]))
+    expect_from_all(students, as_bytes(end_round(teacher, 1)))
     check_tables(teacher, students, table)

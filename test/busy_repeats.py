@@ -3,22 +3,13 @@
 
 Work takes no time in Stet's scenes, so this needs the built broker.
 """
-import random, socket, time
+import socket, time
 
-from helpers.broker import TOKEN, ask, connect, hold_round, read_round, running
+from helpers.broker import TOKEN, ask, connect, hold_round, read_around, running, send_promptly
+from helpers.towns import SMALL_SAMPLE, SMALL_TOWN, large_town, publish_lines
 
-SMALL_TOWN = ["elm low 10", "elm low 20", "oak middle 60", "oak high 110"]
+TOWN = large_town()
 REPEAT = b"repeat random 50% round=1\n"
-
-
-def send_promptly(teacher, line):
-    connection, reader = teacher
-    started = time.monotonic()
-    connection.sendall(f"{line}\n".encode())
-    assert reader.readline().startswith("ok ")
-    results = read_round(reader)[1] if line == "end" else None
-    assert time.monotonic() - started < 1, line
-    return results
 
 
 def start_repeats(name, count, line=REPEAT):
@@ -30,19 +21,11 @@ def start_repeats(name, count, line=REPEAT):
     return students
 
 
-def read_around(reader, reply, other_count):
-    """Reads the reply, which has to come in one piece, and returns the lines before and after it."""
-    lines = [reader.readline().removesuffix("\n") for _ in range(len(reply) + other_count)]
-    at = lines.index(reply[0])
-    assert lines[at:at + len(reply)] == reply
-    return lines[:at], lines[at + len(reply):]
-
-
 def check_next_round_goes_on(teacher, reply):
     students = start_repeats("a", 30, b"repeat random 50%\n")
-    for household in SMALL_TOWN:
-        send_promptly(teacher, f"publish {household}")
-    results = send_promptly(teacher, "end")
+    for line in publish_lines(SMALL_TOWN):
+        send_promptly(teacher, line, seconds=1)
+    results = send_promptly(teacher, "end", seconds=1)
 
     # Nor does a short question wait for the long ones.
     started = time.monotonic()
@@ -50,8 +33,7 @@ def check_next_round_goes_on(teacher, reply):
     assert ask(teacher, "repeat random 50%")[-1] == "done repeat"
     assert time.monotonic() - started < 1
 
-    expected = ["household number=2 neighborhood=elm group=low income=20 weight=2",
-                "household number=4 neighborhood=oak group=high income=110 weight=2", *results]
+    expected = SMALL_SAMPLE + results
     kept_up = 0
     for _, reader in students:
         before, after = read_around(reader, reply, len(expected))
@@ -72,21 +54,18 @@ def check_half_closed_asker(reply):
 def check_rounds_pass_by(teacher, reply):
     """More rounds end than are kept, the one that's being repeated among them."""
     students = start_repeats("b", 30, REPEAT + b"status\n")
-    expected = ["household number=2 neighborhood=elm group=low income=20 weight=2"]
-    send_promptly(teacher, f"publish {SMALL_TOWN[0]}")
+    expected = SMALL_SAMPLE[:1]
+    first, second = publish_lines(SMALL_TOWN[:2])
+    send_promptly(teacher, first, seconds=1)
     for _ in range(12):
-        send_promptly(teacher, f"publish {SMALL_TOWN[1]}")
-        expected += send_promptly(teacher, "end")
+        send_promptly(teacher, second, seconds=1)
+        expected += send_promptly(teacher, "end", seconds=1)
 
     for _, reader in students:
         before, after = read_around(reader, reply, len(expected) + 1)
         assert sum(line.startswith("ok status ") for line in after) == 1
         assert [line for line in before + after if not line.startswith("ok status ")] == expected
 
-
-rng = random.Random(1)
-TOWN = [(f"{rng.randrange(400):032}", rng.choice(["low", "middle", "high"]),
-         rng.randrange(10**9 + 1)) for _ in range(100_000)]
 
 with running():
     teacher = connect(f"teach {TOKEN}")

@@ -4,17 +4,15 @@ orderly close, so this needs the built broker."""
 import socket, struct, subprocess, time
 from pathlib import Path
 
-from helpers.broker import PORT, TOKEN, ask, connect, running
-from helpers.readme import demo_town
+from helpers.broker import PORT, TOKEN, as_bytes, ask, close, connect, publish, running, send
 from helpers.model import fields
+from helpers.towns import SMALL_TOWN, demo_town, publish_lines
 
 TOWN = demo_town()
-SMALL_TOWN = [f"publish {household}"
-              for household in ["elm low 10", "elm low 20", "oak middle 60", "oak high 110"]]
 
 
 def check_replies_left_unread():
-    Path("town.txt").write_text("".join(TOWN))
+    Path("town.txt").write_bytes(as_bytes(publish_lines(TOWN)))
     subprocess.run(["bash", "-c", f'{{ echo "teach {TOKEN}"; cat town.txt; }} > /dev/tcp/127.0.0.1/{PORT}'])
     time.sleep(1)
 
@@ -24,13 +22,9 @@ def check_replies_left_unread():
     reply = ask(teacher, "end")
     if reply[0].startswith("error cut_short: "):
         assert f" households={count}," in reply[0]
-        reply = ask(teacher, "".join(TOWN[count:]) + "end")[-3:]
+        publish(teacher, TOWN[count:], first=count + 1)
+        reply = ask(teacher, "end")
     assert reply[:2] == ["ok ended round=1", "results round=1 households=1000 true_average=62421.57"]
-
-
-def close(client):
-    for end in client:
-        end.close()
 
 
 def reset(client):
@@ -38,13 +32,17 @@ def reset(client):
     close(client)
 
 
-def publish():
-    return connect(f"teach {TOKEN}", *SMALL_TOWN)
+def teacher_who_published():
+    return connect(f"teach {TOKEN}", *publish_lines(SMALL_TOWN))
+
+
+def close_in_order():
+    close(teacher_who_published())
 
 
 def close_sending_side():
-    connection, reader = connect()
-    connection.sendall("\n".join([f"teach {TOKEN}", *SMALL_TOWN, ""]).encode())
+    connection, reader = teacher = connect()
+    send(teacher, [f"teach {TOKEN}", *publish_lines(SMALL_TOWN)])
     connection.shutdown(socket.SHUT_WR)
     assert len(reader.readlines()) == 5
 
@@ -52,16 +50,16 @@ def close_sending_side():
 def reset_before_publishing():
     reset(connect(f"teach {TOKEN}"))
     time.sleep(1)
-    close(publish())
+    close_in_order()
 
 
 def reset_a_student():
-    close(publish())
+    close_in_order()
     reset(connect("join ann"))
 
 
 def reset_two_teachers():
-    for teacher in publish(), connect(f"teach {TOKEN}"):
+    for teacher in teacher_who_published(), connect(f"teach {TOKEN}"):
         reset(teacher)
 
 
@@ -78,7 +76,7 @@ def check_end_after(leave, is_warned):
 with running():
     check_replies_left_unread()
 
-for leave in (close_sending_side, lambda: close(publish()), reset_before_publishing, reset_a_student,
+for leave in (close_sending_side, close_in_order, reset_before_publishing, reset_a_student,
               reset_two_teachers):
     with running():
         check_end_after(leave, is_warned=leave is reset_two_teachers)

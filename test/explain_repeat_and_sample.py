@@ -4,16 +4,11 @@ plain model on random towns."""
 import random
 from fractions import Fraction
 
-from helpers.broker import TOKEN, ask, connect, hold_round, running
-from helpers.readme import demo_town
+from helpers.broker import TOKEN, ask, connect, hold_round, running, subscribe_and_leave
 from helpers.model import decimal, estimate, model_explain, model_repeat, model_sample, model_table
+from helpers.towns import demo_town
 
 STRATIFIED = "stratified low=5% middle=5% high=25%"
-
-
-def subscribe_and_leave(student, method, seed):
-    for end in connect(f"join {student}", f"subscribe {method} seed={seed}"):
-        end.close()
 
 
 def bands(reply):
@@ -22,10 +17,9 @@ def bands(reply):
 
 
 def check_demo_town(teacher):
-    town = [line.split()[1:] for line in demo_town()]
-    subscribe_and_leave("ann", STRATIFIED, 1)
-    subscribe_and_leave("bob", "stratified low=3% middle=5% high=30%", 1)
-    hold_round(teacher, town)
+    subscribe_and_leave("ann", f"{STRATIFIED} seed=1")
+    subscribe_and_leave("bob", "stratified low=3% middle=5% high=30% seed=1")
+    hold_round(teacher, demo_town())
 
     assert ask(teacher, "explain ann") == """\
 ok explain round=1 true_average=62421.57
@@ -83,7 +77,7 @@ def check_random_town(teacher, number, rng):
                f"stratified low={rate()} middle={rate()} high={rate()}"]
     seed = rng.choice([0, rng.randrange(2**62)])
     for i, method in enumerate(methods):
-        subscribe_and_leave(f"s{number}-{i}", method, seed)
+        subscribe_and_leave(f"s{number}-{i}", f"{method} seed={seed}")
     hold_round(teacher, town)
 
     for i, method in enumerate(methods):

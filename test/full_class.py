@@ -5,11 +5,12 @@ on a roster with the longest names and codes.
 The samples of some students are compared with a plain model that follows README.md, and every
 student's estimate is worked out again, in exact fractions, from the lines that they were sent.
 """
-import os, random, socket, time
+import os, socket, time
 from fractions import Fraction
 
-from helpers.broker import TOKEN, ask, connect, read_round, running
+from helpers.broker import TOKEN, ask, connect, end_round, expect_published, read_round, running, send
 from helpers.model import decimal, fields, model_explain, model_sample
+from helpers.towns import large_town, publish_lines
 
 HOUSEHOLDS, STUDENTS = 100_000, 500
 NAMES = [f"s{i}".ljust(32, "_") for i in range(STUDENTS)]
@@ -17,9 +18,7 @@ CODES = [os.urandom(32).hex() for _ in NAMES]
 
 
 def run():
-    rng = random.Random(1)
-    town = [(f"{rng.randrange(400):032}", rng.choice(["low", "middle", "high"]),
-             rng.randrange(10**9 + 1)) for _ in range(HOUSEHOLDS)]
+    town = large_town()
     modeled = ["random 99.99%", "systematic 10", "cluster 30%",
                "stratified low=0.07% middle=15% high=100%"]
     others = ["random 1%", "systematic 100", "cluster 0.5%", "stratified low=1% middle=1% high=2%"]
@@ -30,20 +29,17 @@ def run():
 
     # The teacher sends everything before she reads a reply, and no student reads until she's done.
     started = time.monotonic()
-    teacher, replies = connect(f"teach {TOKEN}")
-    teacher.sendall("".join(f"publish {n} {g} {i}\n" for n, g, i in town + town[:1]).encode())
-    for number in range(1, HOUSEHOLDS + 1):
-        assert replies.readline() == f"ok published number={number}\n"
+    _, replies = teacher = connect(f"teach {TOKEN}")
+    send(teacher, publish_lines(town + town[:1]))
+    expect_published(replies, HOUSEHOLDS)
     assert replies.readline().startswith("error round_full:")
     published = time.monotonic()
-    teacher.sendall(b"status\n")
+    send(teacher, ["status"])
     assert replies.readline() == (f"ok status round=1 households={HOUSEHOLDS} "
                                   f"connected={STUDENTS} subscribed={STUDENTS}\n")
-    teacher.sendall(b"end\n")
-    before, results = read_round(replies)
+    results = end_round(teacher, 1)
     print(f"publishing took {published - started:.1f} s, ending {time.monotonic() - published:.1f} s")
 
-    assert before == ["ok ended round=1"]
     truth = decimal(Fraction(sum(income for _, _, income in town), HOUSEHOLDS), 2)
     assert results[0] == f"results round=1 households={HOUSEHOLDS} true_average={truth}"
     entries = [line for line in results if line.startswith("  student ")]
@@ -78,8 +74,8 @@ def run():
             assert reply == model_explain(1, town, NAMES[i], methods[i], seeds[i], sample), methods[i]
 
     # As with `nc -N`, a client that closes its sending side gets all its replies, and is let go.
-    teacher.sendall(b"publish elm low 7\nend\n")
-    teacher.shutdown(socket.SHUT_WR)
+    send(teacher, ["publish elm low 7", "end"])
+    teacher[0].shutdown(socket.SHUT_WR)
     assert replies.read() == ("ok published number=1\nok ended round=2\n"
                               "results round=2 households=1 true_average=7.00\ndone round=2\n")
 

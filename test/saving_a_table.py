@@ -1,27 +1,24 @@
 #!/usr/bin/env python3
 """The lesson's command saves the whole table of the round that it names, or else nothing."""
-from helpers.broker import TOKEN, ask, connect, running
-from helpers.readme import demo_town, save_table
+from helpers.broker import TOKEN, ask, connect, hold_round, publish, running, subscribe_and_leave
 from helpers.model import model_sample, model_table
+from helpers.readme import save_table
+from helpers.towns import demo_town
 
 CODE = "plum"
 EARLIER = {"ann.csv": "last week's table\n"}
 TOWN = demo_town()
 
 
-def subscribe_and_leave():
-    for end in connect(f"join ann {CODE}", "subscribe random 10% seed=1"):
-        end.close()
-
-
 def check_during_the_next_round():
-    subscribe_and_leave()
+    subscribe_and_leave("ann", "random 10% seed=1", CODE)
     teacher = connect(f"teach {TOKEN}")
-    assert ask(teacher, "".join(TOWN) + "end")[-1] == "done round=1"
-    subscribe_and_leave()
-    assert ask(teacher, "".join(TOWN[:100]) + "results")[-1] == "done round=1"
+    assert hold_round(teacher, TOWN)[-1] == "done round=1"
+    subscribe_and_leave("ann", "random 10% seed=1", CODE)
+    publish(teacher, TOWN[:100])
+    assert ask(teacher, "results")[-1] == "done round=1"
 
-    sample = model_sample("random 10%", 1, [line.split()[1:] for line in TOWN])
+    sample = model_sample("random 10%", 1, TOWN)
     table = model_table(1, "ann", "random 10%", 1, sample)[1:-1]
     assert (len(table), table[1], table[-1]) == (114, "1,mill,low,10950,10", "979,manor,middle,76836,10")
     assert save_table(CODE, EARLIER) == (True, "", {"ann.csv": "\n".join(table) + "\n"})

@@ -1,50 +1,13 @@
-"""A full class that asks for large tables at once, for the scripts in test/ and slow/."""
-import selectors, socket, time, zlib
+"""A full class that asks for large tables at once, with a limit on the broker's memory."""
+import socket, time, zlib
 
-from helpers.broker import TOKEN, ask, connect, hold_round, read_round, running
+from helpers.broker import (TOKEN, as_bytes, ask, connect, end_round, hold_round, publish,
+                            read_from_all, running, subscribe_and_leave)
 from helpers.model import model_sample, model_table
 
 METHOD, STUDENTS = "systematic 2", 500
 TOWN = [(f"{n % 400:032}", "middle", 10**9 - n) for n in range(100_000)]
 SAMPLE = model_sample(METHOD, 1, TOWN)
-
-
-def as_bytes(lines):
-    return "".join(f"{line}\n" for line in lines).encode()
-
-
-def publish(teacher, town):
-    connection, reader = teacher
-    connection.sendall(as_bytes(f"publish {n} {g} {i}" for n, g, i in town))
-    for _ in town:
-        assert reader.readline().startswith("ok published ")
-
-
-def end(teacher, round):
-    """Returns the results."""
-    teacher[0].sendall(b"end\n")
-    before, results = read_round(teacher[1])
-    assert before == [f"ok ended round={round}"]
-    return as_bytes(results)
-
-
-def read_from_all(students, size):
-    """Everyone reads that many bytes at once. Returns a checksum for each."""
-    selector = selectors.DefaultSelector()
-    checksums, left = [0] * len(students), [size] * len(students)
-    for i, (connection, _) in enumerate(students):
-        selector.register(connection, selectors.EVENT_READ, i)
-    while selector.get_map():
-        ready = selector.select(120)
-        assert ready, "a student was left waiting"
-        for key, _ in ready:
-            i = key.data
-            piece = key.fileobj.recv(min(left[i], 1 << 18))
-            assert piece, "a student's connection ended"
-            checksums[i], left[i] = zlib.crc32(piece, checksums[i]), left[i] - len(piece)
-            if not left[i]:
-                selector.unregister(key.fileobj)
-    return checksums
 
 
 def expect_tables(students, news):
@@ -61,8 +24,7 @@ def check_ended_round(memory):
     """They begin reading 15 seconds later, and meanwhile the teacher ends another full round."""
     with running(STET_MEMORY=memory):
         for i in range(STUDENTS):
-            for half in connect(f"join s{i}", f"subscribe {METHOD} seed=1"):
-                half.close()
+            subscribe_and_leave(f"s{i}", f"{METHOD} seed=1")
         teacher = connect(f"teach {TOKEN}")
         hold_round(teacher, TOWN)
         publish(teacher, TOWN)
@@ -71,7 +33,7 @@ def check_ended_round(memory):
         for connection, _ in students:
             connection.sendall(b"sample s0 round=1\n")
         time.sleep(8)
-        results = end(teacher, 2)
+        results = as_bytes(end_round(teacher, 2))
         time.sleep(7)
         expect_tables(students, results)
 
@@ -88,7 +50,7 @@ def check_open_round(memory):
         for connection, _ in students:
             connection.sendall(b"sample s0\n")
         time.sleep(8)
-        expect_tables(students, end(teacher, 1))
+        expect_tables(students, as_bytes(end_round(teacher, 1)))
 
 
 def check_many_rounds(memory):
@@ -104,7 +66,7 @@ def check_many_rounds(memory):
             student = connection, reader = connect(f"join s{round}", f"subscribe {METHOD} seed=1")
             connection.setsockopt(socket.SOL_SOCKET, socket.SO_RCVBUF, 1 << 16)
             publish(teacher, TOWN)
-            news = as_bytes(SAMPLE) + (end(teacher, round) if round % 2 else b"")
+            news = as_bytes(SAMPLE + (end_round(teacher, round) if round % 2 else []))
             assert reader.read(len(news)) == news.decode()
 
             connection.sendall(b"sample\n")
@@ -116,7 +78,7 @@ def check_many_rounds(memory):
                 assert reply.startswith(f"ok sample round={round} "), reply
                 begun.append(student)
             if round % 2 == 0:
-                end(teacher, round)
+                end_round(teacher, round)
 
         for _, reader in begun:
             assert reader.read(len(rows)) == rows

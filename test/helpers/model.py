@@ -1,4 +1,4 @@
-"""A slow, plain model of the broker, in exact fractions, for the scripts in test/.
+"""A slow, plain model of the broker, in exact fractions. It shares no code with it.
 
 A town is a list of (neighborhood, group, income).
 """

@@ -1,11 +1,11 @@
-"""Times a full round that a teacher publishes at some pace, for the scripts in test/ and slow/."""
+"""Times a full round that a teacher publishes at some pace."""
 import multiprocessing, os, random, selectors, time, zlib
 
-from helpers.broker import TOKEN, connect, read_round, running
+from helpers.broker import TOKEN, connect, end_round, publish, running
 
 rng = random.Random(1)
-LINES = [f"publish n{rng.randrange(400)} {rng.choice(['low', 'middle', 'high'])} "
-         f"{rng.randrange(200_000)}\n".encode() for _ in range(100_000)]
+TOWN = [(f"n{rng.randrange(400)}", rng.choice(["low", "middle", "high"]), rng.randrange(200_000))
+        for _ in range(100_000)]
 
 
 def listen(connections, results):
@@ -44,15 +44,11 @@ def time_round(methods, lines_at_a_time, clock):
             target=listen, args=([connection for connection, _ in students], results), daemon=True
         ).start()
 
-        teacher, replies = connect(f"teach {TOKEN}")
+        teacher = connect(f"teach {TOKEN}")
         started = clock(server)
-        for start in range(0, len(LINES), lines_at_a_time):
-            lines = LINES[start:start + lines_at_a_time]
-            teacher.sendall(b"".join(lines))
-            for number in range(start + 1, start + len(lines) + 1):
-                assert replies.readline() == f"ok published number={number}\n"
-        teacher.sendall(b"end\n")
-        read_round(replies)
+        for start in range(0, len(TOWN), lines_at_a_time):
+            publish(teacher, TOWN[start:start + lines_at_a_time], first=start + 1)
+        end_round(teacher, 1)
         assert checksums.poll(120), "a student never got her results"
         return clock(server) - started, checksums.recv()
 
@@ -62,7 +58,7 @@ def check_pace(methods, lines_at_a_time, clock):
     each student is sent the same lines."""
     alone, _ = time_round([], lines_at_a_time, clock)
     waiting, checksums = time_round(methods, lines_at_a_time, clock)
-    at_once, expected = time_round(methods, len(LINES), clock)
+    at_once, expected = time_round(methods, len(TOWN), clock)
     mix = " / ".join(method or "unsubscribed" for method in dict.fromkeys(methods))
     print(f"{mix}, {lines_at_a_time} at a time: {waiting:.1f} s, against {at_once:.1f} s "
           f"at once and {alone:.1f} s with no students", flush=True)

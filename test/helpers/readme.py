@@ -1,10 +1,9 @@
-"""The demo town and the lesson's command for saving a table, for the scripts in test/."""
+"""Runs the lesson's command for saving a table, straight from README.md."""
 import os, re, subprocess, sys, tempfile, textwrap
 from pathlib import Path
 
 from helpers.broker import PORT
-
-TOP = Path(__file__).resolve().parents[2]
+from helpers.towns import TOP
 
 [SAVE_COMMAND] = [textwrap.dedent(block)
                   for block in re.findall(r"(?:^    .*\n)+", (TOP / "README.md").read_text(), re.M)
@@ -19,11 +18,6 @@ connection.shutdown(socket.SHUT_WR)
 while piece := connection.recv(1 << 16):
     sys.stdout.buffer.write(piece)
 """
-
-
-def demo_town():
-    """Returns the town's `publish` lines."""
-    return subprocess.check_output([TOP / "demo" / "town.sh"], text=True).splitlines(keepends=True)
 
 
 def save_table(code, files=None, nc=NC):
