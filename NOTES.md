@@ -29,7 +29,7 @@ None.
 - A first line that looks like HTTP closes the connection with no reply, unless there's a roster. Then it's read as any other, since a code could make it look so.
 - With a roster, an unlisted or impossible name, a missing code and a wrong code all get the same `bad_code`, which comes before `name_taken`. A code has to match byte for byte.
 - The start is stopped, and shows no code, if `STUDENTS` is set but lists nobody, has a bad or repeated name, or has a teacher's token for a code. A tab or a line break counts as a space, and nothing around a comma or a colon is trimmed.
-- An address gets 30 wrong tokens and codes in all, and then one every 2 seconds, even on the teacher's own network. While it's out of tries, a right one is refused too. One of 16 bytes or more is neither counted nor held back, so it has to be random.
+- An address gets 30 wrong tokens and codes in all, and then one every 2 seconds, even on the teacher's own network. While it's out of tries, a right one is refused too. One of 16 bytes or more is neither counted nor held back, unless it's a code that isn't UTF-8.
 - A name belongs to whoever is connected under it. A name whose connection died silently is freed within about three minutes, whether or not records were on their way. Someone who hangs up during a `repeat` may hold hers until it's worked out.
 
 ### Rounds
@@ -53,4 +53,4 @@ None.
 
 ### Connections
 - A client is disconnected if it doesn't sign in within a minute, closes its sending side, leaves the broker unable to write to it for a minute, takes none of what has been written for 90 seconds, or is still reading a round when 8 more have ended.
-- One address can't take the last quarter of the broker's connections, if it already has 500 or half of them. How many there are depends on the limits on memory and on open files. 1,024 files are enough for a full class at one address.
+- One address can't take the last quarter of the broker's connections, if it already has 500 or half of them. How many there are depends on memory, as README.md says, and on the limit on open files, where 1,024 is enough for a full class at one address.

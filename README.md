@@ -1,28 +1,27 @@
 # Classroom Sampling Broker
 
-A TCP broker that shows a statistics class why their samples disagree. The teacher publishes one made-up population. Each student subscribes with a sampling method, and is sent the households that it selects, with their weights. When the teacher ends the round, everyone gets the true average income and the class's estimates, grouped by method.
+This is a TCP server that shows a statistics class why their samples disagree. The teacher publishes one made-up population. Each student subscribes with a sampling method, and is sent the households that it selects, with their weights. When the teacher ends the round, everyone gets the true average income and the class's estimates, grouped by method.
 
 ## A lesson
-Build it with `stet build`, and start it with a secret token for the teacher. For students on other machines, listen on `0.0.0.0:7000`.
+Build the broker with `stet build`, and start it with a secret token for the teacher. For students on other machines, listen on `0.0.0.0:7000`.
 
     TOKEN=$(openssl rand -hex 16)
     TEACHERS=rivera:$TOKEN tmp/main --listen 127.0.0.1:7000 &
 
-Each student connects with `nc 127.0.0.1 7000`, types two lines, and stays connected:
+Each student connects with `nc 127.0.0.1 7000`, types two lines, and stays connected. This class has three.
 
-    join ann
-    subscribe random 10% seed=1
+| Student | First line | Second line |
+|-|-|-|
+| Ann | `join ann` | `subscribe random 10% seed=1` |
+| Eve | `join eve` | `subscribe cluster 20% seed=5` |
+| Fay | `join fay` | `subscribe cluster 20% seed=6` |
 
-The teacher publishes a town of 1,000 households, and ends the round when she's ready:
+In the shell that has her token, the teacher publishes a town of 1,000 households, and ends the round when she's ready:
 
     { echo "teach $TOKEN"; demo/town.sh; } | nc -N 127.0.0.1 7000
     printf 'teach %s\nend\n' "$TOKEN" | nc -N 127.0.0.1 7000
 
-**A teacher has to read her replies,** as `nc -N` does. Hanging up with some unread resets the connection, and the rest of the town is lost. If a teacher's connection breaks while the open round has households, the next `end` is refused, once, and the round stays open:
-
-    error cut_short: a teacher's connection broke, and the round has households=169, so publish the rest or send end again
-
-Ann sees her sample arrive, and then the results. Here two classmates chose other methods:
+Ann sees her sample arrive, and then the results. Eve and Fay see their own samples, and the same results.
 
     household number=1 neighborhood=mill group=low income=10950 weight=10
     household number=3 neighborhood=mill group=low income=19729 weight=10
@@ -37,30 +36,7 @@ Ann sees her sample arrive, and then the results. Here two classmates chose othe
 
 An estimate is Σ(weight × income) / Σ weight over the lines that the student was sent. `typical_error` is the average distance of a method's estimates from the true average. An empty sample has `estimate=none`, and is left out of its method's figures.
 
-### Doing the sums in a spreadsheet
-Ann types `sample` to get her households as a table, even if she was offline when the round ended:
-
-    ok sample round=1 student=ann random 10% seed=1 size=113
-    number,neighborhood,group,income,weight
-    1,mill,low,10950,10
-    3,mill,low,19729,10
-    ...
-    979,manor,middle,76836,10
-    done sample
-
-To save it to a file, she closes her first connection, which frees her name and keeps her subscription. Then she runs this, with the number of the round that she wants. If the class has a roster, her code goes in place of `CODE`, and otherwise she leaves that word out.
-
-    printf '%s\n' 'join ann CODE' 'sample round=1' | nc -N 127.0.0.1 7000 | awk '
-      /^(error|bye) / { print }
-      NF == 1 { row[++n] = $0 }
-      /^done sample$/ { for (i = 1; i <= n; i++) print row[i] > "ann.csv"; saved = 1 }
-      END { if (saved == 0) { print "Not saved: the whole table did not arrive."; exit 1 } }'
-
-It keeps the heading and the rows, which are the only lines with no space in them. Unless the whole table arrives, it shows any error, fails, and doesn't make or change the file.
-
-In the spreadsheet, `=SUMPRODUCT(D2:D114,E2:E114)/SUM(E2:E114)` gives her estimate of 54228.41.
-
-She can start before the round ends, with her households so far. Once it has ended, `sample eve round=1` gets her partner's table, to set beside her own. Until then that gets `still_hidden`, since nobody is told an income outside her own sample.
+**A teacher has to read her replies,** as `nc -N` does. Hanging up with some unread resets the connection, and the rest of the town is lost. If a teacher's connection breaks while the open round has households, the next `end` gets `error cut_short` with their count, and the round stays open. She can then publish the rest, or just send `end` again.
 
 ### Why did my sample miss?
 Once the round has ended, Ann types `explain`, and anyone else can type `explain ann`:
@@ -82,7 +58,7 @@ The `why` line splits her error in two, and the `group` lines show where each pa
 `neighborhoods` says how many the sample reached, which matters most for a cluster sample. A figure with no divisor is `none`, and an empty sample has no `why` line.
 
 ### Was it the method, or luck?
-Eight students with `systematic 10` and seeds 1 to 8 all come out 12% to 15% low, so the method looks precise but biased. `repeat systematic 10 times=1000` draws the samples that seeds 1 to 1,000 would have been sent:
+If eight students used `systematic 10` with seeds 1 to 8, they would all come out 12% to 15% low, so the method would look precise but biased. Ann types `repeat systematic 10 times=1000`, which draws the samples that seeds 1 to 1,000 would have been sent:
 
     ok repeat round=1 systematic 10 seed=1 times=1000 true_average=62421.57
     sizes lowest=100 mean=100.00 highest=100 empty=0
@@ -104,6 +80,31 @@ It's neither. One start in ten hits every corner house, and its large miss makes
 
 `sizes` covers all of the samples. The lines after it leave out the empty ones, and are omitted if all are empty.
 
+### Doing the sums in a spreadsheet
+Ann types `sample` to get her households as a table, even if she was offline when the round ended:
+
+    ok sample round=1 student=ann random 10% seed=1 size=113
+    number,neighborhood,group,income,weight
+    1,mill,low,10950,10
+    3,mill,low,19729,10
+    ...
+    979,manor,middle,76836,10
+    done sample
+
+To save it to a file, she closes her first connection, which frees her name and keeps her subscription. Then she runs this, with the number of the round that she wants. If the class has a roster, she first sets the shell variable `CODE` to her code.
+
+    printf '%s\n' "join ann $CODE" 'sample round=1' | nc -N 127.0.0.1 7000 | awk '
+      /^(error|bye) / { print }
+      NF == 1 { row[++n] = $0 }
+      /^done sample$/ { for (i = 1; i <= n; i++) print row[i] > "ann.csv"; saved = 1 }
+      END { if (saved == 0) { print "Not saved: the whole table did not arrive."; exit 1 } }'
+
+It keeps the heading and the rows, which are the only lines with no space in them. Unless the whole table arrives, it shows any error, fails, and doesn't make or change the file.
+
+In the spreadsheet, `=SUMPRODUCT(D2:D114,E2:E114)/SUM(E2:E114)` gives her estimate of 54228.41.
+
+She can start before the round ends, with her households so far. Once it has ended, `sample eve round=1` gets her partner's table, to set beside her own. Until then that gets `still_hidden`, since nobody is told an income outside her own sample.
+
 ## Settings
 A bad setting stops the start, with exit code 2.
 
@@ -116,6 +117,8 @@ A bad setting stops the start, with exit code 2.
 **The highest rate limits a chance, and not what students can find out.** They can pool their samples, or hunt for a seed that takes everything, and so work out the true average early. At 50%, `systematic 2` with seeds 1 and 2 covers every household between two students, and `cluster 50% seed=305945` takes the whole demo town. A lower rate makes both harder.
 
 **Without a roster, anyone who can reach the port may join under any free name.** They can take the name of a student who is disconnected, read her sample, or replace her subscription before the first household. They can also collect samples under several names, or use up the round's 500 subscriptions under made-up ones.
+
+**With a roster, give out random codes of 16 bytes or more.** Too many wrong tries from one address hold back the shorter codes there, even the right ones. A code of 16 bytes or more can't be held back by a classmate's wrong tries.
 
 ## The protocol
 Each command is a line, and gets one line back: `ok …` or `error CODE: advice`. After `end`, `results`, `explain`, `repeat` and `sample`, more lines follow an `ok`, up to one that begins with `done`. `bye …` says why the broker is closing the connection.
@@ -137,116 +140,36 @@ Each command is a line, and gets one line back: `ok …` or `error CODE: advice`
 | anyone | `repeat METHOD [times=T] [seed=S] [round=N]` | Draws T samples (100 if left out), from seed S on (1 if left out), and sums them up |
 | anyone | `sample [NAME] [round=N]` | Gets a subscriber's sample as a table. A student who gives no name means herself |
 
-`explain` and `repeat` use the last round that ended, or with `round=N` any of the last eight. A repeat's method is written as for `subscribe`, and may be a census or above the highest rate. T is at most 10,000, and T times the round's households is at most 10,000,000. The largest repeat takes about half a second, on other threads, so the class carries on. If 500 students all ask for one at once, they wait about a minute on four cores.
+A subscription can end with `seed=N` to choose its seed. Otherwise the broker picks one, and tells the student. A subscription lasts for one round, and a student who subscribes late gets the whole sample all the same.
 
-`sample` uses the latest round that has a household. With `round=N` it uses any of the last eight that ended, or the open one once it has a household. In the open round it gives only the asker's own sample, so a classmate's is refused unless they have the same method and seed. A table comes in one piece, and the broker writes it as she reads it. The largest is about 6 MB. If 500 students all ask for one that size at once, they wait up to about 12 seconds while the class carries on.
+`explain` and `repeat` use the last round that ended, or with `round=N` any of the last eight. A repeat's method is written as for `subscribe`, and may be a census or above the highest rate.
 
-With `STET_MEMORY=512M`, a full class still gets the largest tables. If there isn't memory for one more, its asker gets `error no_memory` and no rows, and can ask again. Leave the broker at least 256 MB for rounds of the largest size, since it keeps eight.
-
-End a subscription with `seed=N` to choose its seed. Otherwise the broker picks one, and tells you. A subscription lasts for one round, and a student who subscribes late gets the whole sample all the same.
+`sample` uses the latest round that has a household. With `round=N` it uses any of the last eight that ended, or the open one once it has a household. In the open round it gives only the asker's own sample, so a classmate's is refused unless they have the same method and seed. A table comes in one piece, and the broker writes it as she reads it.
 
 A draw is the SipHash-1-3, with a key of zeros, of the seed and then the household's number (eight little-endian bytes each). A household is taken if that, modulo 10,000, is below its rate in hundredths of a percent. A cluster sample hashes the neighborhood's name in place of the number. A systematic sample skips as many households at first as the hash of the seed alone, modulo the step.
 
-A round takes up to 100,000 households and 500 subscribers. At that size, publishing takes 3 to 15 seconds, whether or not the teacher waits for each reply, and `end` pauses the broker for one second if the rates are low, or up to five if they're all high. Nothing is saved across a restart, and nothing is encrypted, including the teacher's token and the students' codes.
+## Limits
+- **A round takes up to 100,000 households and 500 subscribers.** At that size, publishing takes 3 to 15 seconds, whether or not the teacher waits for each reply. `end` pauses the broker for one second if the rates are low, or up to five if they're all high.
+- **A repeat draws at most 10,000 samples,** and that number times the round's households is at most 10,000,000. The largest takes about half a second, while the class carries on. If 500 students all ask for one at once, they wait about a minute on four cores.
+- **The largest table is about 6 MB.** If 500 students all ask for one at once, they wait up to about 12 seconds, and they all get it with `STET_MEMORY=512M`. If there isn't memory for one more table, its asker gets `error no_memory` and no rows, and can ask again.
+- **Rounds of the largest size need at least 256 MB,** since the broker keeps eight. If they don't fit, it drops connections without saying why, and the teacher's can be one of them.
+- **Memory also limits connections.** With 256 MB, only 384 students at one address got in, and their teacher at that address didn't. With `STET_MEMORY=384M`, all 500 and the teacher did.
+- **A very slow reader can be cut off.** A client that reads a large sample at about 20 lines a second can lose its connection, like one that has stopped reading.
+- **Nothing is saved across a restart, and nothing is encrypted,** including the teacher's token and the students' codes.
 
-## What's proved, and what's tested
-### Proved, and where each proof stops
-Two gaps apply to all of the rules below.
-- The proofs begin once a line has been read as a command. Reading its words, such as a name, a rate or `round=N`, is only tested.
-- A connection reaches the class's shared data through seven short functions, which src/main.stet lists. It's proved that there's no other way in. It's only tested that those seven do just what they're asked, and pass the answer back unchanged.
+## What's proved, and what's only tested
+`stet prove` proves these rules for every input, and `stet prove --list-claims` prints their exact wording.
 
-**Samples** (src/sampling.stet, src/method.stet)
-- A sample has each household that its subscription selects, once, in order and unchanged, and no others.
-- A cluster sample never splits a neighborhood, and a systematic sample starts within its first step and goes on exactly a step at a time.
-- A sample is worked out from its subscription and the households alone. Another student's joining, leaving or subscribing changes neither.
-- A weight is one over the method's chance, to the nearest 0.0001, with a half rounded up.
-- No subscription gives any household a chance above the round's highest rate, which is the same in every round (src/round.stet, src/classroom.stet).
+- **A sample has just the households that its subscription selects,** whatever other students do, and a cluster sample never splits a neighborhood. Each weight is one over the method's chance, to four decimals, and no chance is above the round's highest rate. How often households are really picked is only tested.
+- **Until a round ends, nothing that a student or a teacher is told depends on its incomes, outside her own sample.** That leaves out `no_memory` and how long a reply takes, and it doesn't stop students from pooling their samples.
+- **A connection is handed its sample with no gap or repeat, and then the results.** That it's woken, and writes out all that it's handed, is only tested.
+- **The results list each subscriber once, under her own method.** The true average and each estimate are right to the cent.
+- **`results`, `explain`, `repeat` and `sample` change nothing, and are about the round that was asked for.** `mix` and `within` add up to the student's error. A table, or a sample in a repeat, is just what that method and seed select. Picking the right student is only tested, and so are a repeat's sizes, bias, percentiles and chart.
+- **Only a connection that passed the token check can publish or end a round.** With a roster, a student's name takes her own code.
+- **Once a teacher's broken connection has been noted, the round can't end without a warning.** Noticing the break is only tested.
 
-It's only tested that the chance is the rate that the student gave, that the highest rate is the one that the teacher gave, that households are picked that often, and that the draws are the ones described above.
+The proofs begin once a line has been read as a command, and stop before the reply is printed. They take on trust that `commands.run` and the six short functions in src/access.stet pass each request to the class's data, and its answer back, unchanged. They don't rule out a panic, which would end that one connection.
 
-**The hidden average** (src/privacy.stet)
-- No reply to a command or to `join`, and no refusal, depends on the open round's households, beyond how many there are. For `explain`, `repeat` and `sample`, that's proved of all that the reply is worked out from. It leaves out `no_memory`, which goes by the broker's free memory.
-- The one exception is a table of the open round. Its rows are the asker's own records, and they're the same whatever the incomes outside her sample are.
-- Until the round ends, a client is handed the same records whatever the incomes outside its own sample are, and is handed none of that round's results.
+Those steps are only tested, and so are the settings, the limit on guesses, the time limits, speed and memory. `stet test --scripts` runs simulated lessons against a plain model, and runs the largest class and this page's lesson through the built broker. The longer scripts in slow/ are run by hand, and each says how.
 
-A test also runs a lesson twice with different incomes, and compares every byte that's sent. Nothing checks how long a reply takes. None of this limits the size of a sample, so students who try can still work the average out, as Settings describes.
-
-**The comparison** (src/comparison.stet, src/round.stet, src/average.stet)
-- An ended round's comparison lists each of its subscribers once and nobody else, with the subscription that they made. Each is under their own method, and no method has two sections.
-- The true average is that of the round's whole population, and each estimate is the weighted average of that student's own sample.
-- A method's `mean`, `lowest`, `highest` and `typical_error` are right for the estimates and the true average that they're worked out from.
-- All of those averages are right to the nearest cent, with a half rounded up.
-
-It's only tested that each figure and each method's name is printed in its right place, with each student's `error`, and in what order the lines come.
-
-**`explain` and `repeat`** (src/commands.stet, src/study.stet, src/explanation.stet, src/repetition.stet)
-- Neither changes anything. Each is given the households and the true average of the ended round that was asked for, and nothing of the open one.
-- `repeat` is accepted for any of the last eight rounds, unless it's over 10,000,000 households in all. It sums up one sample for each seed. Each is the sample that a subscriber with that method and seed has, with the same size and estimate, and its plain average is right to the cent.
-- `explain` is given a subscriber's own entry in the results. Its `mix` and `within` add up to that entry's error, to the cent, and are there whenever she has an estimate.
-- `mix`, `unweighted`, and each group's counts, shares and averages are right for the town and her sample, with a half rounded up.
-- A standard error is √(n Σx² − (Σx)²) / n to the nearest cent, for the n values that it's given. Each estimate's band is a nearest one of the 21.
-
-It's only tested that `explain` picks the right name, and that `sizes`, `bias`, `p5`, `p95`, the counts of neighborhoods, a tie between two bands, and the chart's counts and bars are right. So is that each line is worked out from the right values, is printed in its place and reaches only the asker, in one piece.
-
-**`sample`** (src/commands.stet, src/sheet.stet, src/pages.stet)
-- It changes nothing, and is about the round that was asked for.
-- Memory permitting, it's accepted for any subscriber of the last eight rounds. In the open round, it's accepted once there's a household, if the asker has that subscriber's method and seed. Otherwise it's refused.
-- A table is written from one subscriber's whole sample, in order and with the same weights, and its `size` is that sample's. It's her sample as it was when the request was accepted, whatever the class does afterward.
-- If the round had all of its households by then, that sample gives the size and the estimate that she has in the results.
-
-It's only tested that `sample` picks the right subscriber, whether or not a name is given, which refusal it gives, and when an accepted request gets `no_memory` instead. It's also only tested that each household is printed as its row, and that the table is then sent, in one piece and to the asker alone.
-
-**Delivery** (src/classroom.stet, src/talk.stet)
-- Each batch that a connection is handed carries on from the one before, with no gap or repeat, whatever the class does in between. A connection always asks from where it left off.
-- A round's results are handed over only after the client's whole sample, and a student's estimate is made from exactly those batches.
-- A client is refused its next batch only if its round is no longer kept.
-- `results` answers for each of the last eight ended rounds and for no other, so never for the open one, and it changes nothing (src/commands.stet). It gives the comparison that `end` handed out, which never changes.
-
-It's only tested that the two come out as the same lines, that a waiting connection is woken, and that it writes out all that it's handed, even when it's late, slow, reconnected, waiting for a repeat or a table, or racing with `end`.
-
-**Who may do what** (src/commands.stet, src/talk.stet, src/classroom.stet, src/roster.stet, src/main.stet)
-- A connection runs commands as a teacher only after Stet's token check has passed, and as a student only after it got that name.
-- With a roster, a connection gets a name, or is sent that name's `household` lines, only if it gave the code that the roster has for that student. No code is good for two students.
-- The classroom gives out a name if it's free, and not otherwise. Nobody else's joining or leaving frees it.
-- A student's command can't publish or end a round. Only a teacher's `end` ends one, and it does whenever the round has a household and no `cut_short` is owed.
-- A teacher's household is added as it was given, unless the round is full.
-- A subscription is accepted with the method and seed that were asked for, unless its method gives every household a chance of 100%, it's above the highest rate, the student's sample has begun, or the class is full. Then it's refused.
-
-It's only tested that each limit has the right size, which refusal comes first, that the roster and the tokens are the ones in the settings, and that a right code or token is let in.
-
-**A town that's cut short** (src/classroom.stet, src/commands.stet, src/talk.stet)
-- Once a break has been noted in a round that has households, the round can't end until a teacher's `end` has been answered with `cut_short` and the round's count. That `end` leaves the round as it was, and uses the warning up.
-- No command leaves a warning, and nor does a student's connection. A teacher's is only let off if the listener says that she closed it.
-
-It's only tested that a break is then noted, and that the listener tells a reset from an orderly close (test/cut_short.py).
-
-**Two time limits** (src/talk.stet, src/main.stet)
-- Before a client is sent any record, the broker asks the system for keepalive within a minute of silence, and for a user timeout of at most 90 seconds.
-- The listener is given a processor limit of at least a minute for each stretch of work, which is twelve times what the costliest `end` was measured to take.
-
-Those are only the settings. That they free a vanished student's name, and get the teacher her results on a slow machine, is only tested, by the scripts in slow/.
-
-### Checked at run time
-The proofs don't rule out a panic. A few sums, conversions and preconditions are checked as the broker runs, and `stet review --guards` lists them. If one failed, it would end that connection, and the command would change nothing.
-
-### Only tested
-- The wording of each line, and that a name is held for just as long as its connection lasts.
-- The limit on wrong tokens and codes, from one local address.
-- That a bad setting stops the start without showing a token or a code, and that every token that the broker starts with can sign in.
-- Disconnecting a client that takes over a minute to sign in, can't be written to for a minute, sends too long a line or closes its sending side.
-- Whole lessons. src/main.tests generates them, and compares what each student is sent with a plain model.
-- The largest class. test/full_class.py runs it through the built program with a roster, compares four samples and their explanations with a model in Python, and works out all 500 estimates again from what was sent.
-- Whole replies to `explain`, `repeat` and `sample`. test/explain_repeat_and_sample.py checks them on the demo town, and against that model on 150 random towns.
-- That repeats don't hold up the class, their askers' samples or a shutdown (test/busy_repeats.py).
-- That the largest tables come whole, and don't hold up the class or disturb their askers' samples (test/large_tables.py).
-- That tables cost nobody her connection when memory is short, even if a reader stalls in every round (test/short_of_memory.py).
-- That the lesson's command saves the right table, and nothing if the reply stops at any byte before its end (test/saving_a_table.py). A few lines of Python stand in for `nc`.
-- That each household reaches its student within a tenth of a second at any pace of publishing, and that waiting for each reply costs little (test/paced_publishing.py).
-- That one machine can't take every connection (test/shared_address.py).
-
-The scripts in slow/ are run by hand, and each says how. They test that a vanished student's name is freed and a vanished teacher leaves a warning, that publishing is quick for other classes and paces, that a full class can ask for the largest tables at once and at several memory limits, and that the teacher gets the costliest round's results on a slow machine.
-
-### Neither proved nor tested
-Dropping a client that is still there, but takes nothing for 90 seconds, is left to the system. So is noticing a vanished client on a system other than Linux, which may take much longer.
-
-Nothing checks what happens if the rounds themselves don't fit in memory. The broker then drops connections without saying why, and the teacher's can be one of them.
+Nothing checks what happens when the rounds don't fit in memory, when a connected client takes nothing for 90 seconds, or when a client vanishes on a system other than Linux.

@@ -1,13 +1,11 @@
-"""Runs the lesson's command for saving a table, straight from README.md."""
+"""Reads the lesson from README.md, and runs its shell commands."""
 import os, re, subprocess, sys, tempfile, textwrap
 from pathlib import Path
 
 from helpers.broker import PORT
 from helpers.towns import TOP
 
-[SAVE_COMMAND] = [textwrap.dedent(block)
-                  for block in re.findall(r"(?:^    .*\n)+", (TOP / "README.md").read_text(), re.M)
-                  if "ann.csv" in block]
+README = (TOP / "README.md").read_text()
 
 # Not every machine has `nc`, so this does what `nc -N` would.
 NC = f"""#!{sys.executable}
@@ -20,18 +18,30 @@ while piece := connection.recv(1 << 16):
 """
 
 
+def block_with(text):
+    """Returns the one indented block that has this text."""
+    [block] = [block for block in re.findall(r"(?:^    .*\n)+", README, re.M) if text in block]
+    return textwrap.dedent(block)
+
+
+def run_shell(commands, folder, nc=NC, **variables):
+    """Returns whether the commands succeeded, and what they showed."""
+    with tempfile.TemporaryDirectory() as tools:
+        Path(tools, "nc").write_text(nc)
+        Path(tools, "nc").chmod(0o755)
+        run = subprocess.run(["sh", "-c", commands], cwd=folder, text=True,
+                             env={**os.environ, "PATH": f"{tools}:{os.environ['PATH']}", **variables},
+                             stdout=subprocess.PIPE, stderr=subprocess.STDOUT)
+        return run.returncode == 0, run.stdout
+
+
 def save_table(code, files=None, nc=NC):
-    """Runs the command as README.md has it, with Ann's code, in a folder that has these files.
+    """Runs the command that saves Ann's table, with her code, in a folder that has these files.
 
     Returns whether it succeeded, what it showed, and the folder's files afterward.
     """
-    with tempfile.TemporaryDirectory() as tools, tempfile.TemporaryDirectory() as folder:
-        Path(tools, "nc").write_text(nc)
-        Path(tools, "nc").chmod(0o755)
+    with tempfile.TemporaryDirectory() as folder:
         for name, text in (files or {}).items():
             Path(folder, name).write_text(text)
-        run = subprocess.run(["sh", "-c", SAVE_COMMAND.replace("CODE", code)], cwd=folder, text=True,
-                             env={**os.environ, "PATH": f"{tools}:{os.environ['PATH']}"},
-                             stdout=subprocess.PIPE, stderr=subprocess.STDOUT)
-        after = {path.name: path.read_text() for path in Path(folder).iterdir()}
-        return run.returncode == 0, run.stdout, after
+        is_saved, shown = run_shell(block_with("ann.csv"), folder, nc, CODE=code)
+        return is_saved, shown, {path.name: path.read_text() for path in Path(folder).iterdir()}
