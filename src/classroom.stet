@@ -284,8 +284,9 @@ pub fn Classroom.delivery(self, client: Client, cursor: Cursor) -> Delivery? {
   // The results are their round's own. They come after the whole sample, and just before the start
   // of the next round.
   claim if succeeds and result is some(delivery) and delivery.content is :results(comparison) {
-    @ended_round(cursor.round) is some(ended)
+    @ended.get(cursor.round) is some(ended)
       and identical(comparison, ended.comparison)
+      and identical(@ended_round(cursor.round)?.comparison, some(comparison))
       and ended.round.is_compared_in(comparison.value)
       and @sent(client, cursor) == @whole_sample(client, cursor.round)
       and delivery.next.round == cursor.round + 1
